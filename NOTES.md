@@ -1,0 +1,21 @@
+# Notes
+
+## Open questions about the spec
+- **Does the shared buffer have to be one block of memory?** Stet doesn't let threads edit one list
+  on their own schedules, and this kit has no atomic memory. So the ring shares out one range of
+  offsets, and each reservation owns the memory for its part of that range. That memory moves from
+  the writer to the ring to the consumer, so records are built in place with no lock held. The cost
+  is an allocation for each record. One fixed block would need a lock around each write, or a copy
+  under the lock at each commit, and the spec asks for neither.
+- **What makes a ticket expire?** The spec names no time limit, so the ring has none. A ticket
+  expires when someone calls `expire` on it, usually because the report names it. A ticket that was
+  committed or abandoned can't commit anything either.
+
+## Rules that must always hold
+1. Each record that I commit is read whole and once, in the order of the reservations.
+2. Nobody else is given any of the space that I've reserved.
+3. Once my ticket has expired, nothing that I do with it reaches the consumer or harms another record.
+4. While I wait for space, nobody who asked later gets any first.
+5. Space that I give up is never lost: it's free at once at the head, and is skipped elsewhere.
+6. When the consumer is held up, the report names the reservation that's to blame.
+7. Nobody sleeps on when the space or the record that they're waiting for is there.
