@@ -1,0 +1,94 @@
+// The ring's bookkeeping, as a plain value that knows nothing of threads or clocks.
+//
+// A *position* counts bytes along an endless tape, and the ring is the part of it that starts at
+// the
+// *tail* and has the ring's capacity. Records are read at the tail, and reserved at the *head*.
+
+pub type Capacity = Size where it >= 1
+
+// Requests are numbered in the order that they're made, and no number is used twice.
+pub type Number = Int where it >= 0
+
+pub type State = open | committed(List<u8>)
+
+pub data Entry { number: Number, start: Int, size: Size, state: State }
+
+// What a writer is told about its reservation. The offset is from the beginning of the ring.
+pub data Grant { number: Number, offset: Size }
+
+pub type Ledger {
+  pub readonly capacity: Capacity,
+  entries: Deque<Entry> = Deque(),
+  next_number: Number = 0,
+}
+
+pub fn Ledger.new(capacity: Capacity) -> Ledger { Ledger { capacity } }
+
+// An empty record takes one byte, or the ring could hold any number of them.
+fn footprint(size: Size) -> Size { max(size, 1) }
+
+fn Entry.end(self) -> Int { @start + footprint(@size) }
+
+// An empty ring starts over at position 0.
+fn Ledger.head(self) -> Int {
+  if @entries.last() is some(entry) { entry.end() } else { 0 }
+}
+
+fn Ledger.tail(self) -> Int {
+  if @entries.first() is some(entry) { entry.start } else { 0 }
+}
+
+pub fn Ledger.free_bytes(self) -> Int { @capacity - (@head() - @tail()) }
+
+// Reserves space at the head, or returns none if there isn't enough.
+pub fn Ledger.reserve(edit self, size: Size) -> Grant? {
+  if footprint(size) > @free_bytes() { return none }
+  number = @next_number
+  start = @head()
+  @next_number += 1
+  @entries.push_back(Entry { number, start, size, state: :open })
+  Grant { number, offset: start % @capacity }
+}
+
+// Returns the index of a reservation that's still open.
+fn Ledger.find_open(self, number: Number) -> Int? {
+  var low = 0, high = @entries.size
+  if @entries.last() is some(last) {
+    // Numbers rise by at least one for each entry, and usually by exactly one. So this is the
+    // earliest that it can be, and usually where it is.
+    low = max(high - 1 - max(last.number - number, 0), 0)
+    if @entries[low].number == number { high = low }
+  }
+
+  while low < high {
+    middle = low + (high - low) / 2
+    if @entries[middle].number < number { low = middle + 1 } else { high = middle }
+  }
+
+  entry = try @entries.get(low)
+  if entry.number == number and entry.state is :open { low } else { none }
+}
+
+// Stores a reservation's record. Returns false if the reservation isn't open.
+pub fn Ledger.commit(edit self, number: Number, take record: List<u8>) -> Bool {
+  index = @find_open(number) else return false
+  edit entry = @entries[index]
+  if record.size != entry.size { panic("a record has the size of its reservation") }
+  entry.state = :committed(record)
+  true
+}
+
+pub fn Ledger.has_ready_record(self) -> Bool {
+  @entries.first() is some(entry) and entry.state is :committed(_)
+}
+
+// Removes and returns the records at the tail, up to the first reservation that's still open.
+pub fn Ledger.take_records(edit self, max_records: Size) -> List<List<u8>> {
+  var records = List<List<u8>>()
+  while records.size < max_records and @has_ready_record() {
+    entry = @entries.pop_front() else panic("a record is ready")
+    if take entry.state is :committed(record) { records.push(record) }
+  }
+
+  records
+}
