@@ -7,7 +7,7 @@
 pub type Capacity = Size where it >= 1
 
 // Requests are numbered in the order that they're made, and no number is used twice.
-pub type Number = Int where it >= 0
+pub type Number = Int
 
 pub type State = open | committed(List<u8>)
 

@@ -1,0 +1,74 @@
+with Rings = new_provider()
+
+fn Ring.must_reserve(self, size: Size) -> Reservation {
+  @try_reserve(size) else panic("the test leaves room for this")
+}
+
+fn Ring.reserve_text(self, text: Str) -> Reservation {
+  var reservation = @must_reserve(text.size)
+  reservation.bytes().copy_from(text)
+  reservation
+}
+
+fn Ring.read_texts(self) -> List<Text> { @try_read().map(record => record.utf8_lossy()) }
+
+fn Reservation.slice_sizes(edit self) -> (Size, Size) {
+  @fill((edit first, edit second) => (first.size, second.size))
+}
+
+test "records that are committed out of order are read in order" {
+  ring = Ring.new(16)
+  first = ring.reserve_text("one")
+  ring.reserve_text("two").commit()
+  expect ring.read_texts() == []
+  first.commit()
+  expect ring.read_texts() == ["one", "two"]
+}
+
+test "a reservation that wraps is filled as two slices, and read as one record" {
+  ring = Ring.new(8)
+  var first = ring.reserve_text("12345")
+  expect first.slice_sizes() == (5, 0)
+  second = ring.reserve_text("6")
+  first.commit()
+  expect ring.read_texts() == ["12345"]
+
+  var wrapped = ring.must_reserve(5)
+  expect wrapped.offset == 6
+  wrapped.fill((edit end, edit beginning) => {
+    end.copy_from("ab")
+    beginning.copy_from("cde")
+  })
+
+  wrapped.commit()
+  second.commit()
+  expect ring.read_texts() == ["6", "abcde"]
+}
+
+test "bytes that weren't written are zeros, and not an earlier record's" {
+  ring = Ring.new(3)
+  ring.reserve_text("key").commit()
+  _ = ring.try_read()
+  ring.must_reserve(3).commit()
+  expect ring.read_texts() == ["\0\0\0"]
+}
+
+test "a record may fill the ring, but can't be larger" {
+  ring = Ring.new(4)
+  expect ring.try_reserve(5) fails :too_large
+  ring.reserve_text("full").commit()
+  expect ring.try_reserve(1) is none
+}
+
+test "rings that share a lock keep their records apart" {
+  rings = List.filled_by(2 * stripe_count, _ => Ring.new(3))
+  for index, ring in rings { ring.reserve_text("{index}").commit() }
+  for index, ring in rings { expect ring.read_texts() == ["{index}"] }
+}
+
+test "a reservation expires with its ring" {
+  ring = Ring.new(4)
+  reservation = ring.reserve_text("late")
+  _ = take ring
+  expect reservation.commit() fails :expired
+}
