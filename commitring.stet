@@ -43,6 +43,8 @@ pub fn Ring.new(capacity: Capacity) -> Ring uses Rings, tasks {
 pub fn Ring.try_reserve(self, size: Size) -> Reservation? fails Refusal uses Rings {
   if size > @capacity { fail :too_large }
   grant = try Rings.reserve(@stripe, @key, size)
+
+  // This is built before its bytes are, so that it's abandoned if there's no memory for them.
   var reservation = Reservation.new(self, grant)
   reservation.allocate(size)
   reservation

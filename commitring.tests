@@ -1,3 +1,6 @@
+import sim
+import tasks
+
 with Rings = new_provider()
 
 fn Ring.must_reserve(self, size: Size) -> Reservation {
@@ -71,4 +74,29 @@ test "a reservation expires with its ring" {
   reservation = ring.reserve_text("late")
   _ = take ring
   expect reservation.commit() fails :expired
+}
+
+test "an abandoned record is skipped" {
+  ring = Ring.new(8)
+  unwanted = ring.reserve_text("no")
+  ring.reserve_text("yes").commit()
+  unwanted.abandon()
+  expect ring.read_texts() == ["yes"]
+}
+
+data WriteFailed {}
+
+test "a writer that fails or panics abandons its reservation" {
+  ring = Ring.new(4)
+  sim.allow_panics(1)
+  should_panic = each(false, true)
+  tasks.isolated(() => {
+    reservation = ring.reserve_text("half")
+    if should_panic { panic("a bug in the writer") }
+    if reservation.size() > 0 { fail WriteFailed {} }
+    reservation.commit()
+  }) catch _ {}
+
+  ring.reserve_text("next").commit()
+  expect ring.read_texts() == ["next"]
 }

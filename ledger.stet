@@ -9,13 +9,15 @@ pub type Capacity = Size where it >= 1
 // Requests are numbered in the order that they're made, and no number is used twice.
 pub type Number = Int
 
-pub type State = open | committed(List<u8>)
+pub type State = open | committed(List<u8>) | abandoned
 
 pub data Entry { number: Number, start: Int, size: Size, state: State }
 
 // What a writer is told about its reservation. The offset is from the beginning of the ring.
 pub data Grant { number: Number, offset: Size }
 
+// Padding is an abandoned entry, or a gap between two entries. The first and last entries are never
+// abandoned ones, so the ring has no padding at its tail or its head.
 pub type Ledger {
   pub readonly capacity: Capacity,
   entries: Deque<Entry> = Deque(),
@@ -78,6 +80,23 @@ pub fn Ledger.commit(edit self, number: Number, take record: List<u8>) -> Bool {
   true
 }
 
+// Gives up a reservation. Returns false if it isn't open.
+pub fn Ledger.abandon(edit self, number: Number) -> Bool {
+  index = @find_open(number) else return false
+  @entries[index].state = :abandoned
+  reclaim_padding(edit @entries)
+  skip_padding(edit @entries)
+  true
+}
+
+fn reclaim_padding(edit entries: Deque<Entry>) {
+  while entries.last() is some(entry) and entry.state is :abandoned { entries.pop_back() }
+}
+
+fn skip_padding(edit entries: Deque<Entry>) {
+  while entries.first() is some(entry) and entry.state is :abandoned { entries.pop_front() }
+}
+
 pub fn Ledger.has_ready_record(self) -> Bool {
   @entries.first() is some(entry) and entry.state is :committed(_)
 }
@@ -88,6 +107,7 @@ pub fn Ledger.take_records(edit self, max_records: Size) -> List<List<u8>> {
   while records.size < max_records and @has_ready_record() {
     entry = @entries.pop_front() else panic("a record is ready")
     if take entry.state is :committed(record) { records.push(record) }
+    skip_padding(edit @entries)
   }
 
   records

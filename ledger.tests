@@ -54,3 +54,50 @@ test "a number can only be committed once, even after its space is reused" {
   _ = ledger.must_reserve(1)
   expect not ledger.commit_text(first, "c") and not ledger.has_ready_record()
 }
+
+test "space that's abandoned at the head is reused at once, under a new number" {
+  var ledger = Ledger.new(8)
+  _ = ledger.must_reserve(2)
+  abandoned = ledger.must_reserve(6)
+  expect ledger.abandon(abandoned.number)
+  next = ledger.must_reserve(6)
+  expect next.offset == abandoned.offset
+  expect not ledger.commit_text(abandoned, "stale!") and not ledger.abandon(abandoned.number)
+  expect ledger.commit_text(next, "fresh!")
+}
+
+test "space that's abandoned elsewhere is padding, which a read skips" {
+  var ledger = Ledger.new(8)
+  first = ledger.must_reserve(1)
+  middle = ledger.must_reserve(6)
+  expect ledger.commit_text(ledger.must_reserve(1), "z")
+  expect ledger.abandon(middle.number) and ledger.free_bytes() == 0
+  expect ledger.commit_text(first, "a")
+  expect ledger.take_texts() == ["a", "z"] and ledger.free_bytes() == 8
+}
+
+test "padding is reclaimed when the head comes back to it" {
+  var ledger = Ledger.new(8)
+  grants = [1, 3, 4].map(size => ledger.must_reserve(size))
+  expect ledger.abandon(grants[1].number) and ledger.abandon(grants[2].number)
+  expect ledger.free_bytes() == 7
+}
+
+test "a committed record can't be abandoned" {
+  var ledger = Ledger.new(8)
+  grant = ledger.must_reserve(1)
+  expect ledger.commit_text(grant, "a") and not ledger.abandon(grant.number)
+  expect ledger.take_texts() == ["a"]
+}
+
+test "reservations are found among numbers that have gaps" {
+  var ledger = Ledger.new(100), kept = List<Grant>()
+  for gap in [0, 3, 0, 0, 1, 7, 0, 2] {
+    kept.push(ledger.must_reserve(1))
+    for _ in 0..gap { expect ledger.abandon(ledger.must_reserve(1).number) }
+  }
+
+  for number in -1..30 {
+    expect ledger.find_open(number) == kept.find_where(grant => grant.number == number)
+  }
+}

@@ -42,6 +42,11 @@ internal fn Stripe.commit(edit self, _stripe: Int, ticket: Ticket, take record: 
   ring.commit(ticket.number, record)
 }
 
+internal fn Stripe.abandon(edit self, _stripe: Int, ticket: Ticket) {
+  edit ring = @rings.get(ticket.ring) else return
+  _ = ring.abandon(ticket.number)
+}
+
 internal fn Stripe.take_records(
   edit self,
   _stripe: Int,

@@ -7,7 +7,8 @@ pub type Ticket { ring: tasks.Notify, pub readonly number: Int }
 
 Ticket is Equal
 
-// Space in a ring that only its holder can write to.
+// Space in a ring that only its holder can write to. If it's dropped, or its task is stopped, it's
+// abandoned, so a writer that fails doesn't hold up the consumer.
 pub unique type Reservation {
   stripe: Int,
   pub readonly ticket: Ticket,
@@ -16,7 +17,7 @@ pub unique type Reservation {
   // How many bytes there are from there to the end of the ring.
   room_before_wrap: Size,
   record: List<u8> = [],
-}
+} cleanup Rings.abandon(stripe, ticket)
 
 fn Reservation.new(ring: Ring, grant: Grant) -> Reservation {
   Reservation {
@@ -45,4 +46,8 @@ pub fn Reservation.fill<R: Owned, E>(edit self, write: fn(edit [u8], edit [u8]) 
 // Hands the record to the consumer, who gets it after those that were reserved earlier.
 pub fn Reservation.commit(take self) fails Refusal uses Rings {
   if not Rings.commit(@stripe, @ticket, replace(edit @record, [])) { fail :expired }
+  @cancel_cleanup()
 }
+
+// Gives the space back. The consumer sees nothing of what was written.
+pub fn Reservation.abandon(take self) uses Rings { _ = take self }
