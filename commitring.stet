@@ -16,12 +16,14 @@ pub type Capacity = ledger.Capacity
 // Bounds how long one read keeps the writers from the lock.
 pub const default_batch_size = 1024
 
-pub type Refusal = too_large | expired
+pub type Refusal = too_large | full | not_at_head | expired
 
 Refusal is Shown {
   fn text(self) -> Text {
     match self {
       :too_large => "the record is larger than the whole ring"
+      :full => "the ring has no space to spare"
+      :not_at_head => "a later reservation is in the way"
       :expired => "the reservation has expired"
     }
   }

@@ -100,3 +100,35 @@ test "a writer that fails or panics abandons its reservation" {
   ring.reserve_text("next").commit()
   expect ring.read_texts() == ["next"]
 }
+
+test "a record is read at the size that it was trimmed or extended to" {
+  ring = Ring.new(12)
+  var reservation = ring.reserve_text("draft text")
+  reservation.trim_to(2)
+  reservation.extend_to(4)
+  reservation.bytes()[3] = '!'
+  reservation.commit()
+  ring.reserve_text("too long").commit_first(3)
+  ring.reserve_text("12345").commit()
+  expect ring.read_texts() == ["dr\0!", "too", "12345"]
+}
+
+test "an extension may wrap" {
+  ring = Ring.new(8)
+  first = ring.reserve_text("12345")
+  var second = ring.reserve_text("ab")
+  first.abandon()
+  second.extend_to(8)
+  expect second.slice_sizes() == (3, 5)
+}
+
+test "an extension that's refused says why, and changes nothing" {
+  ring = Ring.new(8)
+  var older = ring.reserve_text("old"), newer = ring.reserve_text("new")
+  expect older.extend_to(4) fails :not_at_head
+  expect newer.extend_to(6) fails :full
+  expect newer.extend_to(9) fails :too_large
+  older.commit()
+  newer.commit()
+  expect ring.read_texts() == ["old", "new"]
+}

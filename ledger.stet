@@ -71,11 +71,38 @@ fn Ledger.find_open(self, number: Number) -> Int? {
   if entry.number == number and entry.state is :open { low } else { none }
 }
 
-// Stores a reservation's record. Returns false if the reservation isn't open.
+// Shrinks a reservation to `size` bytes. Returns false if it isn't open.
+pub fn Ledger.trim(edit self, number: Number, size: Size) -> Bool {
+  index = @find_open(number) else return false
+  if size > @entries[index].size { panic("a trim doesn't grow a reservation") }
+  @entries[index].size = size
+  true
+}
+
+pub type Growth = grown | not_open | not_at_head | full
+
+// Grows a reservation to `size` bytes, into the free space at the head, or else into the padding
+// that its own trims left.
+pub fn Ledger.extend(edit self, number: Number, size: Size) -> Growth {
+  index = @find_open(number) else return :not_open
+  if size < @entries[index].size { panic("an extension doesn't shrink a reservation") }
+  extra = footprint(size) - footprint(@entries[index].size)
+  if index + 1 < @entries.size {
+    if extra > @entries[index + 1].start - @entries[index].end() { return :not_at_head }
+  } else if extra > @free_bytes() {
+    return :full
+  }
+
+  @entries[index].size = size
+  :grown
+}
+
+// Stores a reservation's record, and trims it to fit. Returns false if the reservation isn't open.
 pub fn Ledger.commit(edit self, number: Number, take record: List<u8>) -> Bool {
   index = @find_open(number) else return false
   edit entry = @entries[index]
-  if record.size != entry.size { panic("a record has the size of its reservation") }
+  if record.size > entry.size { panic("a record fits its reservation") }
+  entry.size = record.size
   entry.state = :committed(record)
   true
 }

@@ -101,3 +101,34 @@ test "reservations are found among numbers that have gaps" {
     expect ledger.find_open(number) == kept.find_where(grant => grant.number == number)
   }
 }
+
+test "a trim frees space at the head, and leaves padding elsewhere" {
+  var ledger = Ledger.new(10)
+  first = ledger.must_reserve(8)
+  expect ledger.trim(first.number, 5) and ledger.free_bytes() == 5
+  second = ledger.must_reserve(2)
+  expect second.offset == 5
+  expect ledger.trim(first.number, 1) and ledger.free_bytes() == 3
+  expect ledger.commit_text(first, "a")
+  expect ledger.take_texts() == ["a"] and ledger.free_bytes() == 8
+}
+
+test "the newest reservation can grow until the ring is full" {
+  var ledger = Ledger.new(10)
+  _ = ledger.must_reserve(3)
+  newest = ledger.must_reserve(0)
+  expect ledger.extend(newest.number, 8) == :full
+  expect ledger.extend(newest.number, 7) == :grown and ledger.free_bytes() == 0
+}
+
+test "an older reservation can only grow back into what it trimmed" {
+  var ledger = Ledger.new(10)
+  older = ledger.must_reserve(4)
+  newer = ledger.must_reserve(1)
+  expect ledger.trim(older.number, 1)
+  expect ledger.extend(older.number, 5) == :not_at_head
+  expect ledger.extend(older.number, 4) == :grown
+  expect ledger.abandon(newer.number)
+  expect ledger.extend(older.number, 10) == :grown
+  expect ledger.extend(newer.number, 1) == :not_open and not ledger.trim(newer.number, 0)
+}

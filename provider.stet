@@ -37,6 +37,21 @@ internal fn Stripe.reserve(edit self, _stripe: Int, key: tasks.Notify, size: Siz
   @ring(key).reserve(size)
 }
 
+internal fn Stripe.trim(edit self, _stripe: Int, ticket: Ticket, size: Size) -> Bool {
+  edit ring = @rings.get(ticket.ring) else return false
+  ring.trim(ticket.number, size)
+}
+
+internal fn Stripe.extend(edit self, _stripe: Int, ticket: Ticket, size: Size) fails Refusal {
+  edit ring = @rings.get(ticket.ring) else fail :expired
+  match ring.extend(ticket.number, size) {
+    :grown => {}
+    :not_open => fail :expired
+    :not_at_head => fail :not_at_head
+    :full => fail :full
+  }
+}
+
 internal fn Stripe.commit(edit self, _stripe: Int, ticket: Ticket, take record: List<u8>) -> Bool {
   edit ring = @rings.get(ticket.ring) else return false
   ring.commit(ticket.number, record)

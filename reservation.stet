@@ -14,9 +14,10 @@ pub unique type Reservation {
   pub readonly ticket: Ticket,
   // Where it starts, in bytes from the beginning of the ring.
   pub readonly offset: Size,
-  // How many bytes there are from there to the end of the ring.
-  room_before_wrap: Size,
+  ring_capacity: Capacity,
   record: List<u8> = [],
+  // The most bytes that the record has had since its memory was last fitted to it.
+  peak_size: Size = 0,
 } cleanup Rings.abandon(stripe, ticket)
 
 fn Reservation.new(ring: Ring, grant: Grant) -> Reservation {
@@ -24,11 +25,24 @@ fn Reservation.new(ring: Ring, grant: Grant) -> Reservation {
     stripe: ring.stripe,
     ticket: Ticket { ring: ring.key, number: grant.number },
     offset: grant.offset,
-    room_before_wrap: ring.capacity - grant.offset,
+    ring_capacity: ring.capacity,
   }
 }
 
-fn Reservation.allocate(edit self, size: Size) { @record = List.filled(size, 0) }
+fn Reservation.allocate(edit self, size: Size) {
+  @record = List.filled(size, 0)
+  @peak_size = size
+}
+
+// The ring stops counting bytes that are trimmed. If the record kept their memory, a ring of
+// trimmed records could take any multiple of its capacity.
+fn Reservation.truncate(edit self, size: Size) {
+  @record.truncate(size)
+  if size < @peak_size / 2 {
+    @record.shrink_to_fit()
+    @peak_size = size
+  }
+}
 
 pub fn Reservation.size(self) -> Size { @record.size }
 
@@ -39,14 +53,41 @@ pub fn Reservation.bytes(self) -> edit [u8] { @record[..] }
 // to its beginning, and is empty if nothing does.
 pub fn Reservation.fill<R: Owned, E>(edit self, write: fn(edit [u8], edit [u8]) -> R fails E) -> R
     fails E {
-  wrap = min(@record.size, @room_before_wrap)
+  wrap = min(@record.size, @ring_capacity - @offset)
   write(edit @record[..wrap], edit @record[wrap..])
+}
+
+// Keeps the first `size` bytes, and gives back the rest.
+pub fn Reservation.trim_to(edit self, size: Size) fails Refusal uses Rings {
+  require size <= @size()
+
+  if not Rings.trim(@stripe, @ticket, size) { fail :expired }
+  @truncate(size)
+}
+
+// Adds zeros until there are `size` bytes. That needs free space at the head, or padding from an
+// earlier trim. It never waits, and a refusal leaves the reservation as it was.
+pub fn Reservation.extend_to(edit self, size: Size) fails Refusal uses Rings {
+  require size >= @size()
+
+  if size > @ring_capacity { fail :too_large }
+  Rings.extend(@stripe, @ticket, size)
+  @record.grow_to(size, 0)
+  @peak_size = max(@peak_size, size)
 }
 
 // Hands the record to the consumer, who gets it after those that were reserved earlier.
 pub fn Reservation.commit(take self) fails Refusal uses Rings {
   if not Rings.commit(@stripe, @ticket, replace(edit @record, [])) { fail :expired }
   @cancel_cleanup()
+}
+
+// Does a `trim_to` and a `commit`, and takes the lock only once.
+pub fn Reservation.commit_first(take self, size: Size) fails Refusal uses Rings {
+  require size <= @size()
+
+  @truncate(size)
+  @commit()
 }
 
 // Gives the space back. The consumer sees nothing of what was written.
