@@ -16,7 +16,7 @@ pub type Capacity = ledger.Capacity
 // Bounds how long one read keeps the writers from the lock.
 pub const default_batch_size = 1024
 
-pub type Refusal = too_large | full | not_at_head | expired
+pub type Refusal = too_large | full | not_at_head | expired | timed_out | canceled
 
 Refusal is Shown {
   fn text(self) -> Text {
@@ -25,6 +25,8 @@ Refusal is Shown {
       :full => "the ring has no space to spare"
       :not_at_head => "a later reservation is in the way"
       :expired => "the reservation has expired"
+      :timed_out => "the ring had no space in time"
+      :canceled => "the task was canceled, or passed its deadline"
     }
   }
 }
@@ -41,14 +43,36 @@ pub fn Ring.new(capacity: Capacity) -> Ring uses Rings, tasks {
   ring
 }
 
-// Reserves `size` bytes, or returns none if they can't be had right now.
+// Reserves `size` bytes, or returns none if there's no room, or if anyone is waiting for some.
 pub fn Ring.try_reserve(self, size: Size) -> Reservation? fails Refusal uses Rings {
   if size > @capacity { fail :too_large }
   grant = try Rings.reserve(@stripe, @key, size)
+  var reservation = Reservation.new(self, grant.number)
+  reservation.begin(grant.offset, size)
+  reservation
+}
 
-  // This is built before its bytes are, so that it's abandoned if there's no memory for them.
-  var reservation = Reservation.new(self, grant)
-  reservation.allocate(size)
+// Reserves `size` bytes, and waits in line for them if it has to. Nobody who asks later gets space
+// first, however little they ask for.
+//
+// Careful: a task that waits here while it holds another reservation may be waiting for itself.
+pub fn Ring.reserve(self, size: Size, timeout: Duration = forever) -> Reservation fails Refusal
+    uses Rings, tasks {
+  if not tasks.may_wait() { fail :canceled }
+  @try_reserve(size) else @wait_in_line(size, timeout)
+}
+
+fn Ring.wait_in_line(self, size: Size, timeout: Duration) -> Reservation fails Refusal {
+  turn = tasks.Notify.new()
+  var reservation = Reservation.new(self, Rings.enqueue(@stripe, @key, size, turn))
+  var offset: Size? = none
+  _ = turn.wait_until(timeout, () => {
+    offset = Rings.granted_offset(@stripe, reservation.ticket)
+    offset is not none
+  })
+
+  granted = offset else fail if tasks.is_canceled() { :canceled } else { :timed_out }
+  reservation.begin(granted, size)
   reservation
 }
 

@@ -132,3 +132,88 @@ test "an extension that's refused says why, and changes nothing" {
   newer.commit()
   expect ring.read_texts() == ["old", "new"]
 }
+
+// Commits a record after a delay, and waits for room if it has to.
+fn Ring.send_after(self, delay: Duration, text: Str) {
+  _ = tasks.sleep(delay)
+  var reservation = @reserve(text.size)
+  reservation.bytes().copy_from(text)
+  reservation.commit()
+}
+
+test "a large request isn't overtaken by small ones that would fit" {
+  ring = Ring.new(8)
+  (texts, _, _) = tasks.all(
+    () => {
+      held = ring.reserve_text("held")
+      _ = tasks.sleep(3s)
+      expect ring.try_reserve(1) is none
+      held.commit()
+      ring.read_texts() + ring.read_after(1s) + ring.read_after(1s)
+    },
+    () => ring.send_after(1s, "largest!"),
+    () => ring.send_after(2s, "s"),
+  )
+
+  expect texts == ["held", "largest!", "s"]
+}
+
+fn Ring.read_after(self, delay: Duration) -> List<Text> {
+  _ = tasks.sleep(delay)
+  @read_texts()
+}
+
+type Release = trim | commit_first | abandon
+
+test "a writer that's waiting gets space as soon as it's given back" {
+  ring = Ring.new(8)
+  release = each(Release.all)
+  tasks.all(
+    () => {
+      var held = ring.must_reserve(8)
+      _ = tasks.sleep(2s)
+      match release {
+        :trim => {
+          held.trim_to(4)
+          _ = tasks.sleep(1m)
+        }
+        :commit_first => held.commit_first(4)
+        :abandon => held.abandon()
+      }
+    },
+    () => {
+      _ = tasks.sleep(1s)
+      start = Clock.monotonic()
+      expect ring.reserve(4, timeout: 30s).size() == 4
+      expect Clock.monotonic() - start < 2s
+    },
+  )
+}
+
+type GivingUp = timeout | deadline | stop
+
+test "a request that gives up leaves the line, and the next one goes ahead" {
+  ring = Ring.new(8)
+  ring.reserve_text("held").commit()
+  how = each(GivingUp.all)
+  sim.allow_panics(1)
+  tasks.all(
+    () => match how {
+      :timeout => expect ring.reserve(8, timeout: 2s) fails :timed_out
+      :deadline => expect tasks.limit_waits(2s, () => ring.reserve(8)) fails :canceled
+      :stop => tasks.isolated(() => {
+        _ = tasks.all(
+          () => { _ = ring.reserve(8) },
+          () => if tasks.sleep(2s) is :woke { panic("a bug beside the writer") },
+        )
+      }) catch tasks.StopReport(_) {}
+    },
+    () => ring.send_after(1s, "next"),
+  )
+
+  expect ring.read_texts() == ["held", "next"]
+}
+
+test "a request that could never fit doesn't wait" {
+  expect Ring.new(8).reserve(9) fails :too_large
+}

@@ -13,6 +13,9 @@ pub type State = open | committed(List<u8>) | abandoned
 
 pub data Entry { number: Number, start: Int, size: Size, state: State }
 
+// A request that's waiting for space.
+pub data Request { number: Number, size: Size }
+
 // What a writer is told about its reservation. The offset is from the beginning of the ring.
 pub data Grant { number: Number, offset: Size }
 
@@ -21,6 +24,7 @@ pub data Grant { number: Number, offset: Size }
 pub type Ledger {
   pub readonly capacity: Capacity,
   entries: Deque<Entry> = Deque(),
+  line: Deque<Request> = Deque(),
   next_number: Number = 0,
 }
 
@@ -42,14 +46,53 @@ fn Ledger.tail(self) -> Int {
 
 pub fn Ledger.free_bytes(self) -> Int { @capacity - (@head() - @tail()) }
 
-// Reserves space at the head, or returns none if there isn't enough.
+// Reserves space at the head. Returns none if there isn't enough, or if anyone is waiting.
 pub fn Ledger.reserve(edit self, size: Size) -> Grant? {
-  if footprint(size) > @free_bytes() { return none }
+  if not @line.is_empty() or footprint(size) > @free_bytes() { return none }
   number = @next_number
-  start = @head()
   @next_number += 1
-  @entries.push_back(Entry { number, start, size, state: :open })
-  Grant { number, offset: start % @capacity }
+  @place(Request { number, size })
+}
+
+fn Ledger.place(edit self, request: Request) -> Grant {
+  start = @head()
+  @entries.push_back(Entry { number: request.number, start, size: request.size, state: :open })
+  Grant { number: request.number, offset: start % @capacity }
+}
+
+// Puts a request at the back of the line, and returns the number that its reservation will have.
+pub fn Ledger.enqueue(edit self, size: Size) -> Number {
+  require size <= @capacity  // Or it would hold up the line forever.
+
+  number = @next_number
+  @next_number += 1
+  @line.push_back(Request { number, size })
+  number
+}
+
+// Reserves space for the request at the front of the line, if it fits, and returns its number.
+pub fn Ledger.grant_next(edit self) -> Number? {
+  request = try @line.first()
+  if footprint(request.size) > @free_bytes() { return none }
+  @line.pop_front()
+  @place(request).number
+}
+
+// Takes a request out of the line. Returns false if it isn't there.
+pub fn Ledger.withdraw(edit self, number: Number) -> Bool {
+  for index in 0..@line.size {
+    if @line[index].number == number {
+      @line.remove(index)
+      return true
+    }
+  }
+
+  false
+}
+
+// Returns the offset of a reservation that's still open.
+pub fn Ledger.offset_of(self, number: Number) -> Size? {
+  @entries[try @find_open(number)].start % @capacity
 }
 
 // Returns the index of a reservation that's still open.
@@ -82,14 +125,14 @@ pub fn Ledger.trim(edit self, number: Number, size: Size) -> Bool {
 pub type Growth = grown | not_open | not_at_head | full
 
 // Grows a reservation to `size` bytes, into the free space at the head, or else into the padding
-// that its own trims left.
+// that its own trims left. While anyone is waiting, the free space is theirs.
 pub fn Ledger.extend(edit self, number: Number, size: Size) -> Growth {
   index = @find_open(number) else return :not_open
   if size < @entries[index].size { panic("an extension doesn't shrink a reservation") }
   extra = footprint(size) - footprint(@entries[index].size)
   if index + 1 < @entries.size {
     if extra > @entries[index + 1].start - @entries[index].end() { return :not_at_head }
-  } else if extra > @free_bytes() {
+  } else if extra > @free_bytes() or (extra > 0 and not @line.is_empty()) {
     return :full
   }
 

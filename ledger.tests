@@ -132,3 +132,25 @@ test "an older reservation can only grow back into what it trimmed" {
   expect ledger.extend(older.number, 10) == :grown
   expect ledger.extend(newer.number, 1) == :not_open and not ledger.trim(newer.number, 0)
 }
+
+test "nothing takes free space ahead of a request that's waiting" {
+  var ledger = Ledger.new(10)
+  held = ledger.must_reserve(2)
+  large = ledger.enqueue(9)
+  small = ledger.enqueue(1)
+  expect ledger.grant_next() is none and ledger.reserve(1) is none
+  expect ledger.extend(held.number, 3) == :full
+
+  expect ledger.abandon(held.number)
+  expect ledger.grant_next() == large and ledger.grant_next() == small
+  expect ledger.offset_of(large) == 0 and ledger.offset_of(small) == 9
+}
+
+test "a request that's withdrawn lets the next one through" {
+  var ledger = Ledger.new(10)
+  _ = ledger.must_reserve(2)
+  large = ledger.enqueue(9)
+  small = ledger.enqueue(1)
+  expect ledger.withdraw(large) and not ledger.withdraw(large)
+  expect ledger.grant_next() == small and ledger.offset_of(large) is none
+}

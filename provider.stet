@@ -12,10 +12,22 @@ pub locked port Rings = Stripe
 // This is only public because the port's operations mention it.
 pub type Grant = ledger.Grant
 
-pub port type Stripe { rings: Map<tasks.Notify, Ledger> = Map(), rings_made: Int = 0 }
+pub port type Stripe { rings: Map<tasks.Notify, OpenRing> = Map(), rings_made: Int = 0 }
+
+// Each request in the ledger's line has a key in `sleepers`, so a grant wakes only its own writer.
+type OpenRing { ledger: Ledger, sleepers: Map<Int, tasks.Notify> = Map() }
 
 // Returns the provider for `Rings`. Provide it once, around the call that starts the threads.
 pub fn new_provider() -> List<Stripe> { List.filled_by(stripe_count, _ => Stripe {}) }
+
+// Follows every change that could free space. Granting here, and not when a writer wakes, lets the
+// whole line through at once.
+fn OpenRing.settle(edit self) {
+  while @ledger.grant_next() is some(number) {
+    turn = @sleepers.swap_remove(number) else panic("each waiting request has a sleeper")
+    turn.wake_all()
+  }
+}
 
 internal fn Stripe.next_stripe(edit self, _stripe: Int) -> Int {
   @rings_made += 1
@@ -23,28 +35,53 @@ internal fn Stripe.next_stripe(edit self, _stripe: Int) -> Int {
 }
 
 internal fn Stripe.open(edit self, _stripe: Int, key: tasks.Notify, capacity: Capacity) {
-  @rings[key] = Ledger.new(capacity)
+  @rings[key] = OpenRing { ledger: Ledger.new(capacity) }
 }
 
+// Nobody can be waiting, since they'd be borrowing the Ring.
 internal fn Stripe.close(edit self, _stripe: Int, key: tasks.Notify) { @rings.swap_remove(key) }
 
 // This is for a Ring's own calls. A reservation can outlive its ring, so its calls use `get`.
-fn Stripe.ring(self, key: tasks.Notify) -> edit Ledger {
+fn Stripe.ring(self, key: tasks.Notify) -> edit OpenRing {
   @rings.get(key) else panic("a Ring is only used under the provider that it was made under")
 }
 
 internal fn Stripe.reserve(edit self, _stripe: Int, key: tasks.Notify, size: Size) -> Grant? {
-  @ring(key).reserve(size)
+  @ring(key).ledger.reserve(size)
 }
 
-internal fn Stripe.trim(edit self, _stripe: Int, ticket: Ticket, size: Size) -> Bool {
-  edit ring = @rings.get(ticket.ring) else return false
-  ring.trim(ticket.number, size)
+// Returns the request's number, and wakes `turn` once it's granted.
+internal fn Stripe.enqueue(
+  edit self,
+  _stripe: Int,
+  key: tasks.Notify,
+  size: Size,
+  turn: tasks.Notify,
+) -> Int uses tasks {
+  edit ring = @ring(key)
+  number = ring.ledger.enqueue(size)
+  ring.sleepers[number] = turn
+  ring.settle()
+  number
+}
+
+// Returns the offset that a request was granted, or none if it's still waiting.
+internal fn Stripe.granted_offset(self, _stripe: Int, ticket: Ticket) -> Size? fails Refusal {
+  ring = @ring(ticket.ring)
+  if ring.sleepers.has(ticket.number) { return none }
+  ring.ledger.offset_of(ticket.number) else fail :expired
+}
+
+internal fn Stripe.trim(edit self, _stripe: Int, ticket: Ticket, size: Size) fails Refusal
+    uses tasks {
+  edit ring = @rings.get(ticket.ring) else fail :expired
+  if not ring.ledger.trim(ticket.number, size) { fail :expired }
+  ring.settle()
 }
 
 internal fn Stripe.extend(edit self, _stripe: Int, ticket: Ticket, size: Size) fails Refusal {
   edit ring = @rings.get(ticket.ring) else fail :expired
-  match ring.extend(ticket.number, size) {
+  match ring.ledger.extend(ticket.number, size) {
     :grown => {}
     :not_open => fail :expired
     :not_at_head => fail :not_at_head
@@ -52,14 +89,23 @@ internal fn Stripe.extend(edit self, _stripe: Int, ticket: Ticket, size: Size) f
   }
 }
 
-internal fn Stripe.commit(edit self, _stripe: Int, ticket: Ticket, take record: List<u8>) -> Bool {
-  edit ring = @rings.get(ticket.ring) else return false
-  ring.commit(ticket.number, record)
+internal fn Stripe.commit(edit self, _stripe: Int, ticket: Ticket, take record: List<u8>)
+    fails Refusal uses tasks {
+  edit ring = @rings.get(ticket.ring) else fail :expired
+  if not ring.ledger.commit(ticket.number, record) { fail :expired }
+  ring.settle()
 }
 
-internal fn Stripe.abandon(edit self, _stripe: Int, ticket: Ticket) {
+// Gives up a request, whether or not it has been granted. It's a cleanup, so it's safe to repeat.
+internal fn Stripe.abandon(edit self, _stripe: Int, ticket: Ticket) uses tasks {
   edit ring = @rings.get(ticket.ring) else return
-  _ = ring.abandon(ticket.number)
+  if ring.sleepers.swap_remove(ticket.number) is not none {
+    _ = ring.ledger.withdraw(ticket.number)
+  } else {
+    _ = ring.ledger.abandon(ticket.number)
+  }
+
+  ring.settle()
 }
 
 internal fn Stripe.take_records(
@@ -67,6 +113,9 @@ internal fn Stripe.take_records(
   _stripe: Int,
   key: tasks.Notify,
   max_records: Size,
-) -> List<List<u8>> {
-  @ring(key).take_records(max_records)
+) -> List<List<u8>> uses tasks {
+  edit ring = @ring(key)
+  records = ring.ledger.take_records(max_records)
+  ring.settle()
+  records
 }

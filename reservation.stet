@@ -13,23 +13,25 @@ pub unique type Reservation {
   stripe: Int,
   pub readonly ticket: Ticket,
   // Where it starts, in bytes from the beginning of the ring.
-  pub readonly offset: Size,
+  pub readonly offset: Size = 0,
   ring_capacity: Capacity,
   record: List<u8> = [],
   // The most bytes that the record has had since its memory was last fitted to it.
   peak_size: Size = 0,
 } cleanup Rings.abandon(stripe, ticket)
 
-fn Reservation.new(ring: Ring, grant: Grant) -> Reservation {
+// This is built as soon as a request has its number, before it has space or memory. So the request
+// is abandoned if its task gives up or is stopped while it gets them.
+fn Reservation.new(ring: Ring, number: Int) -> Reservation {
   Reservation {
     stripe: ring.stripe,
-    ticket: Ticket { ring: ring.key, number: grant.number },
-    offset: grant.offset,
+    ticket: Ticket { ring: ring.key, number },
     ring_capacity: ring.capacity,
   }
 }
 
-fn Reservation.allocate(edit self, size: Size) {
+fn Reservation.begin(edit self, offset: Size, size: Size) {
+  @offset = offset
   @record = List.filled(size, 0)
   @peak_size = size
 }
@@ -61,7 +63,7 @@ pub fn Reservation.fill<R: Owned, E>(edit self, write: fn(edit [u8], edit [u8]) 
 pub fn Reservation.trim_to(edit self, size: Size) fails Refusal uses Rings {
   require size <= @size()
 
-  if not Rings.trim(@stripe, @ticket, size) { fail :expired }
+  Rings.trim(@stripe, @ticket, size)
   @truncate(size)
 }
 
@@ -78,7 +80,7 @@ pub fn Reservation.extend_to(edit self, size: Size) fails Refusal uses Rings {
 
 // Hands the record to the consumer, who gets it after those that were reserved earlier.
 pub fn Reservation.commit(take self) fails Refusal uses Rings {
-  if not Rings.commit(@stripe, @ticket, replace(edit @record, [])) { fail :expired }
+  Rings.commit(@stripe, @ticket, replace(edit @record, []))
   @cancel_cleanup()
 }
 
