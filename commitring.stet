@@ -12,6 +12,7 @@ import ./ledger { Ledger }
 part provider, reservation
 
 pub type Capacity = ledger.Capacity
+pub type BatchSize = Size where it >= 1
 
 // Bounds how long one read keeps the writers from the lock.
 pub const default_batch_size = 1024
@@ -78,6 +79,24 @@ fn Ring.wait_in_line(self, size: Size, timeout: Duration) -> Reservation fails R
 
 // Removes and returns the committed records that come before the oldest open reservation, in the
 // order that they were reserved. Their space is free again at once.
-pub fn Ring.try_read(self, max_records: Size = default_batch_size) -> List<List<u8>> uses Rings {
-  Rings.take_records(@stripe, @key, max_records)
+pub fn Ring.try_read(self, max_records: BatchSize = default_batch_size) -> List<List<u8>>
+    uses Rings {
+  Rings.take_records(@stripe, @key, max_records, false)
+}
+
+// Like `try_read`, but waits for at least one record. Returns no records if the timeout passes.
+pub fn Ring.read(
+  self,
+  max_records: BatchSize = default_batch_size,
+  timeout: Duration = forever,
+) -> List<List<u8>> fails Refusal uses Rings, tasks {
+  if not tasks.may_wait() { fail :canceled }
+  var records = List<List<u8>>()
+  has_records = @key.wait_until(timeout, () => {
+    records = Rings.take_records(@stripe, @key, max_records, true)
+    not records.is_empty()
+  })
+
+  if not has_records and tasks.is_canceled() { fail :canceled }
+  records
 }

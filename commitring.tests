@@ -217,3 +217,29 @@ test "a request that gives up leaves the line, and the next one goes ahead" {
 test "a request that could never fit doesn't wait" {
   expect Ring.new(8).reserve(9) fails :too_large
 }
+
+test "a consumer that's waiting wakes when the oldest reservation is finished" {
+  ring = Ring.new(8)
+  should_commit = each(true, false)
+  tasks.all(
+    () => {
+      oldest = ring.reserve_text("a")
+      ring.reserve_text("b").commit()
+      _ = tasks.sleep(2s)
+      if should_commit { oldest.commit() } else { oldest.abandon() }
+    },
+    () => {
+      _ = tasks.sleep(1s)
+      expect ring.read().flatten().utf8_lossy() == if should_commit { "ab" } else { "b" }
+    },
+  )
+}
+
+test "a read that times out is empty, and one that's canceled fails and takes nothing" {
+  ring = Ring.new(8)
+  expect ring.read(timeout: 1s) == []
+  expect tasks.limit_waits(1s, () => ring.read()) fails :canceled
+  ring.reserve_text("kept").commit()
+  expect tasks.limit_waits(0s, () => ring.read()) fails :canceled
+  expect ring.read_texts() == ["kept"]
+}

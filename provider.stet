@@ -14,18 +14,28 @@ pub type Grant = ledger.Grant
 
 pub port type Stripe { rings: Map<tasks.Notify, OpenRing> = Map(), rings_made: Int = 0 }
 
-// Each request in the ledger's line has a key in `sleepers`, so a grant wakes only its own writer.
-type OpenRing { ledger: Ledger, sleepers: Map<Int, tasks.Notify> = Map() }
+type OpenRing {
+  ledger: Ledger,
+  // Each request in the ledger's line has a key here, so that a grant wakes only its own writer.
+  sleepers: Map<Int, tasks.Notify> = Map(),
+  // This is set while the consumer sleeps, so that a busy consumer costs the writers no wakes.
+  reader: tasks.Notify? = none,
+}
 
 // Returns the provider for `Rings`. Provide it once, around the call that starts the threads.
 pub fn new_provider() -> List<Stripe> { List.filled_by(stripe_count, _ => Stripe {}) }
 
-// Follows every change that could free space. Granting here, and not when a writer wakes, lets the
-// whole line through at once.
+// Follows every change that could free space or make a record ready. Granting here, and not when a
+// writer wakes, lets the whole line through at once.
 fn OpenRing.settle(edit self) {
   while @ledger.grant_next() is some(number) {
     turn = @sleepers.swap_remove(number) else panic("each waiting request has a sleeper")
     turn.wake_all()
+  }
+
+  if @reader is some(reader) and @ledger.has_ready_record() {
+    reader.wake_all()
+    @reader = none
   }
 }
 
@@ -108,14 +118,17 @@ internal fn Stripe.abandon(edit self, _stripe: Int, ticket: Ticket) uses tasks {
   ring.settle()
 }
 
+// If there are none and the caller will sleep, `key` is woken when the next one is ready.
 internal fn Stripe.take_records(
   edit self,
   _stripe: Int,
   key: tasks.Notify,
   max_records: Size,
+  will_sleep: Bool,
 ) -> List<List<u8>> uses tasks {
   edit ring = @ring(key)
   records = ring.ledger.take_records(max_records)
+  if records.is_empty() and will_sleep { ring.reader = key }
   ring.settle()
   records
 }
