@@ -9,7 +9,7 @@ pub module
 import tasks
 import ./ledger { Ledger }
 
-part provider, reservation
+part provider, report, reservation
 
 pub type Capacity = ledger.Capacity
 pub type BatchSize = Size where it >= 1
@@ -45,9 +45,11 @@ pub fn Ring.new(capacity: Capacity) -> Ring uses Rings, tasks {
 }
 
 // Reserves `size` bytes, or returns none if there's no room, or if anyone is waiting for some.
-pub fn Ring.try_reserve(self, size: Size) -> Reservation? fails Refusal uses Rings {
+// `owner` is any number that will tell you, in a report, whose reservation this is.
+pub fn Ring.try_reserve(self, size: Size, owner: Int = 0) -> Reservation? fails Refusal
+    uses Rings, Clock {
   if size > @capacity { fail :too_large }
-  grant = try Rings.reserve(@stripe, @key, size)
+  grant = try Rings.reserve(@stripe, @key, size, owner, Clock.monotonic())
   var reservation = Reservation.new(self, grant.number)
   reservation.begin(grant.offset, size)
   reservation
@@ -57,15 +59,15 @@ pub fn Ring.try_reserve(self, size: Size) -> Reservation? fails Refusal uses Rin
 // first, however little they ask for.
 //
 // Careful: a task that waits here while it holds another reservation may be waiting for itself.
-pub fn Ring.reserve(self, size: Size, timeout: Duration = forever) -> Reservation fails Refusal
-    uses Rings, tasks {
+pub fn Ring.reserve(self, size: Size, owner: Int = 0, timeout: Duration = forever) -> Reservation
+    fails Refusal uses Rings, tasks, Clock {
   if not tasks.may_wait() { fail :canceled }
-  @try_reserve(size) else @wait_in_line(size, timeout)
+  @try_reserve(size, owner) else @wait_in_line(size, owner, timeout)
 }
 
-fn Ring.wait_in_line(self, size: Size, timeout: Duration) -> Reservation fails Refusal {
+fn Ring.wait_in_line(self, size: Size, owner: Int, timeout: Duration) -> Reservation fails Refusal {
   turn = tasks.Notify.new()
-  var reservation = Reservation.new(self, Rings.enqueue(@stripe, @key, size, turn))
+  var reservation = Reservation.new(self, Rings.enqueue(@stripe, @key, size, owner, turn))
   var offset: Size? = none
   _ = turn.wait_until(timeout, () => {
     offset = Rings.granted_offset(@stripe, reservation.ticket)

@@ -243,3 +243,81 @@ test "a read that times out is empty, and one that's canceled fails and takes no
   expect tasks.limit_waits(0s, () => ring.read()) fails :canceled
   expect ring.read_texts() == ["kept"]
 }
+
+test "the report names the oldest open reservation, and what it holds up" {
+  sim.set_max_delay(0ms)
+  ring = Ring.new(16)
+  expect ring.blocker() is none
+  ring.reserve_text("ok").commit()
+  slow = ring.reserve(4, owner: 7)
+  _ = tasks.sleep(3s)
+  later = ring.reserve(5, owner: 8)
+  expect ring.blocker() is none  // The consumer has a record to get on with.
+  _ = ring.try_read()
+
+  (blocker, _) = tasks.all(
+    () => {
+      _ = tasks.sleep(1s)
+      ring.blocker()
+    },
+    () => expect ring.reserve(16, timeout: 2s) fails :timed_out,
+  )
+
+  report = try blocker
+  expect report.ticket == slow.ticket
+  expect "{report}"
+    == "reservation 1 of owner 7 has held 4 bytes for 4s, ahead of 5 bytes and 1 waiting writer"
+
+  slow.commit()
+  _ = ring.try_read()
+  expect ring.blocker()?.ticket == later.ticket
+}
+
+type Ending = commit | commit_first | abandon
+
+test "an expired ticket can't commit, or touch the record that took its space" {
+  ring = Ring.new(4)
+  var stalled = ring.reserve_text("late")
+  expect ring.expire((try ring.blocker()).ticket)
+  successor = ring.reserve_text("next")
+  stalled.bytes().fill('x')
+  expect stalled.trim_to(1) fails :expired
+  expect stalled.extend_to(4) fails :expired
+  match each(Ending.all) {
+    :commit => expect stalled.commit() fails :expired
+    :commit_first => expect stalled.commit_first(2) fails :expired
+    :abandon => stalled.abandon()
+  }
+
+  expect ring.read_texts() == []
+  successor.commit()
+  expect ring.read_texts() == ["next"]
+}
+
+test "a report that's out of date, or is from another ring, expires nothing" {
+  ring = Ring.new(4)
+  other = Ring.new(4)
+  first = ring.reserve_text("a")
+  report = try ring.blocker()
+  twin = other.reserve_text("b")
+  expect not other.expire(report.ticket)
+  twin.commit()
+  first.commit()
+  expect not ring.expire(report.ticket)
+  expect ring.read_texts() == ["a"] and other.read_texts() == ["b"]
+}
+
+test "a request that's expired before its writer wakes fails" {
+  ring = Ring.new(4)
+  ring.reserve_text("full").commit()
+  tasks.all(
+    () => expect ring.reserve(4, owner: 9) fails :expired,
+    () => {
+      _ = tasks.sleep(1m)
+      _ = ring.try_read()
+      report = ring.blocker() else panic("the read granted the request")
+      expect report.owner == 9 and report.age < 1s
+      expect ring.expire(report.ticket)
+    },
+  )
+}

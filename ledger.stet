@@ -11,10 +11,17 @@ pub type Number = Int
 
 pub type State = open | committed(List<u8>) | abandoned
 
-pub data Entry { number: Number, start: Int, size: Size, state: State }
+pub data Entry {
+  number: Number,
+  owner: Int,
+  granted_at: MonotonicTime,
+  start: Int,
+  size: Size,
+  state: State,
+}
 
 // A request that's waiting for space.
-pub data Request { number: Number, size: Size }
+pub data Request { number: Number, owner: Int, size: Size }
 
 // What a writer is told about its reservation. The offset is from the beginning of the ring.
 pub data Grant { number: Number, offset: Size }
@@ -46,36 +53,39 @@ fn Ledger.tail(self) -> Int {
 
 pub fn Ledger.free_bytes(self) -> Int { @capacity - (@head() - @tail()) }
 
+pub fn Ledger.line_size(self) -> Size { @line.size }
+
 // Reserves space at the head. Returns none if there isn't enough, or if anyone is waiting.
-pub fn Ledger.reserve(edit self, size: Size) -> Grant? {
+pub fn Ledger.reserve(edit self, size: Size, owner: Int, now: MonotonicTime) -> Grant? {
   if not @line.is_empty() or footprint(size) > @free_bytes() { return none }
   number = @next_number
   @next_number += 1
-  @place(Request { number, size })
+  @place(Request { number, owner, size }, now)
 }
 
-fn Ledger.place(edit self, request: Request) -> Grant {
+fn Ledger.place(edit self, request: Request, now: MonotonicTime) -> Grant {
+  Request { number, owner, size } = request
   start = @head()
-  @entries.push_back(Entry { number: request.number, start, size: request.size, state: :open })
-  Grant { number: request.number, offset: start % @capacity }
+  @entries.push_back(Entry { number, owner, granted_at: now, start, size, state: :open })
+  Grant { number, offset: start % @capacity }
 }
 
 // Puts a request at the back of the line, and returns the number that its reservation will have.
-pub fn Ledger.enqueue(edit self, size: Size) -> Number {
+pub fn Ledger.enqueue(edit self, size: Size, owner: Int) -> Number {
   require size <= @capacity  // Or it would hold up the line forever.
 
   number = @next_number
   @next_number += 1
-  @line.push_back(Request { number, size })
+  @line.push_back(Request { number, owner, size })
   number
 }
 
 // Reserves space for the request at the front of the line, if it fits, and returns its number.
-pub fn Ledger.grant_next(edit self) -> Number? {
+pub fn Ledger.grant_next(edit self, now: MonotonicTime) -> Number? {
   request = try @line.first()
   if footprint(request.size) > @free_bytes() { return none }
   @line.pop_front()
-  @place(request).number
+  @place(request, now).number
 }
 
 // Takes a request out of the line. Returns false if it isn't there.
@@ -182,3 +192,12 @@ pub fn Ledger.take_records(edit self, max_records: Size) -> List<List<u8>> {
 
   records
 }
+
+// Returns the open reservation at the tail, which has to be finished before anything can be read.
+pub fn Ledger.blocker(self) -> read Entry? {
+  entry = try @entries.first()
+  if entry.state is :open { entry } else { none }
+}
+
+// Counts the bytes from the end of an entry to the head, including padding.
+pub fn Ledger.bytes_after(self, entry: Entry) -> Int { @head() - entry.end() }

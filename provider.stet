@@ -28,7 +28,7 @@ pub fn new_provider() -> List<Stripe> { List.filled_by(stripe_count, _ => Stripe
 // Follows every change that could free space or make a record ready. Granting here, and not when a
 // writer wakes, lets the whole line through at once.
 fn OpenRing.settle(edit self) {
-  while @ledger.grant_next() is some(number) {
+  while @ledger.line_size() > 0 and @ledger.grant_next(Clock.monotonic()) is some(number) {
     turn = @sleepers.swap_remove(number) else panic("each waiting request has a sleeper")
     turn.wake_all()
   }
@@ -56,8 +56,16 @@ fn Stripe.ring(self, key: tasks.Notify) -> edit OpenRing {
   @rings.get(key) else panic("a Ring is only used under the provider that it was made under")
 }
 
-internal fn Stripe.reserve(edit self, _stripe: Int, key: tasks.Notify, size: Size) -> Grant? {
-  @ring(key).ledger.reserve(size)
+// The caller reads the clock, to keep that out of the lock.
+internal fn Stripe.reserve(
+  edit self,
+  _stripe: Int,
+  key: tasks.Notify,
+  size: Size,
+  owner: Int,
+  now: MonotonicTime,
+) -> Grant? {
+  @ring(key).ledger.reserve(size, owner, now)
 }
 
 // Returns the request's number, and wakes `turn` once it's granted.
@@ -66,10 +74,11 @@ internal fn Stripe.enqueue(
   _stripe: Int,
   key: tasks.Notify,
   size: Size,
+  owner: Int,
   turn: tasks.Notify,
-) -> Int uses tasks {
+) -> Int uses tasks, Clock {
   edit ring = @ring(key)
-  number = ring.ledger.enqueue(size)
+  number = ring.ledger.enqueue(size, owner)
   ring.sleepers[number] = turn
   ring.settle()
   number
@@ -83,7 +92,7 @@ internal fn Stripe.granted_offset(self, _stripe: Int, ticket: Ticket) -> Size? f
 }
 
 internal fn Stripe.trim(edit self, _stripe: Int, ticket: Ticket, size: Size) fails Refusal
-    uses tasks {
+    uses tasks, Clock {
   edit ring = @rings.get(ticket.ring) else fail :expired
   if not ring.ledger.trim(ticket.number, size) { fail :expired }
   ring.settle()
@@ -100,14 +109,14 @@ internal fn Stripe.extend(edit self, _stripe: Int, ticket: Ticket, size: Size) f
 }
 
 internal fn Stripe.commit(edit self, _stripe: Int, ticket: Ticket, take record: List<u8>)
-    fails Refusal uses tasks {
+    fails Refusal uses tasks, Clock {
   edit ring = @rings.get(ticket.ring) else fail :expired
   if not ring.ledger.commit(ticket.number, record) { fail :expired }
   ring.settle()
 }
 
 // Gives up a request, whether or not it has been granted. It's a cleanup, so it's safe to repeat.
-internal fn Stripe.abandon(edit self, _stripe: Int, ticket: Ticket) uses tasks {
+internal fn Stripe.abandon(edit self, _stripe: Int, ticket: Ticket) uses tasks, Clock {
   edit ring = @rings.get(ticket.ring) else return
   if ring.sleepers.swap_remove(ticket.number) is not none {
     _ = ring.ledger.withdraw(ticket.number)
@@ -125,10 +134,30 @@ internal fn Stripe.take_records(
   key: tasks.Notify,
   max_records: Size,
   will_sleep: Bool,
-) -> List<List<u8>> uses tasks {
+) -> List<List<u8>> uses tasks, Clock {
   edit ring = @ring(key)
   records = ring.ledger.take_records(max_records)
   if records.is_empty() and will_sleep { ring.reader = key }
   ring.settle()
   records
+}
+
+internal fn Stripe.blocker(self, _stripe: Int, key: tasks.Notify) -> Blocker? uses Clock {
+  books = @ring(key).ledger
+  entry = try books.blocker()
+  Blocker {
+    ticket: Ticket { ring: key, number: entry.number },
+    owner: entry.owner,
+    size: entry.size,
+    age: Clock.monotonic() - entry.granted_at,
+    bytes_behind: books.bytes_after(entry),
+    writers_waiting: books.line_size(),
+  }
+}
+
+internal fn Stripe.expire(edit self, _stripe: Int, ticket: Ticket) -> Bool uses Clock, tasks {
+  edit ring = @ring(ticket.ring)
+  was_open = ring.ledger.abandon(ticket.number)
+  ring.settle()
+  was_open
 }
