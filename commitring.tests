@@ -1,5 +1,7 @@
+import random
 import sim
 import tasks
+import ./model { Model }
 
 with Rings = new_provider()
 
@@ -320,4 +322,128 @@ test "a request that's expired before its writer wakes fails" {
       expect ring.expire(report.ticket)
     },
   )
+}
+
+// A Pick counts back from the newest request, whatever has become of that one.
+type Pick = Int where 0 <= it < 6
+type Amount = Size where it <= 12
+
+type Step =
+  | try_reserve(Amount)
+  | enqueue(Amount)
+  | trim(Pick, Amount)
+  | extend(Pick, Amount)
+  | commit(Pick, Amount)
+  | abandon(Pick)
+  | expire(Pick)
+  | read(Amount)
+
+fn Ring.ticket(self, number: Int) -> Ticket { Ticket { ring: @key, number } }
+
+// Takes a step in both rings. It calls the port itself, so that it can reuse tickets that a
+// Reservation would have used up, and join the line without a task to wait there.
+fn Ring.step_beside(self, edit model: Model, step: Step) {
+  match step {
+    :try_reserve(size) => {
+      grant = Rings.reserve(@stripe, @key, size, 0, Clock.monotonic())
+      expect grant?.number == model.try_reserve(size)
+      if grant is some(given) { expect given.offset == model.offset(given.number) }
+    }
+    :enqueue(size) => if size <= @capacity {
+      expect Rings.enqueue(@stripe, @key, size, 0, tasks.Notify.new()) == model.enqueue(size)
+    }
+    :read(amount) => expect @try_read(amount + 1) == model.read(amount + 1)
+    :trim(pick, _) | :extend(pick, _) | :commit(pick, _) | :abandon(pick) | :expire(pick) => if pick
+        < model.requests.size {
+      @step_with_ticket(edit model, step, model.requests.size - 1 - pick)
+    }
+  }
+}
+
+fn Ring.step_with_ticket(self, edit model: Model, step: Step, number: Int) {
+  ticket = @ticket(number)
+  size = model.requests[number].size
+  match step {
+    :trim(_, amount) => {
+      kept = max(size - amount, 0)
+      expected = if model.trim(number, kept) { "done" } else { "expired" }
+      expect outcome(() => Rings.trim(@stripe, ticket, kept)) == expected
+    }
+    :extend(_, amount) => {
+      growth = model.extend(number, size + amount)
+      expected = if growth is :grown { "done" } else { growth.name }
+      expect outcome(() => Rings.extend(@stripe, ticket, size + amount)) == expected
+    }
+    :commit(_, amount) => {
+      record = List.filled_by(max(size - amount, 0), index => u8.wrap(number * 16 + index))
+      expected = if model.commit(number, record) { "done" } else { "expired" }
+      expect outcome(() => Rings.commit(@stripe, ticket, record)) == expected
+    }
+    :abandon(_) => {
+      Rings.abandon(@stripe, ticket)
+      model.abandon(number)
+    }
+    :expire(_) => {
+      expect @expire(ticket) == model.is_open(number)
+      if model.is_open(number) { model.abandon(number) }
+    }
+    :try_reserve(_) | :enqueue(_) | :read(_) => panic("this step has no ticket")
+  }
+}
+
+fn outcome(call: fn() fails Refusal) -> Text {
+  call() catch refusal { return refusal.name }
+  "done"
+}
+
+fn Ring.expect_state_of(self, model: Model) {
+  for number, request in model.requests {
+    match request.stage {
+      :waiting => expect Rings.granted_offset(@stripe, @ticket(number)) is none
+      :open => expect Rings.granted_offset(@stripe, @ticket(number)) == model.offset(number)
+      :committed(_) | :gone => expect Rings.granted_offset(@stripe, @ticket(number)) fails :expired
+    }
+  }
+
+  expect @blocker()?.ticket.number == model.blocker()
+  if @blocker() is some(report) {
+    number = report.ticket.number
+    expect report.size == model.requests[number].size
+    expect report.bytes_behind == model.tape.size - model.bytes_held(number)
+    expect report.writers_waiting == model.writers_waiting()
+  }
+}
+
+fn expect_agreement(capacity: Capacity, steps: [Step]) {
+  ring = Ring.new(capacity)
+  var model = Model { capacity }
+  for step in steps {
+    ring.step_beside(edit model, step)
+    ring.expect_state_of(model)
+  }
+}
+
+test "a ring agrees with the model" (extra_capacity: Amount, steps: List<Step>) {
+  expect_agreement(1 + extra_capacity, steps)
+}
+
+// Generated lists are short, and seldom get a ring to wrap while it has padding and a line.
+test "a ring agrees with the model through a long, busy run" (seed: u64) {
+  var rng = random.new(seed)
+  steps = List.filled_by(150, _ => {
+    pick = rng.below(6)
+    amount = rng.below(4)
+    match rng.below(12) {
+      0 | 1 | 2 => Step.try_reserve(amount + rng.below(3))
+      3 => :enqueue(3 * amount)
+      4 => :trim(pick, amount)
+      5 => :extend(pick, amount)
+      6 | 7 | 8 => :commit(pick, amount / 2)
+      9 => :abandon(pick)
+      10 => :expire(pick)
+      else => :read(amount)
+    }
+  })
+
+  expect_agreement(23, steps)
 }

@@ -135,17 +135,24 @@ pub fn Ledger.trim(edit self, number: Number, size: Size) -> Bool {
 pub type Growth = grown | not_open | not_at_head | full
 
 // Grows a reservation to `size` bytes, into the free space at the head, or else into the padding
-// that its own trims left. While anyone is waiting, the free space is theirs.
+// that follows it. While anyone is waiting, the free space is theirs.
 pub fn Ledger.extend(edit self, number: Number, size: Size) -> Growth {
   index = @find_open(number) else return :not_open
   if size < @entries[index].size { panic("an extension doesn't shrink a reservation") }
-  extra = footprint(size) - footprint(@entries[index].size)
-  if index + 1 < @entries.size {
-    if extra > @entries[index + 1].start - @entries[index].end() { return :not_at_head }
-  } else if extra > @free_bytes() or (extra > 0 and not @line.is_empty()) {
-    return :full
+  end = @entries[index].start + footprint(size)
+  next = index + 1
+  if next == @entries.size {
+    extra = end - @head()
+    if extra > @free_bytes() or (extra > 0 and not @line.is_empty()) { return :full }
   }
 
+  var covered = next
+  while covered < @entries.size and @entries[covered].start < end {
+    if @entries[covered].state is not :abandoned { return :not_at_head }
+    covered += 1
+  }
+
+  for _ in next..covered { @entries.remove(next) }
   @entries[index].size = size
   :grown
 }

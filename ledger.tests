@@ -124,7 +124,7 @@ test "the newest reservation can grow until the ring is full" {
   expect ledger.extend(newest.number, 7) == :grown and ledger.free_bytes() == 0
 }
 
-test "an older reservation can only grow back into what it trimmed" {
+test "an older reservation can grow back into what it trimmed" {
   var ledger = Ledger.new(10)
   older = ledger.must_reserve(4)
   newer = ledger.must_reserve(1)
@@ -156,4 +156,14 @@ test "a request that's withdrawn lets the next one through" {
   small = ledger.enqueue(1, anyone)
   expect ledger.withdraw(large) and not ledger.withdraw(large)
   expect ledger.grant_next(now) == small and ledger.offset_of(large) is none
+}
+
+test "an older reservation can grow over its abandoned neighbors" {
+  var ledger = Ledger.new(10)
+  grants = [1, 2, 2, 1].map(size => ledger.must_reserve(size))
+  expect ledger.abandon(grants[1].number) and ledger.abandon(grants[2].number)
+  expect ledger.extend(grants[0].number, 6) == :not_at_head
+  expect ledger.extend(grants[0].number, 4) == :grown
+  expect ledger.commit_text(grants[0], "wide") and ledger.commit_text(grants[3], "z")
+  expect ledger.take_texts() == ["wide", "z"]
 }

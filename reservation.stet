@@ -67,8 +67,8 @@ pub fn Reservation.trim_to(edit self, size: Size) fails Refusal uses Rings {
   @truncate(size)
 }
 
-// Adds zeros until there are `size` bytes. That needs free space at the head, or padding from an
-// earlier trim. It never waits, and a refusal leaves the reservation as it was.
+// Adds zeros until there are `size` bytes. That needs free space at the head, or padding just after
+// the reservation. It never waits, and a refusal leaves the reservation as it was.
 pub fn Reservation.extend_to(edit self, size: Size) fails Refusal uses Rings {
   require size >= @size()
 
