@@ -124,10 +124,17 @@ fn Ledger.find_open(self, number: Number) -> Int? {
   if entry.number == number and entry.state is :open { low } else { none }
 }
 
+// Whether a reservation has at least `size` bytes. This is true of one that isn't open.
+fn Ledger.holds_at_least(self, number: Number, size: Size) -> Bool {
+  index = @find_open(number) else return true
+  size <= @entries[index].size
+}
+
 // Shrinks a reservation to `size` bytes. Returns false if it isn't open.
 pub fn Ledger.trim(edit self, number: Number, size: Size) -> Bool {
+  require @holds_at_least(number, size)
+
   index = @find_open(number) else return false
-  if size > @entries[index].size { panic("a trim doesn't grow a reservation") }
   @entries[index].size = size
   true
 }
@@ -159,9 +166,10 @@ pub fn Ledger.extend(edit self, number: Number, size: Size) -> Growth {
 
 // Stores a reservation's record, and trims it to fit. Returns false if the reservation isn't open.
 pub fn Ledger.commit(edit self, number: Number, take record: List<u8>) -> Bool {
+  require @holds_at_least(number, record.size)
+
   index = @find_open(number) else return false
   edit entry = @entries[index]
-  if record.size > entry.size { panic("a record fits its reservation") }
   entry.size = record.size
   entry.state = :committed(record)
   true

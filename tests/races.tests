@@ -1,0 +1,107 @@
+// These use the package as a program would, on several cores, in many different orders.
+
+import commitring { Refusal, Reservation, Ring, Rings }
+import cores
+import tasks
+
+with Rings = commitring.new_provider()
+
+type Plan = commit | trim | extend | abandon
+type Plans = List<Plan> where it.size <= 4
+
+// A record that a writer was told had been committed.
+data Sent { number: Int, record: List<u8> }
+
+// What one core saw.
+data Outcome { sent: List<Sent> = [], received: List<List<u8>> = [], expired: List<Int> = [] }
+
+fn write(ring: Ring, size: Size, plan: Plan) -> Sent? fails Refusal {
+  var reservation = ring.reserve(size)
+  match plan {
+    :commit => {}
+    :trim => reservation.trim_to(1)
+    :extend => reservation.extend_to(size + 1) catch :full | :not_at_head {}
+    :abandon => return none
+  }
+
+  number = reservation.ticket.number
+  reservation.bytes().fill(u8(number))
+  sent = Sent { number, record: List.filled(reservation.size(), u8(number)) }
+  reservation.commit()
+  sent
+}
+
+fn run_writer(ring: Ring, size: Size, plans: [Plan]) -> Outcome {
+  Outcome { sent: plans.filter_map(plan => write(ring, size, plan) catch :expired { none }) }
+}
+
+// Time only passes once every task is waiting, so a read times out when the writers have finished.
+fn run_consumer(ring: Ring) -> Outcome {
+  var received = List<List<u8>>()
+  loop {
+    batch = ring.read(max_records: 2, timeout: 1h)
+    if batch.is_empty() { return Outcome { received } }
+    received.append(batch)
+  }
+}
+
+fn run_watchdog(ring: Ring, rounds: Size) -> Outcome {
+  var expired = List<Int>()
+  for _ in 0..rounds {
+    if ring.blocker() is some(report) and ring.expire(report.ticket) {
+      expired.push(report.ticket.number)
+    }
+  }
+
+  Outcome { expired }
+}
+
+fn race(small: Plans, medium: Plans, large: Plans, watchdog_rounds: Size) {
+  ring = Ring.new(8)
+  start = Clock.monotonic()
+  outcomes = simulate(only: [], () => cores.map([0, 1, 2, 3, 4], role => match role {
+    0 => run_writer(ring, 2, small)
+    1 => run_writer(ring, 3, medium)
+    2 => run_writer(ring, 7, large)
+    3 => run_watchdog(ring, watchdog_rounds)
+    else => run_consumer(ring)
+  }))
+
+  sent = outcomes.flat_map(outcome => outcome.sent).sorted_by(one => one.number)
+  expired = outcomes[3].expired
+  expect outcomes[4].received == sent.map(one => one.record)
+  expect not sent.any(one => expired.has(one.number))
+
+  // Only an expiry loses a record, and all of the space comes back.
+  planned = (small + medium + large).count(plan => plan is not :abandon)
+  expect planned - expired.size <= sent.size <= planned
+  expect ring.try_reserve(8) is not none
+
+  // A lost wake would have left the consumer asleep until an extra timeout.
+  expect Clock.monotonic() - start < 90m
+}
+
+test "what's read is what was committed, in the order of the reservations" {
+  race([:commit, :extend, :abandon], [:trim, :abandon, :commit], [:commit, :trim, :extend], 0)
+}
+
+test "a commit that races an expiry is either read or refused" {
+  race([:commit, :extend], [:trim, :commit], [:commit, :abandon], 8)
+}
+
+test "any writers agree with the consumer" (small: Plans, medium: Plans, large: Plans, rounds: u8) {
+  race(small, medium, large, rounds % 8)
+}
+
+test "a writer that gives up just as it's granted space leaves none of it taken" {
+  ring = Ring.new(4)
+  simulate(only: [], () => {
+    _ = cores.map([0, 1, 2], role => {
+      reservation = ring.reserve(3, timeout: 1s) catch :timed_out { return }
+      if role != 0 { _ = tasks.sleep(1s) }
+      reservation.abandon()
+    })
+  })
+
+  expect ring.blocker() is none and ring.try_reserve(4) is not none
+}
