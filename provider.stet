@@ -94,6 +94,8 @@ internal fn Stripe.granted_offset(self, _stripe: Int, ticket: Ticket) -> Size? f
 internal fn Stripe.trim(edit self, _stripe: Int, ticket: Ticket, size: Size) fails Refusal
     uses tasks, Clock {
   edit ring = @rings.get(ticket.ring) else fail :expired
+
+  // allow(slow-guard): the loop is a binary search, which the usual lookup skips.
   if not ring.ledger.trim(ticket.number, size) { fail :expired }
   ring.settle()
 }
@@ -111,6 +113,8 @@ internal fn Stripe.extend(edit self, _stripe: Int, ticket: Ticket, size: Size) f
 internal fn Stripe.commit(edit self, _stripe: Int, ticket: Ticket, take record: List<u8>)
     fails Refusal uses tasks, Clock {
   edit ring = @rings.get(ticket.ring) else fail :expired
+
+  // allow(slow-guard): the loop is a binary search, which the usual lookup skips.
   if not ring.ledger.commit(ticket.number, record) { fail :expired }
   ring.settle()
 }
