@@ -46,22 +46,21 @@ pub fn Ring.new(capacity: Capacity) -> Ring uses Rings, tasks {
 
 // Reserves `size` bytes, or returns none if there's no room, or if anyone is waiting for some.
 // `owner` is any number that will tell you, in a report, whose reservation this is.
-pub fn Ring.try_reserve(self, size: Size, owner: Int = 0) -> Reservation? fails Refusal
-    uses Rings, Clock {
+pub fn Ring.try_reserve(self, size: Size, owner: Int = 0) -> Reservation? fails Refusal uses Rings {
   if size > @capacity { fail :too_large }
-  grant = try Rings.reserve(@stripe, @key, size, owner, Clock.monotonic())
+  grant = try Rings.reserve(@stripe, @key, size, owner)
   var reservation = Reservation.new(self, grant.number)
   reservation.begin(grant.offset, size)
   reservation
 }
 
 // Reserves `size` bytes, and waits in line for them if it has to. Nobody who asks later gets space
-// first, however little they ask for.
+// first, however little they ask for. It only notices a cancel, or lets the other tasks of its core
+// run, when it has to wait.
 //
 // Careful: a task that waits here while it holds another reservation may be waiting for itself.
 pub fn Ring.reserve(self, size: Size, owner: Int = 0, timeout: Duration = forever) -> Reservation
-    fails Refusal uses Rings, tasks, Clock {
-  if not tasks.may_wait() { fail :canceled }
+    fails Refusal uses Rings, tasks {
   @try_reserve(size, owner) else @wait_in_line(size, owner, timeout)
 }
 

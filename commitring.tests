@@ -252,10 +252,11 @@ test "the report names the oldest open reservation, and what it holds up" {
   expect ring.blocker() is none
   ring.reserve_text("ok").commit()
   slow = ring.reserve(4, owner: 7)
-  _ = tasks.sleep(3s)
   later = ring.reserve(5, owner: 8)
   expect ring.blocker() is none  // The consumer has a record to get on with.
   _ = ring.try_read()
+  expect ring.blocker()?.stuck_for == 0s
+  _ = tasks.sleep(3s)
 
   (blocker, _) = tasks.all(
     () => {
@@ -268,11 +269,11 @@ test "the report names the oldest open reservation, and what it holds up" {
   report = try blocker
   expect report.ticket == slow.ticket
   expect "{report}"
-    == "reservation 1 of owner 7 has held 4 bytes for 4s, ahead of 5 bytes and 1 waiting writer"
+    == "reservation 1 of owner 7 has held 4 bytes for at least 4s, ahead of 5 bytes and 1 waiting writer"
 
   slow.commit()
   _ = ring.try_read()
-  expect ring.blocker()?.ticket == later.ticket
+  expect ring.blocker()?.ticket == later.ticket and ring.blocker()?.stuck_for == 0s
 }
 
 type Ending = commit | commit_first | abandon
@@ -318,7 +319,7 @@ test "a request that's expired before its writer wakes fails" {
       _ = tasks.sleep(1m)
       _ = ring.try_read()
       report = ring.blocker() else panic("the read granted the request")
-      expect report.owner == 9 and report.age < 1s
+      expect report.owner == 9 and report.stuck_for == 0s
       expect ring.expire(report.ticket)
     },
   )
@@ -345,7 +346,7 @@ fn Ring.ticket(self, number: Int) -> Ticket { Ticket { ring: @key, number } }
 fn Ring.step_beside(self, edit model: Model, step: Step) {
   match step {
     :try_reserve(size) => {
-      grant = Rings.reserve(@stripe, @key, size, 0, Clock.monotonic())
+      grant = Rings.reserve(@stripe, @key, size, 0)
       expect grant?.number == model.try_reserve(size)
       if grant is some(given) { expect given.offset == model.offset(given.number) }
     }

@@ -11,14 +11,7 @@ pub type Number = Int
 
 pub type State = open | committed(List<u8>) | abandoned
 
-pub data Entry {
-  number: Number,
-  owner: Int,
-  granted_at: MonotonicTime,
-  start: Int,
-  size: Size,
-  state: State,
-}
+pub data Entry { number: Number, owner: Int, start: Int, size: Size, state: State }
 
 // A request that's waiting for space.
 pub data Request { number: Number, owner: Int, size: Size }
@@ -56,17 +49,17 @@ pub fn Ledger.free_bytes(self) -> Int { @capacity - (@head() - @tail()) }
 pub fn Ledger.line_size(self) -> Size { @line.size }
 
 // Reserves space at the head. Returns none if there isn't enough, or if anyone is waiting.
-pub fn Ledger.reserve(edit self, size: Size, owner: Int, now: MonotonicTime) -> Grant? {
+pub fn Ledger.reserve(edit self, size: Size, owner: Int) -> Grant? {
   if not @line.is_empty() or footprint(size) > @free_bytes() { return none }
   number = @next_number
   @next_number += 1
-  @place(Request { number, owner, size }, now)
+  @place(Request { number, owner, size })
 }
 
-fn Ledger.place(edit self, request: Request, now: MonotonicTime) -> Grant {
+fn Ledger.place(edit self, request: Request) -> Grant {
   Request { number, owner, size } = request
   start = @head()
-  @entries.push_back(Entry { number, owner, granted_at: now, start, size, state: :open })
+  @entries.push_back(Entry { number, owner, start, size, state: :open })
   Grant { number, offset: start % @capacity }
 }
 
@@ -81,11 +74,11 @@ pub fn Ledger.enqueue(edit self, size: Size, owner: Int) -> Number {
 }
 
 // Reserves space for the request at the front of the line, if it fits, and returns its number.
-pub fn Ledger.grant_next(edit self, now: MonotonicTime) -> Number? {
+pub fn Ledger.grant_next(edit self) -> Number? {
   request = try @line.first()
   if footprint(request.size) > @free_bytes() { return none }
   @line.pop_front()
-  @place(request, now).number
+  @place(request).number
 }
 
 // Takes a request out of the line. Returns false if it isn't there.

@@ -1,8 +1,7 @@
 const anyone = 0
-const now = MonotonicTime.distant_past()
 
 fn Ledger.must_reserve(edit self, size: Size) -> Grant {
-  @reserve(size, anyone, now) else panic("the test leaves room for this")
+  @reserve(size, anyone) else panic("the test leaves room for this")
 }
 
 fn Ledger.commit_text(edit self, grant: Grant, text: Str) -> Bool {
@@ -27,7 +26,7 @@ test "records are read in the order of their reservations, and once" {
 test "a batch stops at its limit, and frees only its own space" {
   var ledger = Ledger.new(4)
   for text in ["a", "b", "c", "d"] { expect ledger.commit_text(ledger.must_reserve(1), text) }
-  expect ledger.reserve(1, anyone, now) is none
+  expect ledger.reserve(1, anyone) is none
   expect ledger.take_texts(max_records: 3) == ["a", "b", "c"]
   expect ledger.free_bytes() == 3
 }
@@ -37,7 +36,7 @@ test "a reservation may wrap around the end of the ring" {
   expect ledger.commit_text(ledger.must_reserve(6), "abcdef")
   expect ledger.must_reserve(2).offset == 6
   expect ledger.take_texts() == ["abcdef"]
-  expect ledger.reserve(9, anyone, now) is none
+  expect ledger.reserve(9, anyone) is none
   expect ledger.must_reserve(5).offset == 8
   expect ledger.must_reserve(3).offset == 3
 }
@@ -45,7 +44,7 @@ test "a reservation may wrap around the end of the ring" {
 test "an empty record is read, and takes a byte until then" {
   var ledger = Ledger.new(1)
   expect ledger.commit_text(ledger.must_reserve(0), "")
-  expect ledger.reserve(0, anyone, now) is none
+  expect ledger.reserve(0, anyone) is none
   expect ledger.take_texts() == [""]
 }
 
@@ -141,11 +140,11 @@ test "nothing takes free space ahead of a request that's waiting" {
   held = ledger.must_reserve(2)
   large = ledger.enqueue(9, anyone)
   small = ledger.enqueue(1, anyone)
-  expect ledger.grant_next(now) is none and ledger.reserve(1, anyone, now) is none
+  expect ledger.grant_next() is none and ledger.reserve(1, anyone) is none
   expect ledger.extend(held.number, 3) == :full
 
   expect ledger.abandon(held.number)
-  expect ledger.grant_next(now) == large and ledger.grant_next(now) == small
+  expect ledger.grant_next() == large and ledger.grant_next() == small
   expect ledger.offset_of(large) == 0 and ledger.offset_of(small) == 9
 }
 
@@ -155,7 +154,7 @@ test "a request that's withdrawn lets the next one through" {
   large = ledger.enqueue(9, anyone)
   small = ledger.enqueue(1, anyone)
   expect ledger.withdraw(large) and not ledger.withdraw(large)
-  expect ledger.grant_next(now) == small and ledger.offset_of(large) is none
+  expect ledger.grant_next() == small and ledger.offset_of(large) is none
 }
 
 test "an older reservation can grow over its abandoned neighbors" {

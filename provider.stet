@@ -20,7 +20,12 @@ type OpenRing {
   sleepers: Map<Int, tasks.Notify> = Map(),
   // This is set while the consumer sleeps, so that a busy consumer costs the writers no wakes.
   reader: tasks.Notify? = none,
+  // The reservation that the last report named. Its time is taken here, and not when it's reserved,
+  // because reading the clock for each reservation costs about a quarter of the throughput.
+  suspect: Suspect? = none,
 }
+
+data Suspect { number: Int, first_reported: MonotonicTime }
 
 // Returns the provider for `Rings`. Provide it once, around the call that starts the threads.
 pub fn new_provider() -> List<Stripe> { List.filled_by(stripe_count, _ => Stripe {}) }
@@ -28,7 +33,7 @@ pub fn new_provider() -> List<Stripe> { List.filled_by(stripe_count, _ => Stripe
 // Follows every change that could free space or make a record ready. Granting here, and not when a
 // writer wakes, lets the whole line through at once.
 fn OpenRing.settle(edit self) {
-  while @ledger.line_size() > 0 and @ledger.grant_next(Clock.monotonic()) is some(number) {
+  while @ledger.grant_next() is some(number) {
     turn = @sleepers.swap_remove(number) else panic("each waiting request has a sleeper")
     turn.wake_all()
   }
@@ -56,16 +61,14 @@ fn Stripe.ring(self, key: tasks.Notify) -> edit OpenRing {
   @rings.get(key) else panic("a Ring is only used under the provider that it was made under")
 }
 
-// The caller reads the clock, to keep that out of the lock.
 internal fn Stripe.reserve(
   edit self,
   _stripe: Int,
   key: tasks.Notify,
   size: Size,
   owner: Int,
-  now: MonotonicTime,
 ) -> Grant? {
-  @ring(key).ledger.reserve(size, owner, now)
+  @ring(key).ledger.reserve(size, owner)
 }
 
 // Returns the request's number, and wakes `turn` once it's granted.
@@ -76,7 +79,7 @@ internal fn Stripe.enqueue(
   size: Size,
   owner: Int,
   turn: tasks.Notify,
-) -> Int uses tasks, Clock {
+) -> Int uses tasks {
   edit ring = @ring(key)
   number = ring.ledger.enqueue(size, owner)
   ring.sleepers[number] = turn
@@ -92,7 +95,7 @@ internal fn Stripe.granted_offset(self, _stripe: Int, ticket: Ticket) -> Size? f
 }
 
 internal fn Stripe.trim(edit self, _stripe: Int, ticket: Ticket, size: Size) fails Refusal
-    uses tasks, Clock {
+    uses tasks {
   edit ring = @rings.get(ticket.ring) else fail :expired
 
   // allow(slow-guard): the loop is a binary search, which the usual lookup skips.
@@ -111,7 +114,7 @@ internal fn Stripe.extend(edit self, _stripe: Int, ticket: Ticket, size: Size) f
 }
 
 internal fn Stripe.commit(edit self, _stripe: Int, ticket: Ticket, take record: List<u8>)
-    fails Refusal uses tasks, Clock {
+    fails Refusal uses tasks {
   edit ring = @rings.get(ticket.ring) else fail :expired
 
   // allow(slow-guard): the loop is a binary search, which the usual lookup skips.
@@ -120,7 +123,7 @@ internal fn Stripe.commit(edit self, _stripe: Int, ticket: Ticket, take record: 
 }
 
 // Gives up a request, whether or not it has been granted. It's a cleanup, so it's safe to repeat.
-internal fn Stripe.abandon(edit self, _stripe: Int, ticket: Ticket) uses tasks, Clock {
+internal fn Stripe.abandon(edit self, _stripe: Int, ticket: Ticket) uses tasks {
   edit ring = @rings.get(ticket.ring) else return
   if ring.sleepers.swap_remove(ticket.number) is not none {
     _ = ring.ledger.withdraw(ticket.number)
@@ -138,7 +141,7 @@ internal fn Stripe.take_records(
   key: tasks.Notify,
   max_records: Size,
   will_sleep: Bool,
-) -> List<List<u8>> uses tasks, Clock {
+) -> List<List<u8>> uses tasks {
   edit ring = @ring(key)
   records = ring.ledger.take_records(max_records)
   if records.is_empty() and will_sleep { ring.reader = key }
@@ -146,20 +149,27 @@ internal fn Stripe.take_records(
   records
 }
 
-internal fn Stripe.blocker(self, _stripe: Int, key: tasks.Notify) -> Blocker? uses Clock {
-  books = @ring(key).ledger
-  entry = try books.blocker()
+internal fn Stripe.blocker(edit self, _stripe: Int, key: tasks.Notify) -> Blocker? uses Clock {
+  edit ring = @ring(key)
+  entry = try ring.ledger.blocker()
+  now = Clock.monotonic()
+  first_reported = match ring.suspect {
+    some(suspect) if suspect.number == entry.number => suspect.first_reported
+    else => now
+  }
+
+  ring.suspect = Suspect { number: entry.number, first_reported }
   Blocker {
     ticket: Ticket { ring: key, number: entry.number },
     owner: entry.owner,
     size: entry.size,
-    age: Clock.monotonic() - entry.granted_at,
-    bytes_behind: books.bytes_after(entry),
-    writers_waiting: books.line_size(),
+    stuck_for: now - first_reported,
+    bytes_behind: ring.ledger.bytes_after(entry),
+    writers_waiting: ring.ledger.line_size(),
   }
 }
 
-internal fn Stripe.expire(edit self, _stripe: Int, ticket: Ticket) -> Bool uses Clock, tasks {
+internal fn Stripe.expire(edit self, _stripe: Int, ticket: Ticket) -> Bool uses tasks {
   edit ring = @ring(ticket.ring)
   was_open = ring.ledger.abandon(ticket.number)
   ring.settle()

@@ -7,8 +7,8 @@ pub data Blocker {
   ticket: Ticket,
   owner: Int,
   size: Size,
-  // The time since it was granted, which leaves out any wait in line.
-  age: Duration,
+  // The time since a report first named it, so it has been open for at least this long.
+  stuck_for: Duration,
   // The space that later reservations, records and padding take.
   bytes_behind: Size,
   writers_waiting: Size,
@@ -20,12 +20,12 @@ Blocker is Shown {
     behind = @bytes_behind.with_noun("byte", "bytes")
     writers = @writers_waiting.with_noun("waiting writer", "waiting writers")
     culprit = "reservation {@ticket.number} of owner {@owner}"
-    "{culprit} has held {held} for {@age}, ahead of {behind} and {writers}"
+    "{culprit} has held {held} for at least {@stuck_for}, ahead of {behind} and {writers}"
   }
 }
 
 // Returns the reservation that the consumer is waiting for. Returns none if the ring is empty, or
-// if there's a record to read. In a busy ring there's often one, so go by its age.
+// if there's a record to read. In a busy ring there's often one, so go by `stuck_for`.
 pub fn Ring.blocker(self) -> Blocker? uses Rings { Rings.blocker(@stripe, @key) }
 
 // Abandons a reservation on its writer's behalf. The writer can still edit its own bytes, but
