@@ -1,8 +1,7 @@
 // The ring's bookkeeping, as a plain value that knows nothing of threads or clocks.
 //
-// A *position* counts bytes along an endless tape, and the ring is the part of it that starts at
-// the
-// *tail* and has the ring's capacity. Records are read at the tail, and reserved at the *head*.
+// A *position* counts bytes along an endless tape. The ring is the part of that tape that starts at
+// the *tail* and has the ring's capacity. Records are read at the tail, and reserved at the *head*.
 
 pub type Capacity = Size where it >= 1
 
@@ -19,13 +18,48 @@ pub data Request { number: Number, owner: Int, size: Size }
 // What a writer is told about its reservation. The offset is from the beginning of the ring.
 pub data Grant { number: Number, offset: Size }
 
-// Padding is an abandoned entry, or a gap between two entries. The first and last entries are never
-// abandoned ones, so the ring has no padding at its tail or its head.
+// Padding is an abandoned entry, or a gap between two entries.
 pub type Ledger {
   pub readonly capacity: Capacity,
   entries: Deque<Entry> = Deque(),
   line: Deque<Request> = Deque(),
   next_number: Number = 0,
+}
+  claim is_laid_out(@entries.items(), @capacity)
+  claim has_no_padding_at_ends(@entries.items())
+  // Nobody has been overtaken: whoever has space asked before all who are still waiting.
+  claim is_in_order(@entries.items(), @line.items(), @next_number)
+  // While anyone is waiting, only a grant to the front of the line takes free space.
+  claim every pub method except [grant_next] {
+    if old @line.size > 0 { @free_bytes() >= (old self).free_bytes() }
+  }
+
+// The entries follow one another without overlapping, within one lap of the ring.
+spec fn is_laid_out(entries: [Entry], capacity: Int) -> Bool {
+  every j in 0..entries.size {
+    0 <= entries[j].start
+      and entries[j].start + max(entries[j].size, 1) <= entries[0].start + capacity
+      and every i in 0..j {
+        entries[i].start + max(entries[i].size, 1) <= entries[j].start
+      }
+  }
+}
+
+spec fn has_no_padding_at_ends(entries: [Entry]) -> Bool {
+  entries.size == 0
+    or (entries[0].state is not :abandoned and entries[entries.size - 1].state is not :abandoned)
+}
+
+// Numbers rise through the entries and then through the line, and stay below the next one.
+spec fn is_in_order(entries: [Entry], line: [Request], next_number: Int) -> Bool {
+  (every j in 0..entries.size {
+    entries[j].number < next_number and every i in 0..j { entries[i].number < entries[j].number }
+  })
+    and every j in 0..line.size {
+      line[j].number < next_number
+        and (every i in 0..j { line[i].number < line[j].number })
+        and every i in 0..entries.size { entries[i].number < line[j].number }
+    }
 }
 
 pub fn Ledger.new(capacity: Capacity) -> Ledger { Ledger { capacity } }
@@ -44,28 +78,51 @@ fn Ledger.tail(self) -> Int {
   if @entries.first() is some(entry) { entry.start } else { 0 }
 }
 
-pub fn Ledger.free_bytes(self) -> Int { @capacity - (@head() - @tail()) }
+pub fn Ledger.free_bytes(self) -> Int {
+  claim 0 <= result <= @capacity
+  claim (result == @capacity) == (@entries.size == 0)
+
+  @capacity - (@head() - @tail())
+}
 
 pub fn Ledger.line_size(self) -> Size { @line.size }
 
 // Reserves space at the head. Returns none if there isn't enough, or if anyone is waiting.
 pub fn Ledger.reserve(edit self, size: Size, owner: Int) -> Grant? {
+  claim (result is not none) == (old @line.size == 0 and max(size, 1) <= (old self).free_bytes())
+  claim match result {
+    some(grant) => grant.number == old @next_number
+      and grant.offset == (old self).head() % @capacity
+      and @has_placed(old self, grant.number, owner, size)
+    none => identical(self, old self)
+  }
+
   if not @line.is_empty() or footprint(size) > @free_bytes() { return none }
   number = @next_number
-  @next_number += 1
-  @place(Request { number, owner, size })
-}
-
-fn Ledger.place(edit self, request: Request) -> Grant {
-  Request { number, owner, size } = request
   start = @head()
+  @next_number += 1
   @entries.push_back(Entry { number, owner, start, size, state: :open })
   Grant { number, offset: start % @capacity }
+}
+
+// The entries are as they were before, with a new open one at the head.
+spec fn Ledger.has_placed(self, before: Ledger, number: Int, owner: Int, size: Int) -> Bool {
+  count = before.entries.size
+  @entries.size == count + 1 and @entries.items()[..count] == before.entries.items() and {
+    entry = @entries.items()[count]
+    entry.number == number
+      and entry.owner == owner
+      and entry.size == size
+      and entry.start == before.head()
+      and entry.state is :open
+  }
 }
 
 // Puts a request at the back of the line, and returns the number that its reservation will have.
 pub fn Ledger.enqueue(edit self, size: Size, owner: Int) -> Number {
   require size <= @capacity  // Or it would hold up the line forever.
+  claim result == old @next_number
+  claim @line.items() == old @line.items() + [Request { number: result, owner, size }]
 
   number = @next_number
   @next_number += 1
@@ -75,10 +132,21 @@ pub fn Ledger.enqueue(edit self, size: Size, owner: Int) -> Number {
 
 // Reserves space for the request at the front of the line, if it fits, and returns its number.
 pub fn Ledger.grant_next(edit self) -> Number? {
-  request = try @line.first()
-  if footprint(request.size) > @free_bytes() { return none }
+  spec line = old @line.items()
+  claim (result is not none) == (line.size > 0 and max(line[0].size, 1) <= (old self).free_bytes())
+  claim match result {
+    some(number) => number == line[0].number
+      and @line.items() == line[1..]
+      and @has_placed(old self, number, line[0].owner, line[0].size)
+    none => identical(self, old self)
+  }
+
+  Request { number, owner, size } = try @line.first()
+  if footprint(size) > @free_bytes() { return none }
+  start = @head()
   @line.pop_front()
-  @place(request).number
+  @entries.push_back(Entry { number, owner, start, size, state: :open })
+  number
 }
 
 // Takes a request out of the line. Returns false if it isn't there.
@@ -93,6 +161,10 @@ pub fn Ledger.withdraw(edit self, number: Number) -> Bool {
   false
 }
 
+spec fn Ledger.is_open(self, number: Int) -> Bool {
+  any entry in @entries.items() { entry.number == number and entry.state is :open }
+}
+
 // Returns the offset of a reservation that's still open.
 pub fn Ledger.offset_of(self, number: Number) -> Size? {
   @entries[try @find_open(number)].start % @capacity
@@ -100,21 +172,48 @@ pub fn Ledger.offset_of(self, number: Number) -> Size? {
 
 // Returns the index of a reservation that's still open.
 fn Ledger.find_open(self, number: Number) -> Int? {
+  claim match result {
+    some(index) => 0 <= index < @entries.size
+      and @entries[index].number == number
+      and @entries[index].state is :open
+    none => not @is_open(number)
+  }
+
   var low = 0, high = @entries.size
   if @entries.last() is some(last) {
     // Numbers rise by at least one for each entry, and usually by exactly one. So this is the
     // earliest that it can be, and usually where it is.
     low = max(high - 1 - max(last.number - number, 0), 0)
+    if low > 0 {
+      proof numbers_rise(@entries.items(), low - 1, high - 1)
+    }
+
     if @entries[low].number == number { high = low }
   }
 
   while low < high {
+    invariant 0 <= low <= high <= @entries.size
+    invariant every i in 0..low { @entries.items()[i].number < number }
+    invariant every i in high..@entries.size { @entries.items()[i].number >= number }
+
     middle = low + (high - low) / 2
     if @entries[middle].number < number { low = middle + 1 } else { high = middle }
   }
 
   entry = try @entries.get(low)
   if entry.number == number and entry.state is :open { low } else { none }
+}
+
+proof fn numbers_rise(entries: [Entry], first: Int, last: Int) {
+  require 0 <= first <= last < entries.size
+  require every j in 0..entries.size {
+    every i in 0..j { entries[i].number < entries[j].number }
+  }
+
+  claim entries[last].number - entries[first].number >= last - first
+  decreases last - first
+
+  if first < last { numbers_rise(entries, first, last - 1) }
 }
 
 // Whether a reservation has at least `size` bytes. This is true of one that isn't open.
@@ -152,9 +251,20 @@ pub fn Ledger.extend(edit self, number: Number, size: Size) -> Growth {
     covered += 1
   }
 
-  for _ in next..covered { @entries.remove(next) }
+  remove_range(edit @entries, next, covered)
   @entries[index].size = size
   :grown
+}
+
+fn remove_range(edit entries: Deque<Entry>, from: Int, to: Int) {
+  require 0 <= from <= to <= entries.size
+  claim entries.items() == (old entries.items())[..from] + (old entries.items())[to..]
+
+  for done in from..to {
+    invariant entries.items() == (old entries.items())[..from] + (old entries.items())[done..]
+
+    entries.remove(from)
+  }
 }
 
 // Stores a reservation's record, and trims it to fit. Returns false if the reservation isn't open.
@@ -178,11 +288,32 @@ pub fn Ledger.abandon(edit self, number: Number) -> Bool {
 }
 
 fn reclaim_padding(edit entries: Deque<Entry>) {
-  while entries.last() is some(entry) and entry.state is :abandoned { entries.pop_back() }
+  spec before = old entries.items()
+  claim entries.size <= before.size and entries.items() == before[..entries.size]
+  claim every i in entries.size..before.size { before[i].state is :abandoned }
+  claim entries.size == 0 or before[entries.size - 1].state is not :abandoned
+
+  while entries.last() is some(entry) and entry.state is :abandoned {
+    invariant entries.size <= before.size and entries.items() == before[..entries.size]
+    invariant every i in entries.size..before.size { before[i].state is :abandoned }
+
+    entries.pop_back()
+  }
 }
 
 fn skip_padding(edit entries: Deque<Entry>) {
-  while entries.first() is some(entry) and entry.state is :abandoned { entries.pop_front() }
+  spec before = old entries.items()
+  claim entries.size <= before.size and entries.items() == before[before.size - entries.size..]
+  claim every i in 0..before.size - entries.size { before[i].state is :abandoned }
+  claim entries.size == 0 or entries.items()[0].state is not :abandoned
+
+  while entries.first() is some(entry) and entry.state is :abandoned {
+    invariant entries.size <= before.size
+      and entries.items() == before[before.size - entries.size..]
+    invariant every i in 0..before.size - entries.size { before[i].state is :abandoned }
+
+    entries.pop_front()
+  }
 }
 
 pub fn Ledger.has_ready_record(self) -> Bool {
@@ -209,3 +340,14 @@ pub fn Ledger.blocker(self) -> read Entry? {
 
 // Counts the bytes from the end of an entry to the head, including padding.
 pub fn Ledger.bytes_after(self, entry: Entry) -> Int { @head() - entry.end() }
+
+// No byte of the ring belongs to two reservations, even where they wrap.
+pub proof fn bytes_are_not_shared(ledger: Ledger, earlier: Int, later: Int, i: Int, j: Int) {
+  spec entries = ledger.entries.items()
+
+  require 0 <= earlier < later < ledger.entries.size
+  require 0 <= i < ledger.entries.items()[earlier].size, 0 <= j < ledger.entries.items()[later].size
+
+  claim (entries[earlier].start + i) % ledger.capacity
+    != (entries[later].start + j) % ledger.capacity
+}
