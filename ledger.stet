@@ -3,6 +3,8 @@
 // A *position* counts bytes along an endless tape. The ring is the part of that tape that starts at
 // the *tail* and has the ring's capacity. Records are read at the tail, and reserved at the *head*.
 
+part proofs/ledger
+
 pub type Capacity = Size where it >= 1
 
 // Requests are numbered in the order that they're made, and no number is used twice.
@@ -33,6 +35,20 @@ pub type Ledger {
   claim every pub method except [grant_next] {
     if old @line.size > 0 { @free_bytes() >= (old self).free_bytes() }
   }
+  // A number that has been committed or given up is never good again.
+  claim every pub method {
+    @next_number >= old @next_number and every number: Int {
+      if number < old @next_number and not (old self).is_live(number) { not @is_live(number) }
+    }
+  }
+  // Only a commit adds a record, and only a read removes one.
+  claim every pub method except [commit, take_records] {
+    records_in(@entries.items()) == records_in(old @entries.items())
+  }
+
+spec fn records_in(entries: [Entry]) -> [List<u8>] {
+  entries.filter_map(entry => if entry.state is :committed(record) { record } else { none })
+}
 
 // The entries follow one another without overlapping, within one lap of the ring.
 spec fn is_laid_out(entries: [Entry], capacity: Int) -> Bool {
@@ -165,6 +181,10 @@ spec fn Ledger.is_open(self, number: Int) -> Bool {
   any entry in @entries.items() { entry.number == number and entry.state is :open }
 }
 
+spec fn Ledger.is_live(self, number: Int) -> Bool {
+  @is_open(number) or any request in @line.items() { request.number == number }
+}
+
 // Returns the offset of a reservation that's still open.
 pub fn Ledger.offset_of(self, number: Number) -> Size? {
   @entries[try @find_open(number)].start % @capacity
@@ -204,18 +224,6 @@ fn Ledger.find_open(self, number: Number) -> Int? {
   if entry.number == number and entry.state is :open { low } else { none }
 }
 
-proof fn numbers_rise(entries: [Entry], first: Int, last: Int) {
-  require 0 <= first <= last < entries.size
-  require every j in 0..entries.size {
-    every i in 0..j { entries[i].number < entries[j].number }
-  }
-
-  claim entries[last].number - entries[first].number >= last - first
-  decreases last - first
-
-  if first < last { numbers_rise(entries, first, last - 1) }
-}
-
 // Whether a reservation has at least `size` bytes. This is true of one that isn't open.
 fn Ledger.holds_at_least(self, number: Number, size: Size) -> Bool {
   index = @find_open(number) else return true
@@ -247,19 +255,26 @@ pub fn Ledger.extend(edit self, number: Number, size: Size) -> Growth {
 
   var covered = next
   while covered < @entries.size and @entries[covered].start < end {
+    invariant every i in next..covered { @entries.items()[i].state is :abandoned }
+
     if @entries[covered].state is not :abandoned { return :not_at_head }
     covered += 1
   }
 
-  remove_range(edit @entries, next, covered)
+  remove_abandoned(edit @entries, next, covered)
+  spec cleared = @entries.items()
   @entries[index].size = size
+  proof change_keeps_records(cleared, index, @entries.items()[index])
   :grown
 }
 
-fn remove_range(edit entries: Deque<Entry>, from: Int, to: Int) {
+fn remove_abandoned(edit entries: Deque<Entry>, from: Int, to: Int) {
   require 0 <= from <= to <= entries.size
+  proved require every i in from..to { entries.items()[i].state is :abandoned }
+  claim records_in(entries.items()) == records_in(old entries.items())
   claim entries.items() == (old entries.items())[..from] + (old entries.items())[to..]
 
+  proof removal_keeps_records(entries.items(), from, to)
   for done in from..to {
     invariant entries.items() == (old entries.items())[..from] + (old entries.items())[done..]
 
@@ -270,6 +285,16 @@ fn remove_range(edit entries: Deque<Entry>, from: Int, to: Int) {
 // Stores a reservation's record, and trims it to fit. Returns false if the reservation isn't open.
 pub fn Ledger.commit(edit self, number: Number, take record: List<u8>) -> Bool {
   require @holds_at_least(number, record.size)
+  claim result == (old self).is_open(number) and not @is_open(number)
+  claim @entries.size == old @entries.size
+  claim every i, before in old @entries.items() {
+    entry = @entries.items()[i]
+    if result and before.number == number {
+      entry == Entry { ..before, size: old record.size, state: :committed(old record) }
+    } else {
+      entry == before
+    }
+  }
 
   index = @find_open(number) else return false
   edit entry = @entries[index]
@@ -280,8 +305,12 @@ pub fn Ledger.commit(edit self, number: Number, take record: List<u8>) -> Bool {
 
 // Gives up a reservation. Returns false if it isn't open.
 pub fn Ledger.abandon(edit self, number: Number) -> Bool {
+  claim result == (old self).is_open(number) and not @is_open(number)
+  claim if result { not @is_live(number) }
+
   index = @find_open(number) else return false
   @entries[index].state = :abandoned
+  proof change_keeps_records(old @entries.items(), index, @entries.items()[index])
   reclaim_padding(edit @entries)
   skip_padding(edit @entries)
   true
@@ -292,6 +321,7 @@ fn reclaim_padding(edit entries: Deque<Entry>) {
   claim entries.size <= before.size and entries.items() == before[..entries.size]
   claim every i in entries.size..before.size { before[i].state is :abandoned }
   claim entries.size == 0 or before[entries.size - 1].state is not :abandoned
+  claim records_in(entries.items()) == records_in(before)
 
   while entries.last() is some(entry) and entry.state is :abandoned {
     invariant entries.size <= before.size and entries.items() == before[..entries.size]
@@ -299,6 +329,8 @@ fn reclaim_padding(edit entries: Deque<Entry>) {
 
     entries.pop_back()
   }
+
+  proof removal_keeps_records(before, entries.size, before.size)
 }
 
 fn skip_padding(edit entries: Deque<Entry>) {
@@ -306,6 +338,7 @@ fn skip_padding(edit entries: Deque<Entry>) {
   claim entries.size <= before.size and entries.items() == before[before.size - entries.size..]
   claim every i in 0..before.size - entries.size { before[i].state is :abandoned }
   claim entries.size == 0 or entries.items()[0].state is not :abandoned
+  claim records_in(entries.items()) == records_in(before)
 
   while entries.first() is some(entry) and entry.state is :abandoned {
     invariant entries.size <= before.size
@@ -314,6 +347,8 @@ fn skip_padding(edit entries: Deque<Entry>) {
 
     entries.pop_front()
   }
+
+  proof removal_keeps_records(before, 0, before.size - entries.size)
 }
 
 pub fn Ledger.has_ready_record(self) -> Bool {
@@ -322,8 +357,19 @@ pub fn Ledger.has_ready_record(self) -> Bool {
 
 // Removes and returns the records at the tail, up to the first reservation that's still open.
 pub fn Ledger.take_records(edit self, max_records: Size) -> List<List<u8>> {
+  spec before = old @entries.items()
+  claim @entries.size <= before.size and @entries.items() == before[before.size - @entries.size..]
+  claim result == records_in(before[..before.size - @entries.size])
+  claim every i in 0..before.size - @entries.size { before[i].state is not :open }
+  claim result.size == max_records or (result.size < max_records and not @has_ready_record())
+
   var records = List<List<u8>>()
   while records.size < max_records and @has_ready_record() {
+    invariant @entries.size <= before.size and records.size <= max_records
+    invariant @entries.items() == before[before.size - @entries.size..]
+    invariant records == records_in(before[..before.size - @entries.size])
+    invariant every i in 0..before.size - @entries.size { before[i].state is not :open }
+
     entry = @entries.pop_front() else panic("a record is ready")
     if take entry.state is :committed(record) { records.push(record) }
     skip_padding(edit @entries)
@@ -334,6 +380,9 @@ pub fn Ledger.take_records(edit self, max_records: Size) -> List<List<u8>> {
 
 // Returns the open reservation at the tail, which has to be finished before anything can be read.
 pub fn Ledger.blocker(self) -> read Entry? {
+  claim (result is not none) == (@entries.size > 0 and not @has_ready_record())
+  claim if result is some(entry) { entry == @entries.items()[0] and entry.state is :open }
+
   entry = try @entries.first()
   if entry.state is :open { entry } else { none }
 }

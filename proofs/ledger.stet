@@ -1,0 +1,30 @@
+// Lemmas for the claims in ledger.stet.
+
+part of ledger
+
+proof fn numbers_rise(entries: [Entry], first: Int, last: Int) {
+  require 0 <= first <= last < entries.size
+  require every j in 0..entries.size {
+    every i in 0..j { entries[i].number < entries[j].number }
+  }
+
+  claim entries[last].number - entries[first].number >= last - first
+  decreases last - first
+
+  if first < last { numbers_rise(entries, first, last - 1) }
+}
+
+proof fn removal_keeps_records(entries: [Entry], from: Int, to: Int) {
+  require 0 <= from <= to <= entries.size
+  require every i in from..to { entries[i].state is not :committed(_) }
+  claim records_in(entries[..from] + entries[to..]) == records_in(entries)
+
+  prove records_in(entries[from..to]).size == 0
+  prove entries == entries[..from] + entries[from..to] + entries[to..]
+}
+
+proof fn change_keeps_records(entries: [Entry], index: Int, changed: Entry) {
+  require 0 <= index < entries.size
+  require entries[index].state is not :committed(_), changed.state is not :committed(_)
+  claim records_in(entries.with_item_at(index, changed)) == records_in(entries)
+}
