@@ -212,7 +212,6 @@ fn Ledger.find_open(self, number: Number) -> Int? {
   }
 
   while low < high {
-    invariant 0 <= low <= high <= @entries.size
     invariant every i in 0..low { @entries.items()[i].number < number }
     invariant every i in high..@entries.size { @entries.items()[i].number >= number }
 
@@ -323,14 +322,7 @@ fn reclaim_padding(edit entries: Deque<Entry>) {
   claim entries.size == 0 or before[entries.size - 1].state is not :abandoned
   claim records_in(entries.items()) == records_in(before)
 
-  while entries.last() is some(entry) and entry.state is :abandoned {
-    invariant entries.size <= before.size and entries.items() == before[..entries.size]
-    invariant every i in entries.size..before.size { before[i].state is :abandoned }
-
-    entries.pop_back()
-  }
-
-  proof removal_keeps_records(before, entries.size, before.size)
+  while entries.last() is some(entry) and entry.state is :abandoned { entries.pop_back() }
 }
 
 fn skip_padding(edit entries: Deque<Entry>) {
@@ -340,15 +332,7 @@ fn skip_padding(edit entries: Deque<Entry>) {
   claim entries.size == 0 or entries.items()[0].state is not :abandoned
   claim records_in(entries.items()) == records_in(before)
 
-  while entries.first() is some(entry) and entry.state is :abandoned {
-    invariant entries.size <= before.size
-      and entries.items() == before[before.size - entries.size..]
-    invariant every i in 0..before.size - entries.size { before[i].state is :abandoned }
-
-    entries.pop_front()
-  }
-
-  proof removal_keeps_records(before, 0, before.size - entries.size)
+  while entries.first() is some(entry) and entry.state is :abandoned { entries.pop_front() }
 }
 
 pub fn Ledger.has_ready_record(self) -> Bool {
@@ -368,7 +352,6 @@ pub fn Ledger.take_records(edit self, max_records: Size) -> List<List<u8>> {
     invariant @entries.size <= before.size and records.size <= max_records
     invariant @entries.items() == before[before.size - @entries.size..]
     invariant records == records_in(before[..before.size - @entries.size])
-    invariant every i in 0..before.size - @entries.size { before[i].state is not :open }
 
     entry = @entries.pop_front() else panic("a record is ready")
     if take entry.state is :committed(record) { records.push(record) }

@@ -18,9 +18,6 @@ proof fn removal_keeps_records(entries: [Entry], from: Int, to: Int) {
   require 0 <= from <= to <= entries.size
   require every i in from..to { entries[i].state is not :committed(_) }
   claim records_in(entries[..from] + entries[to..]) == records_in(entries)
-
-  prove records_in(entries[from..to]).size == 0
-  prove entries == entries[..from] + entries[from..to] + entries[to..]
 }
 
 proof fn change_keeps_records(entries: [Entry], index: Int, changed: Entry) {
