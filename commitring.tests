@@ -73,8 +73,10 @@ test "rings that share a lock keep their records apart" {
 
 test "a reservation expires with its ring" {
   ring = Ring.new(4)
-  reservation = ring.reserve_text("late")
+  var reservation = ring.reserve_text("late")
   _ = take ring
+  expect reservation.trim_to(1) fails :expired
+  expect reservation.extend_to(4) fails :expired
   expect reservation.commit() fails :expired
 }
 
