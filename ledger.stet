@@ -35,6 +35,10 @@ pub type Ledger {
   claim every pub method except [grant_next] {
     if old @line.size > 0 { @free_bytes() >= (old self).free_bytes() }
   }
+  // Nobody loses their place in line.
+  claim every pub method except [enqueue, grant_next, withdraw] {
+    @line.items() == old @line.items()
+  }
   // A number that has been committed or given up is never good again.
   claim every pub method {
     @next_number >= old @next_number and every number: Int {
@@ -97,6 +101,10 @@ fn Ledger.tail(self) -> Int {
 pub fn Ledger.free_bytes(self) -> Int {
   claim 0 <= result <= @capacity
   claim (result == @capacity) == (@entries.size == 0)
+  claim if @entries.size > 0 {
+    newest = @entries.items()[@entries.size - 1]
+    newest.start + max(newest.size, 1) + result == @entries.items()[0].start + @capacity
+  }
 
   @capacity - (@head() - @tail())
 }
@@ -167,6 +175,12 @@ pub fn Ledger.grant_next(edit self) -> Number? {
 
 // Takes a request out of the line. Returns false if it isn't there.
 pub fn Ledger.withdraw(edit self, number: Number) -> Bool {
+  spec line = old @line.items()
+  claim match line.find_where(request => request.number == number) {
+    some(index) => result and @line.items() == line.without(index)
+    none => not result and @line.items() == line
+  }
+
   for index in 0..@line.size {
     if @line[index].number == number {
       @line.remove(index)
