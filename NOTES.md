@@ -19,3 +19,17 @@
 5. Space that I give up is never lost: it's free at once at the head, and is skipped elsewhere.
 6. When the consumer is held up, the report names the reservation that's to blame.
 7. Nobody sleeps on when the space or the record that they're waiting for is there.
+
+## Other rules
+- A ring's capacity counts only the records' bytes, so one record can fill it. An empty record is
+  allowed, and takes one byte.
+- A request that's larger than the ring fails at once, and doesn't join the line.
+- Padding is reclaimed as soon as the head comes back to it, or the tail reaches it.
+- An empty ring starts over at offset 0.
+- While anyone is waiting, an extension can use padding but not free space.
+- `reserve` only notices a cancel when it has to wait. `read` always does, and then takes nothing.
+- A report's `stuck_for` counts from the first report that named that reservation, so it starts at 0.
+- A request can be expired after it's granted and before its writer wakes. `reserve` then fails with
+  `:expired`.
+- Dropping a ring discards its unread records, and expires its reservations.
+- Nothing stops a second consumer. Each record would still be read once, by one of them.
