@@ -28,6 +28,8 @@
 - An empty ring starts over at offset 0.
 - While anyone is waiting, an extension can use padding but not free space.
 - `reserve` only notices a cancel when it has to wait. `read` always does, and then takes nothing.
+- While records are pouring in, `read` spins for up to 0.2 ms or so to let a small batch grow. It
+  doesn't if a writer is in line or its timeout is under 1 ms, and `try_read` never does.
 - A report's `stuck_for` counts from the first report that named that reservation, so it starts at 0.
 - A request can be expired after it's granted and before its writer wakes. `reserve` then fails with
   `:expired`.

@@ -8,6 +8,7 @@ pub module
 
 import tasks
 import ./ledger { Ledger }
+import ./pacing { Linger }
 
 part provider, report, reservation
 
@@ -16,6 +17,9 @@ pub type BatchSize = Size where it >= 1
 
 // Bounds how long one read keeps the writers from the lock.
 pub const default_batch_size = 1024
+
+// A spin could overrun a timeout that's much shorter than this.
+const min_timeout_to_linger = 1ms
 
 pub type Refusal = too_large | full | not_at_head | expired | timed_out | canceled
 
@@ -86,12 +90,20 @@ pub fn Ring.try_read(self, max_records: BatchSize = default_batch_size) -> List<
 }
 
 // Like `try_read`, but waits for at least one record. Returns no records if the timeout passes.
+// While records are pouring in, it lets a small batch grow first, for up to 0.2 ms or so.
 pub fn Ring.read(
   self,
   max_records: BatchSize = default_batch_size,
   timeout: Duration = forever,
 ) -> List<List<u8>> fails Refusal uses Rings, tasks {
   if not tasks.may_wait() { fail :canceled }
+  if timeout >= min_timeout_to_linger {
+    match take Rings.take_or_linger(@stripe, @key, max_records) {
+      :taken(batch) => if not batch.is_empty() { return batch }
+      :linger(beats) => pacing.spin(beats)
+    }
+  }
+
   var records = List<List<u8>>()
   has_records = @key.wait_until(timeout, () => {
     records = Rings.take_records(@stripe, @key, max_records, true)

@@ -239,6 +239,14 @@ test "a consumer that's waiting wakes when the oldest reservation is finished" {
   )
 }
 
+test "a consumer that lingers gets the same records" {
+  ring = Ring.new(1 << 20)
+  for index in 0..300 {
+    ring.reserve_text("{index}").commit()
+    expect ring.read().map(record => record.utf8_lossy()) == ["{index}"]
+  }
+}
+
 test "a read that times out is empty, and one that's canceled fails and takes nothing" {
   ring = Ring.new(8)
   expect ring.read(timeout: 1s) == []

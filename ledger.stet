@@ -25,7 +25,7 @@ pub type Ledger {
   pub readonly capacity: Capacity,
   entries: Deque<Entry> = Deque(),
   line: Deque<Request> = Deque(),
-  next_number: Number = 0,
+  pub readonly next_number: Number = 0,
 }
   claim is_laid_out(@entries.items(), @capacity)
   claim has_no_padding_at_ends(@entries.items())
@@ -108,6 +108,8 @@ pub fn Ledger.free_bytes(self) -> Int {
 
   @capacity - (@head() - @tail())
 }
+
+pub fn Ledger.entry_count(self) -> Size { @entries.size }
 
 pub fn Ledger.line_size(self) -> Size { @line.size }
 

@@ -16,6 +16,7 @@ pub port type Stripe { rings: Map<tasks.Notify, OpenRing> = Map(), rings_made: I
 
 type OpenRing {
   ledger: Ledger,
+  linger: Linger,
   // Each request in the ledger's line has a key here, so that a grant wakes only its own writer.
   sleepers: Map<Int, tasks.Notify> = Map(),
   // This is set while the consumer sleeps, so that a busy consumer costs the writers no wakes.
@@ -50,7 +51,7 @@ internal fn Stripe.next_stripe(edit self, _stripe: Int) -> Int {
 }
 
 internal fn Stripe.open(edit self, _stripe: Int, key: tasks.Notify, capacity: Capacity) {
-  @rings[key] = OpenRing { ledger: Ledger.new(capacity) }
+  @rings[key] = OpenRing { ledger: Ledger.new(capacity), linger: Linger.new(capacity) }
 }
 
 // Nobody can be waiting, since they'd be borrowing the Ring.
@@ -143,10 +144,31 @@ internal fn Stripe.take_records(
   will_sleep: Bool,
 ) -> List<List<u8>> uses tasks {
   edit ring = @ring(key)
+  ring.linger.end(ring.ledger.next_number, ring.ledger.line_size() > 0)
   records = ring.ledger.take_records(max_records)
   if records.is_empty() and will_sleep { ring.reader = key }
   ring.settle()
   records
+}
+
+internal type FirstLook = taken(List<List<u8>>) | linger(pacing.Beats)
+
+// Takes nothing if the caller should let the batch grow first.
+internal fn Stripe.take_or_linger(
+  edit self,
+  stripe: Int,
+  key: tasks.Notify,
+  max_records: Size,
+) -> FirstLook uses tasks {
+  edit ring = @ring(key)
+  if ring.ledger.line_size() == 0 {
+    held = ring.ledger.entry_count()
+    if ring.linger.begin(held, max_records, ring.ledger.next_number) is some(beats) {
+      return :linger(beats)
+    }
+  }
+
+  :taken(@take_records(stripe, key, max_records, false))
 }
 
 internal fn Stripe.blocker(edit self, _stripe: Int, key: tasks.Notify) -> Blocker? uses Clock {

@@ -1,0 +1,76 @@
+// Decides when a thread should keep away from a busy ring's lock for a moment.
+//
+// Moving the lock and the ledger from one core to another costs several times as much as a whole
+// record does on one core. So a ring that's flat out is fastest when its threads use it in bursts.
+// Nothing here changes what's reserved, committed or read. It only changes when.
+
+import hint
+
+// Spins are measured in *beats*. A beat is some 400 cycles, which is about what a writer that has
+// the ring to itself needs for one small record.
+pub type Beats = Size where it <= max_beats
+
+const max_beats = 1024
+const steps_per_beat = 100
+
+// Keeps the core busy without touching memory. A sleep would be too long, and would let other tasks
+// run. A loop on the clock would never end in a test, where time stands still.
+pub fn spin(beats: Beats) {
+  hint.no_inline()
+  var state = u64(1)
+  for _ in 0..beats * steps_per_beat { state = (state *% 0x9e37_79b9_7f4a_7c15).rotate_left(1) }
+
+  // This uses the result, so that the compiler keeps the loop.
+  if state == 0 { panic("each step can be undone, so only 0 leads to 0") }
+}
+
+// A ring that's hardly used never spins.
+const first_delay = 256
+const min_delay = 16
+const max_delay = 1 << 14
+
+// Spaces out the spins while they don't help. It counts the chances that it lets go by.
+type Retry { delay: Size = first_delay, skipped: Size = 0 }
+
+fn Retry.is_due(edit self) -> Bool {
+  if @skipped >= @delay { return true }
+  @skipped += 1
+  false
+}
+
+fn Retry.note(edit self, has_helped: Bool) {
+  @delay = if has_helped { 0 } else { (4 * @delay).clamp(min_delay, max_delay) }
+  @skipped = 0
+}
+
+// A shorter wait wouldn't pay for the call that decides on it.
+const min_linger = 16
+
+// A batch is only waited for if it leaves most of the ring free, at a few hundred bytes a record.
+const room_per_record = 1024
+
+// Has the consumer let a small batch grow for one spin, as long as that keeps paying off.
+pub type Linger { max_batch: Beats, retry: Retry = Retry {}, spin: Spin? = none }
+
+// `requests` is how many the ring had had when the spin began.
+data Spin { beats: Beats, requests: Int }
+
+pub fn Linger.new(capacity: Size) -> Linger {
+  Linger { max_batch: min(capacity / room_per_record, max_beats) }
+}
+
+// Returns how long to spin before reading from a ring that holds `held` records.
+pub fn Linger.begin(edit self, held: Size, max_records: Size, requests: Int) -> Beats? {
+  wanted = min(max_records, @max_batch)
+  missing = wanted - held
+  if missing < max(wanted / 4, min_linger) or not @retry.is_due() { return none }
+  @spin = Spin { beats: missing, requests }
+  missing
+}
+
+// Judges the spin that has just ended, if there was one. Writers that reserve less than once in
+// four beats leave the lock free most of the time anyway.
+pub fn Linger.end(edit self, requests: Int, is_ring_full: Bool) {
+  ended = @spin.take() else return
+  @retry.note(4 * (requests - ended.requests) >= ended.beats and not is_ring_full)
+}

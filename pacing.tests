@@ -1,0 +1,38 @@
+// Counts the spins in some reads of an almost empty ring, which gets `gain` requests in each spin.
+fn Linger.count_spins(edit self, reads: Size, gain: Size, is_ring_full: Bool = false) -> Int {
+  var spins = 0
+  for _ in 0..reads {
+    if @begin(1, 1024, spins * gain) is not none { spins += 1 }
+    @end(spins * gain, is_ring_full)
+  }
+
+  spins
+}
+
+fn eager_linger(capacity: Size) -> Linger {
+  Linger { ..Linger.new(capacity), retry: Retry { delay: 0 } }
+}
+
+test "a consumer lingers while the writers are flat out, and soon stops when they slow down" {
+  var linger = Linger.new(1 << 20)
+  expect linger.count_spins(256, gain: 500) == 0
+  expect linger.count_spins(1000, gain: 500) == 1000
+  expect linger.count_spins(1000, gain: 100) == 4
+}
+
+test "a consumer soon stops lingering if that fills the ring" {
+  var linger = eager_linger(1 << 20)
+  expect linger.count_spins(1000, gain: 500, is_ring_full: true) == 4
+}
+
+test "a consumer lingers for what its batch lacks, unless that's little" {
+  var linger = eager_linger(1 << 30)
+  expect linger.begin(24, 1024, 0) == 1000 and linger.begin(4, 64, 0) == 60
+  expect linger.begin(0, 1_000_000, 0) == 1024
+  expect linger.begin(800, 1024, 0) is none and linger.begin(0, 8, 0) is none
+}
+
+test "a consumer lingers less over a smaller ring" {
+  var small = eager_linger(64 << 10), tiny = eager_linger(4096)
+  expect small.begin(0, 1024, 0) == 64 and tiny.begin(0, 1024, 0) is none
+}
