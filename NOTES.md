@@ -3,10 +3,9 @@
 ## Open questions about the spec
 - **Does the shared buffer have to be one block of memory?** Stet doesn't let threads edit one list
   on their own schedules, and this kit has no atomic memory. So the ring shares out one range of
-  offsets, and each reservation owns the memory for its part of that range. That memory moves from
-  the writer to the ring to the consumer, so records are built in place with no lock held. The cost
-  is an allocation for each record. One fixed block would need a lock around each write, or a copy
-  under the lock at each commit, and the spec asks for neither.
+  offsets, and each reservation owns the memory that its writer fills, with no lock held. A commit
+  then copies the record to its place in the ring's pages, under the lock, which is faster than
+  handing each record's memory to another thread. A record over 64 KiB is never copied.
 - **What makes a ticket expire?** The spec names no time limit, so the ring has none. A ticket
   expires when someone calls `expire` on it, usually because the report names it. A ticket that was
   committed or abandoned can't commit anything either.

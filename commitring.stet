@@ -1,14 +1,15 @@
 // A record ring where several threads reserve space, fill it at the same time and commit, shrink or
 // abandon their records in any order.
 //
-// A lock is held only for the bookkeeping. A reservation owns its bytes while they're written, and
-// they reach the consumer without being copied.
+// A reservation owns its bytes while they're written, so no lock is held then. A commit puts them
+// in their place in the ring.
 
 pub module
 
 import tasks
 import ./ledger { Ledger }
 import ./pacing { Linger }
+import ./tape
 
 part provider, report, reservation
 
@@ -86,7 +87,7 @@ fn Ring.wait_in_line(self, size: Size, owner: Int, timeout: Duration) -> Reserva
 // order that they were reserved. Their space is free again at once.
 pub fn Ring.try_read(self, max_records: BatchSize = default_batch_size) -> List<List<u8>>
     uses Rings {
-  Rings.take_records(@stripe, @key, max_records, false)
+  @unpack(Rings.take_batch(@stripe, @key, max_records, false))
 }
 
 // Like `try_read`, but waits for at least one record. Returns no records if the timeout passes.
@@ -97,19 +98,32 @@ pub fn Ring.read(
   timeout: Duration = forever,
 ) -> List<List<u8>> fails Refusal uses Rings, tasks {
   if not tasks.may_wait() { fail :canceled }
+  var records = List<List<u8>>()
   if timeout >= min_timeout_to_linger {
     match take Rings.take_or_linger(@stripe, @key, max_records) {
-      :taken(batch) => if not batch.is_empty() { return batch }
+      :taken(batch) => records = @unpack(batch)
       :linger(beats) => pacing.spin(beats)
     }
   }
 
-  var records = List<List<u8>>()
+  if not records.is_empty() { return records }
   has_records = @key.wait_until(timeout, () => {
-    records = Rings.take_records(@stripe, @key, max_records, true)
+    records = @unpack(Rings.take_batch(@stripe, @key, max_records, true))
     not records.is_empty()
   })
 
   if not has_records and tasks.is_canceled() { fail :canceled }
   records
+}
+
+fn Ring.unpack(self, take batch: Batch) -> List<List<u8>> {
+  match take batch {
+    :copied(records) => records
+    :lent(spans, lent) => {
+      var front = lent
+      records = front.take_records(spans)
+      Rings.recycle(@stripe, @key, front)
+      records
+    }
+  }
 }

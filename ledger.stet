@@ -1,7 +1,9 @@
-// The ring's bookkeeping, as a plain value that knows nothing of threads or clocks.
+// The ring's bookkeeping, as a plain value that knows nothing of threads, clocks or records' bytes.
 //
 // A *position* counts bytes along an endless tape. The ring is the part of that tape that starts at
 // the *tail* and has the ring's capacity. Records are read at the tail, and reserved at the *head*.
+
+import ./tape { Span }
 
 part proofs/ledger
 
@@ -10,7 +12,7 @@ pub type Capacity = Size where it >= 1
 // Requests are numbered in the order that they're made, and no number is used twice.
 pub type Number = Int
 
-pub type State = open | committed(List<u8>) | abandoned
+pub type State = open | committed | abandoned
 
 pub data Entry { number: Number, owner: Int, start: Int, size: Size, state: State }
 
@@ -27,10 +29,10 @@ pub type Ledger {
   line: Deque<Request> = Deque(),
   pub readonly next_number: Number = 0,
 }
-  claim is_laid_out(@entries.items(), @capacity)
-  claim has_no_padding_at_ends(@entries.items())
+  tested claim is_laid_out(@entries.items(), @capacity)
+  tested claim has_no_padding_at_ends(@entries.items())
   // Nobody has been overtaken: whoever has space asked before all who are still waiting.
-  claim is_in_order(@entries.items(), @line.items(), @next_number)
+  tested claim is_in_order(@entries.items(), @line.items(), @next_number)
   // While anyone is waiting, only a grant to the front of the line takes free space.
   claim every pub method except [grant_next] {
     if old @line.size > 0 { @free_bytes() >= (old self).free_bytes() }
@@ -50,8 +52,8 @@ pub type Ledger {
     records_in(@entries.items()) == records_in(old @entries.items())
   }
 
-spec fn records_in(entries: [Entry]) -> [List<u8>] {
-  entries.filter_map(entry => if entry.state is :committed(record) { record } else { none })
+spec fn records_in(entries: [Entry]) -> [Span] {
+  entries.filter_map(entry => if entry.state is :committed { entry.span() } else { none })
 }
 
 // The entries follow one another without overlapping, within one lap of the ring.
@@ -89,19 +91,21 @@ fn footprint(size: Size) -> Size { max(size, 1) }
 
 fn Entry.end(self) -> Int { @start + footprint(@size) }
 
+fn Entry.span(self) -> Span { Span { start: @start, size: @size } }
+
 // An empty ring starts over at position 0.
 fn Ledger.head(self) -> Int {
   if @entries.last() is some(entry) { entry.end() } else { 0 }
 }
 
-fn Ledger.tail(self) -> Int {
+pub fn Ledger.tail(self) -> Int {
   if @entries.first() is some(entry) { entry.start } else { 0 }
 }
 
 pub fn Ledger.free_bytes(self) -> Int {
-  claim 0 <= result <= @capacity
-  claim (result == @capacity) == (@entries.size == 0)
-  claim if @entries.size > 0 {
+  tested claim 0 <= result <= @capacity
+  tested claim (result == @capacity) == (@entries.size == 0)
+  tested claim if @entries.size > 0 {
     newest = @entries.items()[@entries.size - 1]
     newest.start + max(newest.size, 1) + result == @entries.items()[0].start + @capacity
   }
@@ -115,8 +119,9 @@ pub fn Ledger.line_size(self) -> Size { @line.size }
 
 // Reserves space at the head. Returns none if there isn't enough, or if anyone is waiting.
 pub fn Ledger.reserve(edit self, size: Size, owner: Int) -> Grant? {
-  claim (result is not none) == (old @line.size == 0 and max(size, 1) <= (old self).free_bytes())
-  claim match result {
+  tested claim (result is not none)
+    == (old @line.size == 0 and max(size, 1) <= (old self).free_bytes())
+  tested claim match result {
     some(grant) => grant.number == old @next_number
       and grant.offset == (old self).head() % @capacity
       and @has_placed(old self, grant.number, owner, size)
@@ -147,8 +152,8 @@ spec fn Ledger.has_placed(self, before: Ledger, number: Int, owner: Int, size: I
 // Puts a request at the back of the line, and returns the number that its reservation will have.
 pub fn Ledger.enqueue(edit self, size: Size, owner: Int) -> Number {
   require size <= @capacity  // Or it would hold up the line forever.
-  claim result == old @next_number
-  claim @line.items() == old @line.items() + [Request { number: result, owner, size }]
+  tested claim result == old @next_number
+  tested claim @line.items() == old @line.items() + [Request { number: result, owner, size }]
 
   number = @next_number
   @next_number += 1
@@ -159,8 +164,9 @@ pub fn Ledger.enqueue(edit self, size: Size, owner: Int) -> Number {
 // Reserves space for the request at the front of the line, if it fits, and returns its number.
 pub fn Ledger.grant_next(edit self) -> Number? {
   spec line = old @line.items()
-  claim (result is not none) == (line.size > 0 and max(line[0].size, 1) <= (old self).free_bytes())
-  claim match result {
+  tested claim (result is not none)
+    == (line.size > 0 and max(line[0].size, 1) <= (old self).free_bytes())
+  tested claim match result {
     some(number) => number == line[0].number
       and @line.items() == line[1..]
       and @has_placed(old self, number, line[0].owner, line[0].size)
@@ -178,7 +184,7 @@ pub fn Ledger.grant_next(edit self) -> Number? {
 // Takes a request out of the line. Returns false if it isn't there.
 pub fn Ledger.withdraw(edit self, number: Number) -> Bool {
   spec line = old @line.items()
-  claim match line.find_where(request => request.number == number) {
+  tested claim match line.find_where(request => request.number == number) {
     some(index) => result and @line.items() == line.without(index)
     none => not result and @line.items() == line
   }
@@ -208,7 +214,7 @@ pub fn Ledger.offset_of(self, number: Number) -> Size? {
 
 // Returns the index of a reservation that's still open.
 fn Ledger.find_open(self, number: Number) -> Int? {
-  claim match result {
+  tested claim match result {
     some(index) => 0 <= index < @entries.size
       and @entries[index].number == number
       and @entries[index].state is :open
@@ -286,8 +292,8 @@ pub fn Ledger.extend(edit self, number: Number, size: Size) -> Growth {
 fn remove_abandoned(edit entries: Deque<Entry>, from: Int, to: Int) {
   require 0 <= from <= to <= entries.size
   proved require every i in from..to { entries.items()[i].state is :abandoned }
-  claim records_in(entries.items()) == records_in(old entries.items())
-  claim entries.items() == (old entries.items())[..from] + (old entries.items())[to..]
+  tested claim records_in(entries.items()) == records_in(old entries.items())
+  tested claim entries.items() == (old entries.items())[..from] + (old entries.items())[to..]
 
   proof removal_keeps_records(entries.items(), from, to)
   for done in from..to {
@@ -297,31 +303,31 @@ fn remove_abandoned(edit entries: Deque<Entry>, from: Int, to: Int) {
   }
 }
 
-// Stores a reservation's record, and trims it to fit. Returns false if the reservation isn't open.
-pub fn Ledger.commit(edit self, number: Number, take record: List<u8>) -> Bool {
-  require @holds_at_least(number, record.size)
-  claim result == (old self).is_open(number) and not @is_open(number)
-  claim @entries.size == old @entries.size
-  claim every i, before in old @entries.items() {
+// Makes a record of a reservation's first `size` bytes, and returns where it starts. Returns none
+// if the reservation isn't open.
+pub fn Ledger.commit(edit self, number: Number, size: Size) -> Int? {
+  require @holds_at_least(number, size)
+  tested claim (result is not none) == (old self).is_open(number) and not @is_open(number)
+  tested claim @entries.size == old @entries.size
+  tested claim every i, before in old @entries.items() {
     entry = @entries.items()[i]
-    if result and before.number == number {
-      entry == Entry { ..before, size: old record.size, state: :committed(old record) }
+    if result is some(start) and before.number == number {
+      start == before.start and entry == Entry { ..before, size, state: :committed }
     } else {
       entry == before
     }
   }
 
-  index = @find_open(number) else return false
-  edit entry = @entries[index]
-  entry.size = record.size
-  entry.state = :committed(record)
-  true
+  edit entry = @entries[try @find_open(number)]
+  entry.size = size
+  entry.state = :committed
+  entry.start
 }
 
 // Gives up a reservation. Returns false if it isn't open.
 pub fn Ledger.abandon(edit self, number: Number) -> Bool {
-  claim result == (old self).is_open(number) and not @is_open(number)
-  claim if result { not @is_live(number) }
+  tested claim result == (old self).is_open(number) and not @is_open(number)
+  tested claim if result { not @is_live(number) }
 
   index = @find_open(number) else return false
   @entries[index].state = :abandoned
@@ -333,44 +339,46 @@ pub fn Ledger.abandon(edit self, number: Number) -> Bool {
 
 fn reclaim_padding(edit entries: Deque<Entry>) {
   spec before = old entries.items()
-  claim entries.size <= before.size and entries.items() == before[..entries.size]
-  claim every i in entries.size..before.size { before[i].state is :abandoned }
-  claim entries.size == 0 or before[entries.size - 1].state is not :abandoned
-  claim records_in(entries.items()) == records_in(before)
+  tested claim entries.size <= before.size and entries.items() == before[..entries.size]
+  tested claim every i in entries.size..before.size { before[i].state is :abandoned }
+  tested claim entries.size == 0 or before[entries.size - 1].state is not :abandoned
+  tested claim records_in(entries.items()) == records_in(before)
 
   while entries.last() is some(entry) and entry.state is :abandoned { entries.pop_back() }
 }
 
 fn skip_padding(edit entries: Deque<Entry>) {
   spec before = old entries.items()
-  claim entries.size <= before.size and entries.items() == before[before.size - entries.size..]
-  claim every i in 0..before.size - entries.size { before[i].state is :abandoned }
-  claim entries.size == 0 or entries.items()[0].state is not :abandoned
-  claim records_in(entries.items()) == records_in(before)
+  tested claim entries.size <= before.size
+    and entries.items() == before[before.size - entries.size..]
+  tested claim every i in 0..before.size - entries.size { before[i].state is :abandoned }
+  tested claim entries.size == 0 or entries.items()[0].state is not :abandoned
+  tested claim records_in(entries.items()) == records_in(before)
 
   while entries.first() is some(entry) and entry.state is :abandoned { entries.pop_front() }
 }
 
 pub fn Ledger.has_ready_record(self) -> Bool {
-  @entries.first() is some(entry) and entry.state is :committed(_)
+  @entries.first() is some(entry) and entry.state is :committed
 }
 
 // Removes and returns the records at the tail, up to the first reservation that's still open.
-pub fn Ledger.take_records(edit self, max_records: Size) -> List<List<u8>> {
+pub fn Ledger.take_records(edit self, max_records: Size) -> List<Span> {
   spec before = old @entries.items()
-  claim @entries.size <= before.size and @entries.items() == before[before.size - @entries.size..]
-  claim result == records_in(before[..before.size - @entries.size])
-  claim every i in 0..before.size - @entries.size { before[i].state is not :open }
-  claim result.size == max_records or (result.size < max_records and not @has_ready_record())
+  tested claim @entries.size <= before.size
+    and @entries.items() == before[before.size - @entries.size..]
+  tested claim result == records_in(before[..before.size - @entries.size])
+  tested claim every i in 0..before.size - @entries.size { before[i].state is not :open }
+  tested claim result.size == max_records or (result.size < max_records and not @has_ready_record())
 
-  var records = List<List<u8>>()
+  var records = List<Span>()
   while records.size < max_records and @has_ready_record() {
     invariant @entries.size <= before.size and records.size <= max_records
     invariant @entries.items() == before[before.size - @entries.size..]
     invariant records == records_in(before[..before.size - @entries.size])
 
     entry = @entries.pop_front() else panic("a record is ready")
-    if take entry.state is :committed(record) { records.push(record) }
+    records.push(entry.span())
     skip_padding(edit @entries)
   }
 
@@ -379,8 +387,8 @@ pub fn Ledger.take_records(edit self, max_records: Size) -> List<List<u8>> {
 
 // Returns the open reservation at the tail, which has to be finished before anything can be read.
 pub fn Ledger.blocker(self) -> read Entry? {
-  claim (result is not none) == (@entries.size > 0 and not @has_ready_record())
-  claim if result is some(entry) { entry == @entries.items()[0] and entry.state is :open }
+  tested claim (result is not none) == (@entries.size > 0 and not @has_ready_record())
+  tested claim if result is some(entry) { entry == @entries.items()[0] and entry.state is :open }
 
   entry = try @entries.first()
   if entry.state is :open { entry } else { none }
@@ -396,6 +404,6 @@ pub proof fn bytes_are_not_shared(ledger: Ledger, earlier: Int, later: Int, i: I
   require 0 <= earlier < later < ledger.entries.size
   require 0 <= i < ledger.entries.items()[earlier].size, 0 <= j < ledger.entries.items()[later].size
 
-  claim (entries[earlier].start + i) % ledger.capacity
+  tested claim (entries[earlier].start + i) % ledger.capacity
     != (entries[later].start + j) % ledger.capacity
 }

@@ -4,38 +4,39 @@ fn Ledger.must_reserve(edit self, size: Size) -> Grant {
   @reserve(size, anyone) else panic("the test leaves room for this")
 }
 
-fn Ledger.commit_text(edit self, grant: Grant, text: Str) -> Bool {
-  @commit(grant.number, copy text.bytes)
+fn Ledger.commits(edit self, grant: Grant, size: Size) -> Bool {
+  @commit(grant.number, size) is not none
 }
 
-fn Ledger.take_texts(edit self, max_records: Size = 100) -> List<Text> {
-  @take_records(max_records).map(record => record.utf8_lossy())
+// Returns each record's start and size.
+fn Ledger.take_spans(edit self, max_records: Size = 100) -> List<(Int, Int)> {
+  @take_records(max_records).map(span => (span.start, span.size))
 }
 
 test "records are read in the order of their reservations, and once" {
   var ledger = Ledger.new(16)
   first = ledger.must_reserve(3)
   second = ledger.must_reserve(2)
-  expect ledger.commit_text(second, "de")
-  expect ledger.take_texts() == []
-  expect ledger.commit_text(first, "abc")
-  expect ledger.take_texts() == ["abc", "de"]
-  expect ledger.take_texts() == []
+  expect ledger.commits(second, 2)
+  expect ledger.take_spans() == []
+  expect ledger.commits(first, 3)
+  expect ledger.take_spans() == [(0, 3), (3, 2)]
+  expect ledger.take_spans() == []
 }
 
 test "a batch stops at its limit, and frees only its own space" {
   var ledger = Ledger.new(4)
-  for text in ["a", "b", "c", "d"] { expect ledger.commit_text(ledger.must_reserve(1), text) }
+  for _ in 0..4 { expect ledger.commits(ledger.must_reserve(1), 1) }
   expect ledger.reserve(1, anyone) is none
-  expect ledger.take_texts(max_records: 3) == ["a", "b", "c"]
+  expect ledger.take_spans(max_records: 3) == [(0, 1), (1, 1), (2, 1)]
   expect ledger.free_bytes() == 3
 }
 
 test "a reservation may wrap around the end of the ring" {
   var ledger = Ledger.new(10)
-  expect ledger.commit_text(ledger.must_reserve(6), "abcdef")
+  expect ledger.commits(ledger.must_reserve(6), 6)
   expect ledger.must_reserve(2).offset == 6
-  expect ledger.take_texts() == ["abcdef"]
+  expect ledger.take_spans() == [(0, 6)]
   expect ledger.reserve(9, anyone) is none
   expect ledger.must_reserve(5).offset == 8
   expect ledger.must_reserve(3).offset == 3
@@ -43,18 +44,18 @@ test "a reservation may wrap around the end of the ring" {
 
 test "an empty record is read, and takes a byte until then" {
   var ledger = Ledger.new(1)
-  expect ledger.commit_text(ledger.must_reserve(0), "")
+  expect ledger.commits(ledger.must_reserve(0), 0)
   expect ledger.reserve(0, anyone) is none
-  expect ledger.take_texts() == [""]
+  expect ledger.take_spans() == [(0, 0)]
 }
 
 test "a number can only be committed once, even after its space is reused" {
   var ledger = Ledger.new(1)
   first = ledger.must_reserve(1)
-  expect ledger.commit_text(first, "a") and not ledger.commit_text(first, "b")
-  expect ledger.take_texts() == ["a"]
+  expect ledger.commits(first, 1) and not ledger.commits(first, 1)
+  expect ledger.take_spans() == [(0, 1)]
   _ = ledger.must_reserve(1)
-  expect not ledger.commit_text(first, "c") and not ledger.has_ready_record()
+  expect not ledger.commits(first, 1) and not ledger.has_ready_record()
 }
 
 test "space that's abandoned at the head is reused at once, under a new number" {
@@ -64,18 +65,18 @@ test "space that's abandoned at the head is reused at once, under a new number" 
   expect ledger.abandon(abandoned.number)
   next = ledger.must_reserve(6)
   expect next.offset == abandoned.offset
-  expect not ledger.commit_text(abandoned, "stale!") and not ledger.abandon(abandoned.number)
-  expect ledger.commit_text(next, "fresh!")
+  expect not ledger.commits(abandoned, 6) and not ledger.abandon(abandoned.number)
+  expect ledger.commits(next, 6)
 }
 
 test "space that's abandoned elsewhere is padding, which a read skips" {
   var ledger = Ledger.new(8)
   first = ledger.must_reserve(1)
   middle = ledger.must_reserve(6)
-  expect ledger.commit_text(ledger.must_reserve(1), "z")
+  expect ledger.commits(ledger.must_reserve(1), 1)
   expect ledger.abandon(middle.number) and ledger.free_bytes() == 0
-  expect ledger.commit_text(first, "a")
-  expect ledger.take_texts() == ["a", "z"] and ledger.free_bytes() == 8
+  expect ledger.commits(first, 1)
+  expect ledger.take_spans() == [(0, 1), (7, 1)] and ledger.free_bytes() == 8
 }
 
 test "padding is reclaimed when the head comes back to it" {
@@ -88,8 +89,8 @@ test "padding is reclaimed when the head comes back to it" {
 test "a committed record can't be abandoned" {
   var ledger = Ledger.new(8)
   grant = ledger.must_reserve(1)
-  expect ledger.commit_text(grant, "a") and not ledger.abandon(grant.number)
-  expect ledger.take_texts() == ["a"]
+  expect ledger.commits(grant, 1) and not ledger.abandon(grant.number)
+  expect ledger.take_spans() == [(0, 1)]
 }
 
 test "reservations are found among numbers that have gaps" {
@@ -111,8 +112,8 @@ test "a trim frees space at the head, and leaves padding elsewhere" {
   second = ledger.must_reserve(2)
   expect second.offset == 5
   expect ledger.trim(first.number, 1) and ledger.free_bytes() == 3
-  expect ledger.commit_text(first, "a")
-  expect ledger.take_texts() == ["a"] and ledger.free_bytes() == 8
+  expect ledger.commits(first, 1)
+  expect ledger.take_spans() == [(0, 1)] and ledger.free_bytes() == 8
 }
 
 test "the newest reservation can grow until the ring is full" {
@@ -163,6 +164,6 @@ test "an older reservation can grow over its abandoned neighbors" {
   expect ledger.abandon(grants[1].number) and ledger.abandon(grants[2].number)
   expect ledger.extend(grants[0].number, 6) == :not_at_head
   expect ledger.extend(grants[0].number, 4) == :grown
-  expect ledger.commit_text(grants[0], "wide") and ledger.commit_text(grants[3], "z")
-  expect ledger.take_texts() == ["wide", "z"]
+  expect ledger.commits(grants[0], 4) and ledger.commits(grants[3], 1)
+  expect ledger.take_spans() == [(0, 4), (5, 1)]
 }

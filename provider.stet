@@ -1,21 +1,29 @@
-// The state that threads share. Each method here runs under a lock, so none touches a record's
-// bytes.
+// The state that threads share. Each method here runs under a lock, so it has to be short.
 
 part of commitring
 
 // Rings are dealt out among this many locks, so that they seldom compete for one.
 const stripe_count = 64
 
+// A large record is copied like any other if it's rare, so that its writer frees its memory. One
+// that's huge or among others would keep the lock too busy, so the tape adopts it.
+const max_copied_size = 64 << 10
+const min_requests_between_copies = 32
+
 // An operation's first argument picks its stripe.
 pub locked port Rings = Stripe
 
-// This is only public because the port's operations mention it.
+// These are only public because the port's operations mention them.
 pub type Grant = ledger.Grant
+pub type Batch = tape.Batch
+pub type Span = tape.Span
+pub type Tape = tape.Tape
 
 pub port type Stripe { rings: Map<tasks.Notify, OpenRing> = Map(), rings_made: Int = 0 }
 
 type OpenRing {
   ledger: Ledger,
+  tape: Tape,
   linger: Linger,
   // Each request in the ledger's line has a key here, so that a grant wakes only its own writer.
   sleepers: Map<Int, tasks.Notify> = Map(),
@@ -24,6 +32,8 @@ type OpenRing {
   // The reservation that the last report named. Its time is taken here, and not when it's reserved,
   // because reading the clock for each reservation costs about a quarter of the throughput.
   suspect: Suspect? = none,
+  // The number of the last large record to be committed.
+  last_large: Int = 0,
 }
 
 data Suspect { number: Int, first_reported: MonotonicTime }
@@ -51,7 +61,11 @@ internal fn Stripe.next_stripe(edit self, _stripe: Int) -> Int {
 }
 
 internal fn Stripe.open(edit self, _stripe: Int, key: tasks.Notify, capacity: Capacity) {
-  @rings[key] = OpenRing { ledger: Ledger.new(capacity), linger: Linger.new(capacity) }
+  @rings[key] = OpenRing {
+    ledger: Ledger.new(capacity),
+    tape: Tape.new(capacity),
+    linger: Linger.new(capacity),
+  }
 }
 
 // Nobody can be waiting, since they'd be borrowing the Ring.
@@ -114,13 +128,38 @@ internal fn Stripe.extend(edit self, _stripe: Int, ticket: Ticket, size: Size) f
   }
 }
 
-internal fn Stripe.commit(edit self, _stripe: Int, ticket: Ticket, take record: List<u8>)
+internal fn Stripe.commit(edit self, _stripe: Int, ticket: Ticket, record: [u8]) fails Refusal
+    uses tasks {
+  edit ring = @rings.get(ticket.ring) else fail :expired
+
+  // allow(slow-guard): the loop is a binary search, which the usual lookup skips.
+  start = ring.ledger.commit(ticket.number, record.size) else fail :expired
+  ring.tape.write(start, record)
+  ring.settle()
+}
+
+internal fn Stripe.commit_large(edit self, _stripe: Int, ticket: Ticket, take record: List<u8>)
     fails Refusal uses tasks {
   edit ring = @rings.get(ticket.ring) else fail :expired
 
   // allow(slow-guard): the loop is a binary search, which the usual lookup skips.
-  if not ring.ledger.commit(ticket.number, record) { fail :expired }
+  start = ring.ledger.commit(ticket.number, record.size) else fail :expired
+  is_rare = ticket.number - ring.last_large >= min_requests_between_copies
+  ring.last_large = ticket.number
+  if is_rare and record.size <= max_copied_size {
+    ring.tape.write(start, record)
+  } else {
+    ring.tape.adopt(start, record)
+  }
+
   ring.settle()
+}
+
+// Returns false if the reservation isn't open.
+fn OpenRing.abandon(edit self, number: Int) -> Bool {
+  was_open = @ledger.abandon(number)
+  @tape.slide_to(@ledger.tail())
+  was_open
 }
 
 // Gives up a request, whether or not it has been granted. It's a cleanup, so it's safe to repeat.
@@ -129,29 +168,35 @@ internal fn Stripe.abandon(edit self, _stripe: Int, ticket: Ticket) uses tasks {
   if ring.sleepers.swap_remove(ticket.number) is not none {
     _ = ring.ledger.withdraw(ticket.number)
   } else {
-    _ = ring.ledger.abandon(ticket.number)
+    _ = ring.abandon(ticket.number)
   }
 
   ring.settle()
 }
 
 // If there are none and the caller will sleep, `key` is woken when the next one is ready.
-internal fn Stripe.take_records(
+internal fn Stripe.take_batch(
   edit self,
   _stripe: Int,
   key: tasks.Notify,
   max_records: Size,
   will_sleep: Bool,
-) -> List<List<u8>> uses tasks {
+) -> Batch uses tasks {
   edit ring = @ring(key)
   ring.linger.end(ring.ledger.next_number, ring.ledger.line_size() > 0)
-  records = ring.ledger.take_records(max_records)
-  if records.is_empty() and will_sleep { ring.reader = key }
+  spans = ring.ledger.take_records(max_records)
+  if spans.is_empty() and will_sleep { ring.reader = key }
+  batch = ring.tape.take_batch(spans)
+  ring.tape.slide_to(ring.ledger.tail())
   ring.settle()
-  records
+  batch
 }
 
-internal type FirstLook = taken(List<List<u8>>) | linger(pacing.Beats)
+internal fn Stripe.recycle(edit self, _stripe: Int, key: tasks.Notify, take lent: Tape) {
+  @ring(key).tape.recycle(lent)
+}
+
+internal type FirstLook = taken(Batch) | linger(pacing.Beats)
 
 // Takes nothing if the caller should let the batch grow first.
 internal fn Stripe.take_or_linger(
@@ -168,7 +213,7 @@ internal fn Stripe.take_or_linger(
     }
   }
 
-  :taken(@take_records(stripe, key, max_records, false))
+  :taken(@take_batch(stripe, key, max_records, false))
 }
 
 internal fn Stripe.blocker(edit self, _stripe: Int, key: tasks.Notify) -> Blocker? uses Clock {
@@ -193,7 +238,7 @@ internal fn Stripe.blocker(edit self, _stripe: Int, key: tasks.Notify) -> Blocke
 
 internal fn Stripe.expire(edit self, _stripe: Int, ticket: Ticket) -> Bool uses tasks {
   edit ring = @ring(ticket.ring)
-  was_open = ring.ledger.abandon(ticket.number)
+  was_open = ring.abandon(ticket.number)
   ring.settle()
   was_open
 }

@@ -79,17 +79,20 @@ pub fn Reservation.extend_to(edit self, size: Size) fails Refusal uses Rings {
 }
 
 // Hands the record to the consumer, who gets it after those that were reserved earlier.
-pub fn Reservation.commit(take self) fails Refusal uses Rings {
-  Rings.commit(@stripe, @ticket, replace(edit @record, []))
-  @cancel_cleanup()
-}
+pub fn Reservation.commit(take self) fails Refusal uses Rings { @commit_first(@size()) }
 
 // Does a `trim_to` and a `commit`, and takes the lock only once.
 pub fn Reservation.commit_first(take self, size: Size) fails Refusal uses Rings {
   require size <= @size()
 
-  @truncate(size)
-  @commit()
+  if size <= tape.max_small_size {
+    Rings.commit(@stripe, @ticket, @record[..size])
+  } else {
+    @truncate(size)
+    Rings.commit_large(@stripe, @ticket, @record.take())
+  }
+
+  @cancel_cleanup()
 }
 
 // Gives the space back. The consumer sees nothing of what was written.

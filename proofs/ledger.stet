@@ -16,12 +16,12 @@ proof fn numbers_rise(entries: [Entry], first: Int, last: Int) {
 
 proof fn removal_keeps_records(entries: [Entry], from: Int, to: Int) {
   require 0 <= from <= to <= entries.size
-  require every i in from..to { entries[i].state is not :committed(_) }
+  require every i in from..to { entries[i].state is not :committed }
   claim records_in(entries[..from] + entries[to..]) == records_in(entries)
 }
 
 proof fn change_keeps_records(entries: [Entry], index: Int, changed: Entry) {
   require 0 <= index < entries.size
-  require entries[index].state is not :committed(_), changed.state is not :committed(_)
+  require entries[index].state is not :committed, changed.state is not :committed
   claim records_in(entries.with_item_at(index, changed)) == records_in(entries)
 }

@@ -1,0 +1,76 @@
+fn Tape.take_all(edit self, take spans: List<Span>) -> List<List<u8>> {
+  match take @take_batch(spans) {
+    :copied(records) => records
+    :lent(lent_spans, lent) => {
+      var front = lent
+      records = front.take_records(lent_spans)
+      @recycle(front)
+      records
+    }
+  }
+}
+
+fn Tape.page_count(self) -> Int { @spare.size + @pages.count(page => not page.is_empty()) }
+
+type Gap = Size where it <= 20
+
+data Placed { gap: Gap, record: List<u8> }
+
+test "records are read as they were written, in whatever order, and however pages cut them" (
+  placed: List<Placed>,
+  is_reversed: Bool,
+  batch_size: Gap,
+) {
+  var tape = Tape { page_shift: each(0, 2, 4) }, spans = List<Span>(), end = 0
+  for one in placed {
+    spans.push(Span { start: end + one.gap, size: one.record.size })
+    end += one.gap + max(one.record.size, 1)
+  }
+
+  for step in 0..placed.size {
+    index = if is_reversed { placed.size - 1 - step } else { step }
+    tape.write(spans[index].start, placed[index].record)
+  }
+
+  var records = List<List<u8>>()
+  for batch in spans.chunks(batch_size + 1) {
+    tape.slide_to(batch[0].start)
+    records.append(tape.take_all(batch))
+  }
+
+  expect records == placed.map(one => one.record)
+}
+
+test "pages that are lent don't see what's written after them, even if the ring starts over" {
+  var tape = Tape { page_shift: 2 }
+  tape.write(0, "abcdef")
+  :lent(spans, lent) = tape.take_batch([Span { start: 0, size: 6 }]) else panic("it's over a page")
+  tape.slide_to(0)
+  tape.write(0, "12345678")
+  var front = lent
+  expect front.take_records(spans) == [copy "abcdef".bytes]
+  expect tape.take_all([Span { start: 0, size: 8 }]) == [copy "12345678".bytes]
+}
+
+test "an adopted record takes no pages, and is read among the copied ones" {
+  var tape = Tape.new(1 << 20)
+  large = List.filled(5 * max_small_size, u8(7))
+  tape.write(0, "a")
+  tape.adopt(1, large)
+  tape.write(1 + large.size, "z")
+  expect tape.page_count() == 2
+  spans =
+    [(0, 1), (1, large.size), (1 + large.size, 1)].map(((start, size)) => Span { start, size })
+  expect tape.take_all(spans) == [['a'], large, ['z']]
+  expect tape.adopted.is_empty()
+}
+
+test "a tape uses the same few pages for ever, whether its tail moves by reads or past padding" {
+  var tape = Tape { page_shift: 2 }
+  for lap in 0..100 {
+    tape.slide_to(1000 * lap)
+    tape.write(1000 * lap, "0123456789")
+    _ = tape.take_all([Span { start: 1000 * lap, size: 10 }])
+    expect tape.page_count() == 4 and tape.pages.size == 1
+  }
+}
