@@ -22,15 +22,21 @@ pub data Request { number: Number, owner: Int, size: Size }
 // What a writer is told about its reservation. The offset is from the beginning of the ring.
 pub data Grant { number: Number, offset: Size }
 
-// Padding is an abandoned entry, or a gap between two entries.
+// Padding is an abandoned entry, or a gap between two records or entries.
 pub type Ledger {
   pub readonly capacity: Capacity,
+  // The records that come before the oldest open reservation. They're kept apart from the entries
+  // so that a read takes them in one copy. The first `taken` of them have been read already.
+  ready: List<Span> = [],
+  taken: Size = 0,
+  // Everything from the oldest open reservation to the head.
   entries: Deque<Entry> = Deque(),
   line: Deque<Request> = Deque(),
   pub readonly next_number: Number = 0,
 }
-  tested claim is_laid_out(@entries.items(), @capacity)
-  tested claim has_no_padding_at_ends(@entries.items())
+  tested claim @taken < @ready.size or (@taken == 0 and @ready.size == 0)
+  tested claim is_laid_out(@ready[@taken..], @entries.items(), @tail(), @capacity)
+  tested claim is_tidy(@entries.items())
   // Nobody has been overtaken: whoever has space asked before all who are still waiting.
   tested claim is_in_order(@entries.items(), @line.items(), @next_number)
   // While anyone is waiting, only a grant to the front of the line takes free space.
@@ -48,28 +54,40 @@ pub type Ledger {
     }
   }
   // Only a commit adds a record, and only a read removes one.
-  claim every pub method except [commit, take_records] {
-    records_in(@entries.items()) == records_in(old @entries.items())
-  }
+  claim every pub method except [commit, take_records] { @records() == (old self).records() }
 
 spec fn records_in(entries: [Entry]) -> [Span] {
   entries.filter_map(entry => if entry.state is :committed { entry.span() } else { none })
 }
 
-// The entries follow one another without overlapping, within one lap of the ring.
-spec fn is_laid_out(entries: [Entry], capacity: Int) -> Bool {
-  every j in 0..entries.size {
-    0 <= entries[j].start
-      and entries[j].start + max(entries[j].size, 1) <= entries[0].start + capacity
-      and every i in 0..j {
-        entries[i].start + max(entries[i].size, 1) <= entries[j].start
-      }
-  }
+// The records that haven't been read, in order.
+spec fn Ledger.records(self) -> [Span] { @ready[@taken..] + records_in(@entries.items()) }
+
+// The ready records and then the entries follow one another without overlapping, within one lap of
+// the ring.
+spec fn is_laid_out(ready: [Span], entries: [Entry], tail: Int, capacity: Int) -> Bool {
+  0 <= tail
+    and (every j in 0..ready.size {
+      tail <= ready[j].start
+        and ready[j].start + max(ready[j].size, 1) <= tail + capacity
+        and every i in 0..j { ready[i].start + max(ready[i].size, 1) <= ready[j].start }
+    })
+    and every j in 0..entries.size {
+      tail <= entries[j].start
+        and entries[j].start + max(entries[j].size, 1) <= tail + capacity
+        and (every i in 0..ready.size {
+          ready[i].start + max(ready[i].size, 1) <= entries[j].start
+        })
+        and every i in 0..j {
+          entries[i].start + max(entries[i].size, 1) <= entries[j].start
+        }
+    }
 }
 
-spec fn has_no_padding_at_ends(entries: [Entry]) -> Bool {
+// No record that could be read is left among the entries, and no padding is kept at either end.
+spec fn is_tidy(entries: [Entry]) -> Bool {
   entries.size == 0
-    or (entries[0].state is not :abandoned and entries[entries.size - 1].state is not :abandoned)
+    or (entries[0].state is :open and entries[entries.size - 1].state is not :abandoned)
 }
 
 // Numbers rise through the entries and then through the line, and stay below the next one.
@@ -94,31 +112,39 @@ fn Entry.end(self) -> Int { @start + footprint(@size) }
 fn Entry.span(self) -> Span { Span { start: @start, size: @size } }
 
 // An empty ring starts over at position 0.
-fn Ledger.head(self) -> Int {
-  if @entries.last() is some(entry) { entry.end() } else { 0 }
+inline fn Ledger.head(self) -> Int {
+  if @entries.last() is some(entry) { return entry.end() }
+  if @ready.last() is some(span) { span.start + footprint(span.size) } else { 0 }
 }
 
-pub fn Ledger.tail(self) -> Int {
+pub inline fn Ledger.tail(self) -> Int {
+  if @ready.get(@taken) is some(span) { return span.start }
   if @entries.first() is some(entry) { entry.start } else { 0 }
 }
 
-pub fn Ledger.free_bytes(self) -> Int {
+pub inline fn Ledger.free_bytes(self) -> Int {
   tested claim 0 <= result <= @capacity
-  tested claim (result == @capacity) == (@entries.size == 0)
-  tested claim if @entries.size > 0 {
-    newest = @entries.items()[@entries.size - 1]
-    newest.start + max(newest.size, 1) + result == @entries.items()[0].start + @capacity
+  tested claim (result == @capacity) == (@entries.size == 0 and @ready.size == @taken)
+  tested claim if result < @capacity {
+    newest = if @entries.size > 0 {
+      @entries[@entries.size - 1].span()
+    } else {
+      @ready[@ready.size - 1]
+    }
+
+    oldest = if @ready.size > @taken { @ready[@taken] } else { @entries[0].span() }
+    newest.start + max(newest.size, 1) + result == oldest.start + @capacity
   }
 
   @capacity - (@head() - @tail())
 }
 
-pub fn Ledger.entry_count(self) -> Size { @entries.size }
+pub fn Ledger.ready_count(self) -> Int { @ready.size - @taken }
 
 pub fn Ledger.line_size(self) -> Size { @line.size }
 
 // Reserves space at the head. Returns none if there isn't enough, or if anyone is waiting.
-pub fn Ledger.reserve(edit self, size: Size, owner: Int) -> Grant? {
+pub inline fn Ledger.reserve(edit self, size: Size, owner: Int) -> Grant? {
   tested claim (result is not none)
     == (old @line.size == 0 and max(size, 1) <= (old self).free_bytes())
   tested claim match result {
@@ -305,23 +331,47 @@ fn remove_abandoned(edit entries: Deque<Entry>, from: Int, to: Int) {
 
 // Makes a record of a reservation's first `size` bytes, and returns where it starts. Returns none
 // if the reservation isn't open.
-pub fn Ledger.commit(edit self, number: Number, size: Size) -> Int? {
-  require @holds_at_least(number, size)
+pub inline fn Ledger.commit(edit self, number: Number, size: Size) -> Int? {
+  spec before = old @entries.items()
   tested claim (result is not none) == (old self).is_open(number) and not @is_open(number)
-  tested claim @entries.size == old @entries.size
-  tested claim every i, before in old @entries.items() {
-    entry = @entries.items()[i]
-    if result is some(start) and before.number == number {
-      start == before.start and entry == Entry { ..before, size, state: :committed }
-    } else {
-      entry == before
+  tested claim result is not none or identical(self, old self)
+  tested claim every i in 0..before.size {
+    if before[i].number == number and before[i].state is :open {
+      changed = Entry { ..before[i], size, state: :committed }
+      result == before[i].start and @has_advanced(old self, before.with_item_at(i, changed))
     }
   }
 
+  // A writer that has the ring to itself always holds the only entry.
+  if @entries.size != 1 or @entries[0].number != number {
+    return @commit_among_others(number, size)
+  }
+
+  start = @entries[0].start
+  if size > @entries[0].size { panic("a commit doesn't extend a reservation") }
+  @entries.pop_front()
+  @ready.push(Span { start, size })
+  start
+}
+
+fn Ledger.commit_among_others(edit self, number: Number, size: Size) -> Int? {
   edit entry = @entries[try @find_open(number)]
+  if size > entry.size { panic("a commit doesn't extend a reservation") }
+  start = entry.start
   entry.size = size
   entry.state = :committed
-  entry.start
+  advance(edit @entries, edit @ready)
+  start
+}
+
+// These entries are all here and in order, but the records at their front have become ready.
+spec fn Ledger.has_advanced(self, before: Ledger, entries: [Entry]) -> Bool {
+  passed = entries.size - @entries.size
+  0 <= passed
+    and @entries.items() == entries[passed..]
+    and (every i in 0..passed { entries[i].state is not :open })
+    and @taken == before.taken
+    and @ready == before.ready + records_in(entries[..passed])
 }
 
 // Gives up a reservation. Returns false if it isn't open.
@@ -333,7 +383,7 @@ pub fn Ledger.abandon(edit self, number: Number) -> Bool {
   @entries[index].state = :abandoned
   proof change_keeps_records(old @entries.items(), index, @entries.items()[index])
   reclaim_padding(edit @entries)
-  skip_padding(edit @entries)
+  advance(edit @entries, edit @ready)
   true
 }
 
@@ -347,39 +397,38 @@ fn reclaim_padding(edit entries: Deque<Entry>) {
   while entries.last() is some(entry) and entry.state is :abandoned { entries.pop_back() }
 }
 
-fn skip_padding(edit entries: Deque<Entry>) {
+// Makes the records before the oldest open reservation ready, and skips the padding among them.
+fn advance(edit entries: Deque<Entry>, edit ready: List<Span>) {
   spec before = old entries.items()
   tested claim entries.size <= before.size
     and entries.items() == before[before.size - entries.size..]
-  tested claim every i in 0..before.size - entries.size { before[i].state is :abandoned }
-  tested claim entries.size == 0 or entries.items()[0].state is not :abandoned
-  tested claim records_in(entries.items()) == records_in(before)
+  tested claim every i in 0..before.size - entries.size { before[i].state is not :open }
+  tested claim entries.size == 0 or entries.items()[0].state is :open
+  tested claim ready == old ready + records_in(before[..before.size - entries.size])
 
-  while entries.first() is some(entry) and entry.state is :abandoned { entries.pop_front() }
+  while entries.first() is some(entry) and entry.state is not :open {
+    if entry.state is :committed { ready.push(entry.span()) }
+    entries.pop_front()
+  }
 }
 
-pub fn Ledger.has_ready_record(self) -> Bool {
-  @entries.first() is some(entry) and entry.state is :committed
-}
+pub fn Ledger.has_ready_record(self) -> Bool { @taken < @ready.size }
 
 // Removes and returns the records at the tail, up to the first reservation that's still open.
 pub fn Ledger.take_records(edit self, max_records: Size) -> List<Span> {
-  spec before = old @entries.items()
-  tested claim @entries.size <= before.size
-    and @entries.items() == before[before.size - @entries.size..]
-  tested claim result == records_in(before[..before.size - @entries.size])
-  tested claim every i in 0..before.size - @entries.size { before[i].state is not :open }
+  tested claim result + @ready[@taken..] == old @ready[@taken..]
+  tested claim @entries.items() == old @entries.items()
   tested claim result.size == max_records or (result.size < max_records and not @has_ready_record())
 
-  var records = List<Span>()
-  while records.size < max_records and @has_ready_record() {
-    invariant @entries.size <= before.size and records.size <= max_records
-    invariant @entries.items() == before[before.size - @entries.size..]
-    invariant records == records_in(before[..before.size - @entries.size])
+  end = @taken + min(max_records, @ready_count())
+  records = copy @ready[@taken..end]
 
-    entry = @entries.pop_front() else panic("a record is ready")
-    records.push(entry.span())
-    skip_padding(edit @entries)
+  // The gap is only closed when that moves no more records than have been read.
+  if end < @ready.size - end {
+    @taken = end
+  } else {
+    @ready.remove_range(0, end)
+    @taken = 0
   }
 
   records
@@ -390,20 +439,25 @@ pub fn Ledger.blocker(self) -> read Entry? {
   tested claim (result is not none) == (@entries.size > 0 and not @has_ready_record())
   tested claim if result is some(entry) { entry == @entries.items()[0] and entry.state is :open }
 
-  entry = try @entries.first()
-  if entry.state is :open { entry } else { none }
+  if @has_ready_record() { none } else { @entries.first() }
 }
 
 // Counts the bytes from the end of an entry to the head, including padding.
 pub fn Ledger.bytes_after(self, entry: Entry) -> Int { @head() - entry.end() }
 
-// No byte of the ring belongs to two reservations, even where they wrap.
+// Returns a ready record or an entry, counting from the tail.
+spec fn Ledger.holder(self, index: Int) -> Span {
+  require 0 <= index < @ready_count() + @entries.size, @taken <= @ready.size
+
+  count = @ready_count()
+  if index < count { @ready[@taken + index] } else { @entries.items()[index - count].span() }
+}
+
+// No byte of the ring belongs to two reservations or unread records, even where they wrap.
 pub proof fn bytes_are_not_shared(ledger: Ledger, earlier: Int, later: Int, i: Int, j: Int) {
-  spec entries = ledger.entries.items()
+  require 0 <= earlier < later < ledger.ready_count() + ledger.entries.size
+  require 0 <= i < ledger.holder(earlier).size, 0 <= j < ledger.holder(later).size
 
-  require 0 <= earlier < later < ledger.entries.size
-  require 0 <= i < ledger.entries.items()[earlier].size, 0 <= j < ledger.entries.items()[later].size
-
-  tested claim (entries[earlier].start + i) % ledger.capacity
-    != (entries[later].start + j) % ledger.capacity
+  claim (ledger.holder(earlier).start + i) % ledger.capacity
+    != (ledger.holder(later).start + j) % ledger.capacity
 }

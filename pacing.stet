@@ -59,10 +59,10 @@ pub fn Linger.new(capacity: Size) -> Linger {
   Linger { max_batch: min(capacity / room_per_record, max_beats) }
 }
 
-// Returns how long to spin before reading from a ring that holds `held` records.
-pub fn Linger.begin(edit self, held: Size, max_records: Size, requests: Int) -> Beats? {
+// Returns how long to spin before reading from a ring that has `ready` records.
+pub fn Linger.begin(edit self, ready: Size, max_records: Size, requests: Int) -> Beats? {
   wanted = min(max_records, @max_batch)
-  missing = wanted - held
+  missing = wanted - ready
   if missing < max(wanted / 4, min_linger) or not @retry.is_due() { return none }
   @spin = Spin { beats: missing, requests }
   missing

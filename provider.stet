@@ -131,8 +131,6 @@ internal fn Stripe.extend(edit self, _stripe: Int, ticket: Ticket, size: Size) f
 internal fn Stripe.commit(edit self, _stripe: Int, ticket: Ticket, record: [u8]) fails Refusal
     uses tasks {
   edit ring = @rings.get(ticket.ring) else fail :expired
-
-  // allow(slow-guard): the loop is a binary search, which the usual lookup skips.
   start = ring.ledger.commit(ticket.number, record.size) else fail :expired
   ring.tape.write(start, record)
   ring.settle()
@@ -141,8 +139,6 @@ internal fn Stripe.commit(edit self, _stripe: Int, ticket: Ticket, record: [u8])
 internal fn Stripe.commit_large(edit self, _stripe: Int, ticket: Ticket, take record: List<u8>)
     fails Refusal uses tasks {
   edit ring = @rings.get(ticket.ring) else fail :expired
-
-  // allow(slow-guard): the loop is a binary search, which the usual lookup skips.
   start = ring.ledger.commit(ticket.number, record.size) else fail :expired
   is_rare = ticket.number - ring.last_large >= min_requests_between_copies
   ring.last_large = ticket.number
@@ -207,7 +203,7 @@ internal fn Stripe.take_or_linger(
 ) -> FirstLook uses tasks {
   edit ring = @ring(key)
   if ring.ledger.line_size() == 0 {
-    held = ring.ledger.entry_count()
+    held = ring.ledger.ready_count()
     if ring.linger.begin(held, max_records, ring.ledger.next_number) is some(beats) {
       return :linger(beats)
     }
