@@ -39,21 +39,20 @@ Refusal is Shown {
 
 // Threads share a ring by capturing it. Dropping it discards its records, and expires its
 // reservations.
-pub unique type Ring { stripe: Int, key: tasks.Notify, pub readonly capacity: Capacity }
-  cleanup Rings.close(stripe, key)
+pub unique type Ring { address: Int, key: tasks.Notify, pub readonly capacity: Capacity }
+  cleanup Rings.close(address, key)
 
 // Returns an empty ring that holds up to `capacity` bytes of reservations and unread records.
 pub fn Ring.new(capacity: Capacity) -> Ring uses Rings, tasks {
-  ring = Ring { stripe: Rings.next_stripe(0), key: tasks.Notify.new(), capacity }
-  Rings.open(ring.stripe, ring.key, capacity)
-  ring
+  key = tasks.Notify.new()
+  Ring { address: Rings.open(Rings.next_stripe(0), key, capacity), key, capacity }
 }
 
 // Reserves `size` bytes, or returns none if there's no room, or if anyone is waiting for some.
 // `owner` is any number that will tell you, in a report, whose reservation this is.
 pub fn Ring.try_reserve(self, size: Size, owner: Int = 0) -> Reservation? fails Refusal uses Rings {
   if size > @capacity { fail :too_large }
-  grant = try Rings.reserve(@stripe, @key, size, owner)
+  grant = try Rings.reserve(@address, @key, size, owner)
   var reservation = Reservation.new(self, grant.number)
   reservation.begin(grant.offset, size)
   reservation
@@ -71,10 +70,10 @@ pub fn Ring.reserve(self, size: Size, owner: Int = 0, timeout: Duration = foreve
 
 fn Ring.wait_in_line(self, size: Size, owner: Int, timeout: Duration) -> Reservation fails Refusal {
   turn = tasks.Notify.new()
-  var reservation = Reservation.new(self, Rings.enqueue(@stripe, @key, size, owner, turn))
+  var reservation = Reservation.new(self, Rings.enqueue(@address, @key, size, owner, turn))
   var offset: Size? = none
   _ = turn.wait_until(timeout, () => {
-    offset = Rings.granted_offset(@stripe, reservation.ticket)
+    offset = Rings.granted_offset(@address, reservation.ticket)
     offset is not none
   })
 
@@ -87,7 +86,7 @@ fn Ring.wait_in_line(self, size: Size, owner: Int, timeout: Duration) -> Reserva
 // order that they were reserved. Their space is free again at once.
 pub fn Ring.try_read(self, max_records: BatchSize = default_batch_size) -> List<List<u8>>
     uses Rings {
-  @unpack(Rings.take_batch(@stripe, @key, max_records, false))
+  @unpack(Rings.take_batch(@address, @key, max_records, false))
 }
 
 // Like `try_read`, but waits for at least one record. Returns no records if the timeout passes.
@@ -100,7 +99,7 @@ pub fn Ring.read(
   if not tasks.may_wait() { fail :canceled }
   var records = List<List<u8>>()
   if timeout >= min_timeout_to_linger {
-    match take Rings.take_or_linger(@stripe, @key, max_records) {
+    match take Rings.take_or_linger(@address, @key, max_records) {
       :taken(batch) => records = @unpack(batch)
       :linger(beats) => pacing.spin(beats)
     }
@@ -108,7 +107,7 @@ pub fn Ring.read(
 
   if not records.is_empty() { return records }
   has_records = @key.wait_until(timeout, () => {
-    records = @unpack(Rings.take_batch(@stripe, @key, max_records, true))
+    records = @unpack(Rings.take_batch(@address, @key, max_records, true))
     not records.is_empty()
   })
 
@@ -122,7 +121,7 @@ fn Ring.unpack(self, take batch: Batch) -> List<List<u8>> {
     :lent(spans, lent) => {
       var front = lent
       records = front.take_records(spans)
-      Rings.recycle(@stripe, @key, front)
+      Rings.recycle(@address, @key, front)
       records
     }
   }

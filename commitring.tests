@@ -80,6 +80,19 @@ test "a reservation expires with its ring" {
   expect reservation.commit() fails :expired
 }
 
+test "a reservation that outlives its ring can't touch the one that took its slot" {
+  ring = Ring.new(4)
+  address = ring.address
+  late = ring.reserve_text("late")
+  _ = take ring
+  rings = List.filled_by(stripe_count, _ => Ring.new(4))
+  successor = try rings.first_where(other => other.address == address)
+  next = successor.reserve_text("next")
+  if each(true, false) { expect late.commit() fails :expired } else { late.abandon() }
+  next.commit()
+  expect successor.read_texts() == ["next"]
+}
+
 test "an abandoned record is skipped" {
   ring = Ring.new(8)
   unwanted = ring.reserve_text("no")
@@ -356,12 +369,12 @@ fn Ring.ticket(self, number: Int) -> Ticket { Ticket { ring: @key, number } }
 fn Ring.step_beside(self, edit model: Model, step: Step) {
   match step {
     :try_reserve(size) => {
-      grant = Rings.reserve(@stripe, @key, size, 0)
+      grant = Rings.reserve(@address, @key, size, 0)
       expect grant?.number == model.try_reserve(size)
       if grant is some(given) { expect given.offset == model.offset(given.number) }
     }
     :enqueue(size) => if size <= @capacity {
-      expect Rings.enqueue(@stripe, @key, size, 0, tasks.Notify.new()) == model.enqueue(size)
+      expect Rings.enqueue(@address, @key, size, 0, tasks.Notify.new()) == model.enqueue(size)
     }
     :read(amount) => expect @try_read(amount + 1) == model.read(amount + 1)
     :trim(pick, _) | :extend(pick, _) | :commit(pick, _) | :abandon(pick) | :expire(pick) => if pick
@@ -378,20 +391,20 @@ fn Ring.step_with_ticket(self, edit model: Model, step: Step, number: Int) {
     :trim(_, amount) => {
       kept = max(size - amount, 0)
       expected = if model.trim(number, kept) { "done" } else { "expired" }
-      expect outcome(() => Rings.trim(@stripe, ticket, kept)) == expected
+      expect outcome(() => Rings.trim(@address, ticket, kept)) == expected
     }
     :extend(_, amount) => {
       growth = model.extend(number, size + amount)
       expected = if growth is :grown { "done" } else { growth.name }
-      expect outcome(() => Rings.extend(@stripe, ticket, size + amount)) == expected
+      expect outcome(() => Rings.extend(@address, ticket, size + amount)) == expected
     }
     :commit(_, amount) => {
       record = List.filled_by(max(size - amount, 0), index => u8.wrap(number * 16 + index))
       expected = if model.commit(number, record) { "done" } else { "expired" }
-      expect outcome(() => Rings.commit(@stripe, ticket, record)) == expected
+      expect outcome(() => Rings.commit(@address, ticket, record)) == expected
     }
     :abandon(_) => {
-      Rings.abandon(@stripe, ticket)
+      Rings.abandon(@address, ticket)
       model.abandon(number)
     }
     :expire(_) => {
@@ -410,9 +423,9 @@ fn outcome(call: fn() fails Refusal) -> Text {
 fn Ring.expect_state_of(self, model: Model) {
   for number, request in model.requests {
     match request.stage {
-      :waiting => expect Rings.granted_offset(@stripe, @ticket(number)) is none
-      :open => expect Rings.granted_offset(@stripe, @ticket(number)) == model.offset(number)
-      :committed(_) | :gone => expect Rings.granted_offset(@stripe, @ticket(number)) fails :expired
+      :waiting => expect Rings.granted_offset(@address, @ticket(number)) is none
+      :open => expect Rings.granted_offset(@address, @ticket(number)) == model.offset(number)
+      :committed(_) | :gone => expect Rings.granted_offset(@address, @ticket(number)) fails :expired
     }
   }
 

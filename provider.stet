@@ -10,7 +10,8 @@ const stripe_count = 64
 const max_copied_size = 64 << 10
 const min_requests_between_copies = 32
 
-// An operation's first argument picks its stripe.
+// An operation's first argument picks its stripe. It's usually a ring's *address*, which is its
+// stripe plus `stripe_count` times its slot there.
 pub locked port Rings = Stripe
 
 // These are only public because the port's operations mention them.
@@ -19,9 +20,15 @@ pub type Batch = tape.Batch
 pub type Span = tape.Span
 pub type Tape = tape.Tape
 
-pub port type Stripe { rings: Map<tasks.Notify, OpenRing> = Map(), rings_made: Int = 0 }
+pub port type Stripe {
+  slots: List<OpenRing?> = [],
+  free_slots: List<Int> = [],
+  rings_made: Int = 0,
+}
 
 type OpenRing {
+  // This tells a ring from the others that have had its slot.
+  key: tasks.Notify,
   ledger: Ledger,
   tape: Tape,
   linger: Linger,
@@ -43,7 +50,11 @@ pub fn new_provider() -> List<Stripe> { List.filled_by(stripe_count, _ => Stripe
 
 // Follows every change that could free space or make a record ready. Granting here, and not when a
 // writer wakes, lets the whole line through at once.
-fn OpenRing.settle(edit self) {
+inline fn OpenRing.settle(edit self) {
+  if @ledger.line_size() > 0 or @reader is not none { @wake_sleepers() }
+}
+
+fn OpenRing.wake_sleepers(edit self) {
   while @ledger.grant_next() is some(number) {
     turn = @sleepers.swap_remove(number) else panic("each waiting request has a sleeper")
     turn.wake_all()
@@ -57,45 +68,60 @@ fn OpenRing.settle(edit self) {
 
 internal fn Stripe.next_stripe(edit self, _stripe: Int) -> Int {
   @rings_made += 1
-  @rings_made
+  @rings_made % stripe_count
 }
 
-internal fn Stripe.open(edit self, _stripe: Int, key: tasks.Notify, capacity: Capacity) {
-  @rings[key] = OpenRing {
+// Returns the new ring's address.
+internal fn Stripe.open(edit self, stripe: Int, key: tasks.Notify, capacity: Capacity) -> Int {
+  slot = @free_slots.pop() else @slots.size
+  if slot == @slots.size { @slots.push(none) }
+  @slots[slot] = OpenRing {
+    key,
     ledger: Ledger.new(capacity),
     tape: Tape.new(capacity),
     linger: Linger.new(capacity),
   }
+
+  stripe + stripe_count * slot
 }
 
 // Nobody can be waiting, since they'd be borrowing the Ring.
-internal fn Stripe.close(edit self, _stripe: Int, key: tasks.Notify) { @rings.swap_remove(key) }
+internal fn Stripe.close(edit self, address: Int, key: tasks.Notify) {
+  if @find(address, key) is none { return }
+  @slots[address / stripe_count] = none
+  @free_slots.push(address / stripe_count)
+}
 
-// This is for a Ring's own calls. A reservation can outlive its ring, so its calls use `get`.
-fn Stripe.ring(self, key: tasks.Notify) -> edit OpenRing {
-  @rings.get(key) else panic("a Ring is only used under the provider that it was made under")
+inline fn Stripe.find(self, address: Int, key: tasks.Notify) -> edit OpenRing? {
+  edit ring = try try @slots.get(address / stripe_count)
+  if ring.key == key { ring } else { none }
+}
+
+// This is for a Ring's own calls. A reservation can outlive its ring, so its calls use `find`.
+inline fn Stripe.ring(self, address: Int, key: tasks.Notify) -> edit OpenRing {
+  @find(address, key) else panic("a Ring is only used under the provider that it was made under")
 }
 
 internal fn Stripe.reserve(
   edit self,
-  _stripe: Int,
+  address: Int,
   key: tasks.Notify,
   size: Size,
   owner: Int,
 ) -> Grant? {
-  @ring(key).ledger.reserve(size, owner)
+  @ring(address, key).ledger.reserve(size, owner)
 }
 
 // Returns the request's number, and wakes `turn` once it's granted.
 internal fn Stripe.enqueue(
   edit self,
-  _stripe: Int,
+  address: Int,
   key: tasks.Notify,
   size: Size,
   owner: Int,
   turn: tasks.Notify,
 ) -> Int uses tasks {
-  edit ring = @ring(key)
+  edit ring = @ring(address, key)
   number = ring.ledger.enqueue(size, owner)
   ring.sleepers[number] = turn
   ring.settle()
@@ -103,23 +129,23 @@ internal fn Stripe.enqueue(
 }
 
 // Returns the offset that a request was granted, or none if it's still waiting.
-internal fn Stripe.granted_offset(self, _stripe: Int, ticket: Ticket) -> Size? fails Refusal {
-  ring = @ring(ticket.ring)
+internal fn Stripe.granted_offset(self, address: Int, ticket: Ticket) -> Size? fails Refusal {
+  ring = @ring(address, ticket.ring)
   if ring.sleepers.has(ticket.number) { return none }
   ring.ledger.offset_of(ticket.number) else fail :expired
 }
 
-internal fn Stripe.trim(edit self, _stripe: Int, ticket: Ticket, size: Size) fails Refusal
+internal fn Stripe.trim(edit self, address: Int, ticket: Ticket, size: Size) fails Refusal
     uses tasks {
-  edit ring = @rings.get(ticket.ring) else fail :expired
+  edit ring = @find(address, ticket.ring) else fail :expired
 
   // allow(slow-guard): the loop is a binary search, which the usual lookup skips.
   if not ring.ledger.trim(ticket.number, size) { fail :expired }
   ring.settle()
 }
 
-internal fn Stripe.extend(edit self, _stripe: Int, ticket: Ticket, size: Size) fails Refusal {
-  edit ring = @rings.get(ticket.ring) else fail :expired
+internal fn Stripe.extend(edit self, address: Int, ticket: Ticket, size: Size) fails Refusal {
+  edit ring = @find(address, ticket.ring) else fail :expired
   match ring.ledger.extend(ticket.number, size) {
     :grown => {}
     :not_open => fail :expired
@@ -128,17 +154,17 @@ internal fn Stripe.extend(edit self, _stripe: Int, ticket: Ticket, size: Size) f
   }
 }
 
-internal fn Stripe.commit(edit self, _stripe: Int, ticket: Ticket, record: [u8]) fails Refusal
+internal fn Stripe.commit(edit self, address: Int, ticket: Ticket, record: [u8]) fails Refusal
     uses tasks {
-  edit ring = @rings.get(ticket.ring) else fail :expired
+  edit ring = @find(address, ticket.ring) else fail :expired
   start = ring.ledger.commit(ticket.number, record.size) else fail :expired
   ring.tape.write(start, record)
   ring.settle()
 }
 
-internal fn Stripe.commit_large(edit self, _stripe: Int, ticket: Ticket, take record: List<u8>)
+internal fn Stripe.commit_large(edit self, address: Int, ticket: Ticket, take record: List<u8>)
     fails Refusal uses tasks {
-  edit ring = @rings.get(ticket.ring) else fail :expired
+  edit ring = @find(address, ticket.ring) else fail :expired
   start = ring.ledger.commit(ticket.number, record.size) else fail :expired
   is_rare = ticket.number - ring.last_large >= min_requests_between_copies
   ring.last_large = ticket.number
@@ -159,8 +185,8 @@ fn OpenRing.abandon(edit self, number: Int) -> Bool {
 }
 
 // Gives up a request, whether or not it has been granted. It's a cleanup, so it's safe to repeat.
-internal fn Stripe.abandon(edit self, _stripe: Int, ticket: Ticket) uses tasks {
-  edit ring = @rings.get(ticket.ring) else return
+internal fn Stripe.abandon(edit self, address: Int, ticket: Ticket) uses tasks {
+  edit ring = @find(address, ticket.ring) else return
   if ring.sleepers.swap_remove(ticket.number) is not none {
     _ = ring.ledger.withdraw(ticket.number)
   } else {
@@ -173,12 +199,12 @@ internal fn Stripe.abandon(edit self, _stripe: Int, ticket: Ticket) uses tasks {
 // If there are none and the caller will sleep, `key` is woken when the next one is ready.
 internal fn Stripe.take_batch(
   edit self,
-  _stripe: Int,
+  address: Int,
   key: tasks.Notify,
   max_records: Size,
   will_sleep: Bool,
 ) -> Batch uses tasks {
-  edit ring = @ring(key)
+  edit ring = @ring(address, key)
   ring.linger.end(ring.ledger.next_number, ring.ledger.line_size() > 0)
   spans = ring.ledger.take_records(max_records)
   if spans.is_empty() and will_sleep { ring.reader = key }
@@ -188,8 +214,8 @@ internal fn Stripe.take_batch(
   batch
 }
 
-internal fn Stripe.recycle(edit self, _stripe: Int, key: tasks.Notify, take lent: Tape) {
-  @ring(key).tape.recycle(lent)
+internal fn Stripe.recycle(edit self, address: Int, key: tasks.Notify, take lent: Tape) {
+  @ring(address, key).tape.recycle(lent)
 }
 
 internal type FirstLook = taken(Batch) | linger(pacing.Beats)
@@ -197,11 +223,11 @@ internal type FirstLook = taken(Batch) | linger(pacing.Beats)
 // Takes nothing if the caller should let the batch grow first.
 internal fn Stripe.take_or_linger(
   edit self,
-  stripe: Int,
+  address: Int,
   key: tasks.Notify,
   max_records: Size,
 ) -> FirstLook uses tasks {
-  edit ring = @ring(key)
+  edit ring = @ring(address, key)
   if ring.ledger.line_size() == 0 {
     held = ring.ledger.ready_count()
     if ring.linger.begin(held, max_records, ring.ledger.next_number) is some(beats) {
@@ -209,11 +235,11 @@ internal fn Stripe.take_or_linger(
     }
   }
 
-  :taken(@take_batch(stripe, key, max_records, false))
+  :taken(@take_batch(address, key, max_records, false))
 }
 
-internal fn Stripe.blocker(edit self, _stripe: Int, key: tasks.Notify) -> Blocker? uses Clock {
-  edit ring = @ring(key)
+internal fn Stripe.blocker(edit self, address: Int, key: tasks.Notify) -> Blocker? uses Clock {
+  edit ring = @ring(address, key)
   entry = try ring.ledger.blocker()
   now = Clock.monotonic()
   first_reported = match ring.suspect {
@@ -232,8 +258,8 @@ internal fn Stripe.blocker(edit self, _stripe: Int, key: tasks.Notify) -> Blocke
   }
 }
 
-internal fn Stripe.expire(edit self, _stripe: Int, ticket: Ticket) -> Bool uses tasks {
-  edit ring = @ring(ticket.ring)
+internal fn Stripe.expire(edit self, address: Int, ticket: Ticket) -> Bool uses tasks {
+  edit ring = @ring(address, ticket.ring)
   was_open = ring.abandon(ticket.number)
   ring.settle()
   was_open

@@ -10,7 +10,7 @@ Ticket is Equal
 // Space in a ring that only its holder can write to. If it's dropped, or its task is stopped, it's
 // abandoned, so a writer that fails doesn't hold up the consumer.
 pub unique type Reservation {
-  stripe: Int,
+  address: Int,
   pub readonly ticket: Ticket,
   // Where it starts, in bytes from the beginning of the ring.
   pub readonly offset: Size = 0,
@@ -18,13 +18,13 @@ pub unique type Reservation {
   record: List<u8> = [],
   // The most bytes that the record has had since its memory was last fitted to it.
   peak_size: Size = 0,
-} cleanup Rings.abandon(stripe, ticket)
+} cleanup Rings.abandon(address, ticket)
 
 // This is built as soon as a request has its number, before it has space or memory. So the request
 // is abandoned if its task gives up or is stopped while it gets them.
 fn Reservation.new(ring: Ring, number: Int) -> Reservation {
   Reservation {
-    stripe: ring.stripe,
+    address: ring.address,
     ticket: Ticket { ring: ring.key, number },
     ring_capacity: ring.capacity,
   }
@@ -63,7 +63,7 @@ pub fn Reservation.fill<R: Owned, E>(edit self, write: fn(edit [u8], edit [u8]) 
 pub fn Reservation.trim_to(edit self, size: Size) fails Refusal uses Rings {
   require size <= @size()
 
-  Rings.trim(@stripe, @ticket, size)
+  Rings.trim(@address, @ticket, size)
   @truncate(size)
 }
 
@@ -73,7 +73,7 @@ pub fn Reservation.extend_to(edit self, size: Size) fails Refusal uses Rings {
   require size >= @size()
 
   if size > @ring_capacity { fail :too_large }
-  Rings.extend(@stripe, @ticket, size)
+  Rings.extend(@address, @ticket, size)
   @record.grow_to(size, 0)
   @peak_size = max(@peak_size, size)
 }
@@ -86,10 +86,10 @@ pub fn Reservation.commit_first(take self, size: Size) fails Refusal uses Rings 
   require size <= @size()
 
   if size <= tape.max_small_size {
-    Rings.commit(@stripe, @ticket, @record[..size])
+    Rings.commit(@address, @ticket, @record[..size])
   } else {
     @truncate(size)
-    Rings.commit_large(@stripe, @ticket, @record.take())
+    Rings.commit_large(@address, @ticket, @record.take())
   }
 
   @cancel_cleanup()
