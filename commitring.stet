@@ -7,6 +7,7 @@
 pub module
 
 import tasks
+import ./draft { Draft }
 import ./ledger { Ledger }
 import ./pacing { Linger }
 import ./tape
@@ -50,7 +51,8 @@ pub fn Ring.new(capacity: Capacity) -> Ring uses Rings, tasks {
 
 // Reserves `size` bytes, or returns none if there's no room, or if anyone is waiting for some.
 // `owner` is any number that will tell you, in a report, whose reservation this is.
-pub fn Ring.try_reserve(self, size: Size, owner: Int = 0) -> Reservation? fails Refusal uses Rings {
+pub inline fn Ring.try_reserve(self, size: Size, owner: Int = 0) -> Reservation? fails Refusal
+    uses Rings {
   if size > @capacity { fail :too_large }
   grant = try Rings.reserve(@address, @key, size, owner)
   var reservation = Reservation.new(self, grant.number)
@@ -63,8 +65,12 @@ pub fn Ring.try_reserve(self, size: Size, owner: Int = 0) -> Reservation? fails 
 // run, when it has to wait.
 //
 // Careful: a task that waits here while it holds another reservation may be waiting for itself.
-pub fn Ring.reserve(self, size: Size, owner: Int = 0, timeout: Duration = forever) -> Reservation
-    fails Refusal uses Rings, tasks {
+pub inline fn Ring.reserve(
+  self,
+  size: Size,
+  owner: Int = 0,
+  timeout: Duration = forever,
+) -> Reservation fails Refusal uses Rings, tasks {
   @try_reserve(size, owner) else @wait_in_line(size, owner, timeout)
 }
 

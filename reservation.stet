@@ -15,14 +15,12 @@ pub unique type Reservation {
   // Where it starts, in bytes from the beginning of the ring.
   pub readonly offset: Size = 0,
   ring_capacity: Capacity,
-  record: List<u8> = [],
-  // The most bytes that the record has had since its memory was last fitted to it.
-  peak_size: Size = 0,
+  draft: Draft = Draft.new(),
 } cleanup Rings.abandon(address, ticket)
 
 // This is built as soon as a request has its number, before it has space or memory. So the request
 // is abandoned if its task gives up or is stopped while it gets them.
-fn Reservation.new(ring: Ring, number: Int) -> Reservation {
+inline fn Reservation.new(ring: Ring, number: Int) -> Reservation {
   Reservation {
     address: ring.address,
     ticket: Ticket { ring: ring.key, number },
@@ -30,33 +28,23 @@ fn Reservation.new(ring: Ring, number: Int) -> Reservation {
   }
 }
 
-fn Reservation.begin(edit self, offset: Size, size: Size) {
+inline fn Reservation.begin(edit self, offset: Size, size: Size) {
   @offset = offset
-  @record = List.filled(size, 0)
-  @peak_size = size
+  @draft.grow_to(size)
 }
 
-// The ring stops counting bytes that are trimmed. If the record kept their memory, a ring of
-// trimmed records could take any multiple of its capacity.
-fn Reservation.truncate(edit self, size: Size) {
-  @record.truncate(size)
-  if size < @peak_size / 2 {
-    @record.shrink_to_fit()
-    @peak_size = size
-  }
-}
-
-pub fn Reservation.size(self) -> Size { @record.size }
+pub fn Reservation.size(self) -> Size { @draft.size }
 
 // Lends all of the reserved bytes as one slice, even if they wrap. They start as zeros.
-pub fn Reservation.bytes(self) -> edit [u8] { @record[..] }
+pub fn Reservation.bytes(self) -> edit [u8] { @draft.bytes() }
 
 // Lends the reserved bytes as they lie in the ring. The second slice is the part that wraps around
 // to its beginning, and is empty if nothing does.
 pub fn Reservation.fill<R: Owned, E>(edit self, write: fn(edit [u8], edit [u8]) -> R fails E) -> R
     fails E {
-  wrap = min(@record.size, @ring_capacity - @offset)
-  write(edit @record[..wrap], edit @record[wrap..])
+  wrap = min(@size(), @ring_capacity - @offset)
+  edit bytes = @bytes()
+  write(edit bytes[..wrap], edit bytes[wrap..])
 }
 
 // Keeps the first `size` bytes, and gives back the rest.
@@ -64,7 +52,7 @@ pub fn Reservation.trim_to(edit self, size: Size) fails Refusal uses Rings {
   require size <= @size()
 
   Rings.trim(@address, @ticket, size)
-  @truncate(size)
+  @draft.truncate(size)
 }
 
 // Adds zeros until there are `size` bytes. That needs free space at the head, or padding just after
@@ -74,22 +62,21 @@ pub fn Reservation.extend_to(edit self, size: Size) fails Refusal uses Rings {
 
   if size > @ring_capacity { fail :too_large }
   Rings.extend(@address, @ticket, size)
-  @record.grow_to(size, 0)
-  @peak_size = max(@peak_size, size)
+  @draft.grow_to(size)
 }
 
 // Hands the record to the consumer, who gets it after those that were reserved earlier.
 pub fn Reservation.commit(take self) fails Refusal uses Rings { @commit_first(@size()) }
 
 // Does a `trim_to` and a `commit`, and takes the lock only once.
-pub fn Reservation.commit_first(take self, size: Size) fails Refusal uses Rings {
+pub inline fn Reservation.commit_first(take self, size: Size) fails Refusal uses Rings {
   require size <= @size()
 
   if size <= tape.max_small_size {
-    Rings.commit(@address, @ticket, @record[..size])
+    Rings.commit(@address, @ticket, @bytes()[..size])
   } else {
-    @truncate(size)
-    Rings.commit_large(@address, @ticket, @record.take())
+    record = @draft.take_first(size)
+    Rings.commit_large(@address, @ticket, record)
   }
 
   @cancel_cleanup()
