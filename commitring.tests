@@ -260,6 +260,13 @@ test "a consumer that lingers gets the same records" {
   }
 }
 
+test "a writer that steps aside for its own reservations loses no records" {
+  ring = Ring.new(1 << 20)
+  var older = ring.reserve_text("0")
+  for index in 1..=1000 { replace(edit older, ring.reserve_text("{index}")).commit() }
+  expect ring.read_texts() == List.filled_by(1000, index => "{index}")
+}
+
 test "a read that times out is empty, and one that's canceled fails and takes nothing" {
   ring = Ring.new(8)
   expect ring.read(timeout: 1s) == []
@@ -401,7 +408,7 @@ fn Ring.step_with_ticket(self, edit model: Model, step: Step, number: Int) {
     :commit(_, amount) => {
       record = List.filled_by(max(size - amount, 0), index => u8.wrap(number * 16 + index))
       expected = if model.commit(number, record) { "done" } else { "expired" }
-      expect outcome(() => Rings.commit(@address, ticket, record)) == expected
+      expect outcome(() => { _ = Rings.commit(@address, ticket, record) }) == expected
     }
     :abandon(_) => {
       Rings.abandon(@address, ticket)

@@ -27,7 +27,7 @@ pub fn spin(beats: Beats) {
 // A ring that's hardly used never spins.
 const first_delay = 256
 const min_delay = 16
-const max_delay = 1 << 14
+const max_delay = 1 << 15
 
 // Spaces out the spins while they don't help. It counts the chances that it lets go by.
 type Retry { delay: Size = first_delay, skipped: Size = 0 }
@@ -73,4 +73,66 @@ pub fn Linger.begin(edit self, ready: Size, max_records: Size, requests: Int) ->
 pub fn Linger.end(edit self, requests: Int, is_ring_full: Bool) {
   ended = @spin.take() else return
   @retry.note(4 * (requests - ended.requests) >= ended.beats and not is_ring_full)
+}
+
+pub const turn_beats = max_beats
+
+// Writers that are only busy now and then seldom overlap this often, so they rarely step aside.
+const overlaps_to_step_aside = 2
+const max_requests_between_overlaps = 4
+
+// Turns go on while two spins in three help. Some won't, as when a thread loses its CPU. But if
+// only one writer is quick, half won't, since it makes way for each slow one that made way for it.
+const first_score = 6
+const max_score = 32
+
+// Has writers that compete for a ring take turns, as long as it's faster without one of them. A
+// writer only steps aside after its commit, so it gives up no place in line. Each `requests` here
+// is how many the ring has had so far.
+pub type Turns {
+  retry: Retry = Retry {},
+  overlaps: Size = 0,
+  last_overlap: Int = 0,
+  // A writer is back from a spin that helped, so whoever commits next makes way for it.
+  is_handover_due: Bool = false,
+  last_return: Int = 0,
+  score: Int = first_score,
+}
+
+pub fn Turns.new() -> Turns { Turns {} }
+
+// Whether a writer that has just committed should spin. `was_overlapped` says that someone else
+// reserved while it was writing.
+pub inline fn Turns.should_step_aside(edit self, was_overlapped: Bool, requests: Int) -> Bool {
+  if @is_handover_due {
+    @is_handover_due = false
+    return true
+  }
+
+  was_overlapped and @note_overlap(requests) and @retry.is_due()
+}
+
+// Returns true at the end of a run of overlaps.
+fn Turns.note_overlap(edit self, requests: Int) -> Bool {
+  if requests - @last_overlap > max_requests_between_overlaps { @overlaps = 0 }
+  @last_overlap = requests
+  @overlaps = (@overlaps + 1) % overlaps_to_step_aside
+  @overlaps == 0
+}
+
+// Judges the spin of a writer that stepped aside at `left_at`. Writers spin one at a time, so it
+// may have begun later. Competing writers need two or three beats for a record, so it has helped
+// if the others did as well as that.
+pub fn Turns.come_back(edit self, left_at: Int, requests: Int) {
+  gain = requests - max(left_at, @last_return)
+  has_helped = 5 * gain >= 2 * turn_beats
+  @last_return = requests
+  @is_handover_due = has_helped
+  @score = min(@score + if has_helped { 1 } else { -2 }, max_score)
+  if @score == max_score { @retry.note(true) }
+  if @score <= 0 {
+    @retry.note(false)
+    @score = first_score
+    @is_handover_due = false
+  }
 }

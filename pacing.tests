@@ -36,3 +36,45 @@ test "a consumer lingers less over a smaller ring" {
   var small = eager_linger(64 << 10), tiny = eager_linger(4096)
   expect small.begin(0, 1024, 0) == 64 and tiny.begin(0, 1024, 0) is none
 }
+
+// Counts the spins in some commits, of which one in `period` is overlapped. The spins see these
+// `gains` in turn.
+fn Turns.count_spins(edit self, commits: Size, period: Size, gains: [Size]) -> Int {
+  var spins = 0, requests = @last_return
+  for commit in 0..commits {
+    requests += 1
+    if not @should_step_aside(commit % period == 0, requests) { continue }
+    left_at = requests
+    requests += gains[spins % gains.size]
+    @come_back(left_at, requests)
+    spins += 1
+  }
+
+  spins
+}
+
+test "writers take turns while that's faster, and soon stop when it isn't" {
+  var turns = Turns.new()
+  expect turns.count_spins(2 * 256, period: 1, gains: [800]) == 0
+  expect turns.count_spins(1001, period: 1, gains: [800]) == 1000
+  expect turns.count_spins(100, period: 1, gains: [800, 800, 800, 0]) == 80
+  expect turns.count_spins(10_000, period: 1, gains: [300]) == 27
+}
+
+test "a quick writer soon stops making way for slow ones" {
+  var turns = Turns.new()
+  expect turns.count_spins(10_000, period: 1, gains: [800, 3]) == 24
+}
+
+test "writers that seldom overlap never step aside" {
+  var turns = Turns.new()
+  expect turns.count_spins(100_000, period: 5, gains: [800]) == 0
+}
+
+test "a writer that waited for others to spin is only judged by its own spin" {
+  var turns = Turns.new()
+  turns.come_back(0, 800)
+  expect turns.should_step_aside(false, 801) and not turns.should_step_aside(false, 802)
+  turns.come_back(0, 900)
+  expect not turns.should_step_aside(false, 901)
+}

@@ -5,13 +5,16 @@ part of commitring
 // Rings are dealt out among this many locks, so that they seldom compete for one.
 const stripe_count = 64
 
+// Each stripe has a second lock, its *bench*, where writers that have stepped aside wait.
+const lock_count = 2 * stripe_count
+
 // A large record is copied like any other if it's rare, so that its writer frees its memory. One
 // that's huge or among others would keep the lock too busy, so the tape adopts it.
 const max_copied_size = 64 << 10
 const min_requests_between_copies = 32
 
 // An operation's first argument picks its stripe. It's usually a ring's *address*, which is its
-// stripe plus `stripe_count` times its slot there.
+// stripe plus `lock_count` times its slot there.
 pub locked port Rings = Stripe
 
 // These are only public because the port's operations mention them.
@@ -32,6 +35,7 @@ type OpenRing {
   ledger: Ledger,
   tape: Tape,
   linger: Linger,
+  turns: Turns = Turns.new(),
   // Each request in the ledger's line has a key here, so that a grant wakes only its own writer.
   sleepers: Map<Int, tasks.Notify> = Map(),
   // This is set while the consumer sleeps, so that a busy consumer costs the writers no wakes.
@@ -46,7 +50,7 @@ type OpenRing {
 data Suspect { number: Int, first_reported: MonotonicTime }
 
 // Returns the provider for `Rings`. Provide it once, around the call that starts the threads.
-pub fn new_provider() -> List<Stripe> { List.filled_by(stripe_count, _ => Stripe {}) }
+pub fn new_provider() -> List<Stripe> { List.filled_by(lock_count, _ => Stripe {}) }
 
 // Follows every change that could free space or make a record ready. Granting here, and not when a
 // writer wakes, lets the whole line through at once.
@@ -82,18 +86,18 @@ internal fn Stripe.open(edit self, stripe: Int, key: tasks.Notify, capacity: Cap
     linger: Linger.new(capacity),
   }
 
-  stripe + stripe_count * slot
+  stripe + lock_count * slot
 }
 
 // Nobody can be waiting, since they'd be borrowing the Ring.
 internal fn Stripe.close(edit self, address: Int, key: tasks.Notify) {
   if @find(address, key) is none { return }
-  @slots[address / stripe_count] = none
-  @free_slots.push(address / stripe_count)
+  @slots[address / lock_count] = none
+  @free_slots.push(address / lock_count)
 }
 
 inline fn Stripe.find(self, address: Int, key: tasks.Notify) -> edit OpenRing? {
-  edit ring = try try @slots.get(address / stripe_count)
+  edit ring = try try @slots.get(address / lock_count)
   if ring.key == key { ring } else { none }
 }
 
@@ -154,12 +158,29 @@ internal fn Stripe.extend(edit self, address: Int, ticket: Ticket, size: Size) f
   }
 }
 
-internal fn Stripe.commit(edit self, address: Int, ticket: Ticket, record: [u8]) fails Refusal
-    uses tasks {
+// If the writer should now step aside, this returns how many requests the ring has had.
+internal fn Stripe.commit(edit self, address: Int, ticket: Ticket, record: [u8]) -> Int?
+    fails Refusal uses tasks {
   edit ring = @find(address, ticket.ring) else fail :expired
   start = ring.ledger.commit(ticket.number, record.size) else fail :expired
   ring.tape.write(start, record)
   ring.settle()
+  requests = ring.ledger.next_number
+  if ring.ledger.line_size() > 0 { return none }
+  if ring.turns.should_step_aside(requests != ticket.number + 1, requests) {
+    requests
+  } else {
+    none
+  }
+}
+
+// This spins with the bench's lock held, so that only one writer spins at a time. The rest soon
+// sleep on the lock, and leave their CPUs to the consumer and the writer whose turn it is.
+internal fn Stripe.sit_out(edit self, _bench: Int) { pacing.spin(pacing.turn_beats) }
+
+internal fn Stripe.come_back(edit self, address: Int, key: tasks.Notify, left_at: Int) {
+  edit ring = @find(address, key) else return
+  ring.turns.come_back(left_at, ring.ledger.next_number)
 }
 
 internal fn Stripe.commit_large(edit self, address: Int, ticket: Ticket, take record: List<u8>)

@@ -65,7 +65,9 @@ pub fn Reservation.extend_to(edit self, size: Size) fails Refusal uses Rings {
   @draft.grow_to(size)
 }
 
-// Hands the record to the consumer, who gets it after those that were reserved earlier.
+// Hands the record to the consumer, who gets it after those that were reserved earlier. While
+// writers are competing flat out, it may then keep this thread back for a moment, so that they take
+// turns.
 pub fn Reservation.commit(take self) fails Refusal uses Rings { @commit_first(@size()) }
 
 // Does a `trim_to` and a `commit`, and takes the lock only once.
@@ -73,13 +75,18 @@ pub inline fn Reservation.commit_first(take self, size: Size) fails Refusal uses
   require size <= @size()
 
   if size <= tape.max_small_size {
-    Rings.commit(@address, @ticket, @bytes()[..size])
+    if Rings.commit(@address, @ticket, @bytes()[..size]) is some(requests) { @step_aside(requests) }
   } else {
     record = @draft.take_first(size)
     Rings.commit_large(@address, @ticket, record)
   }
 
   @cancel_cleanup()
+}
+
+fn Reservation.step_aside(self, requests: Int) {
+  Rings.sit_out(@address + stripe_count)
+  Rings.come_back(@address, @ticket.ring, requests)
 }
 
 // Gives the space back. The consumer sees nothing of what was written.

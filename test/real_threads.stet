@@ -55,8 +55,8 @@ fn run_writer(ring: Ring, writer: Int) {
   while not (try_to_send(ring, edit rng, writer, sent, true) catch :expired { false }) {}
 }
 
-// This also expires reservations with no patience at all, so that expiries race commits.
-fn run_consumer(ring: Ring) {
+// Unless it's patient, this also expires reservations at once, so that expiries race commits.
+fn run_consumer(ring: Ring, is_patient: Bool = false) {
   var received = [0; writer_count], last_number = -1, finished = 0, batches = 0
   while finished < writer_count {
     batch = ring.read(timeout: 30s)
@@ -71,6 +71,7 @@ fn run_consumer(ring: Ring) {
       finished += record[13]
     }
 
+    if is_patient { continue }
     batches += 1
     if batches % 8 == 0 and ring.blocker() is some(blocker) { _ = ring.expire(blocker.ticket) }
   }
@@ -80,6 +81,23 @@ fn busy_ring() {
   ring = Ring.new(4096)
   cores.each(writer_count + 1, core => {
     if core == writer_count { run_consumer(ring) } else { run_writer(ring, core) }
+  })
+
+  check(ring.try_reserve(ring.capacity) is not none, "all of the space comes back")
+}
+
+// Only a large ring and quick writers get the consumer to linger, and the writers to take turns.
+fn flat_out_ring() {
+  count_each = 300_000
+  ring = Ring.new(1 << 20)
+  cores.each(writer_count + 1, core => {
+    if core == writer_count { return run_consumer(ring, is_patient: true) }
+    for sent in 0..count_each {
+      size = header_size + if sent % 1000 == 0 { sent / 3 } else { sent % 200 }
+      var reservation = ring.reserve(size, owner: core)
+      label(edit reservation, core, sent, sent == count_each - 1)
+      reservation.commit()
+    }
   })
 
   check(ring.try_reserve(ring.capacity) is not none, "all of the space comes back")
@@ -118,6 +136,7 @@ fn huge_record() {
 fn main() {
   with Rings = commitring.new_provider() {
     busy_ring()
+    flat_out_ring()
     many_open_reservations()
     long_line()
     huge_record()
