@@ -9,7 +9,7 @@ pub module
 import tasks
 import ./draft { Draft }
 import ./ledger { Ledger }
-import ./pacing { Linger, Turns }
+import ./pacing { CopyBudget, Linger, Turns }
 import ./tape
 
 part provider, report, reservation

@@ -1,4 +1,5 @@
-// Decides when a thread should keep away from a busy ring's lock for a moment.
+// Decides when a thread should keep away from a busy ring's lock for a moment, and how long it
+// may hold it.
 //
 // Moving the lock and the ledger from one core to another costs several times as much as a whole
 // record does on one core. So a ring that's flat out is fastest when its threads use it in bursts.
@@ -135,4 +136,28 @@ pub fn Turns.come_back(edit self, left_at: Int, requests: Int) {
     @score = first_score
     @is_handover_due = false
   }
+}
+
+const max_copied_size = 64 << 10
+const requests_per_copy = 32
+const max_copies_in_a_row = 4
+
+// Decides which large records are copied like the small ones. A copy lets the writer free its own
+// memory, which keeps its heap small, but huge or frequent ones would keep the lock too busy.
+pub type CopyBudget {
+  // The copies so far will have been paid for when the ring has had this many requests.
+  paid_at: Int = 0,
+}
+
+pub fn CopyBudget.new() -> CopyBudget { CopyBudget {} }
+
+// Returns true if the record should be copied.
+pub fn CopyBudget.spend(edit self, size: Size, requests: Int) -> Bool {
+  paid_at = max(@paid_at, requests) + requests_per_copy
+  if size > max_copied_size or paid_at > requests + max_copies_in_a_row * requests_per_copy {
+    return false
+  }
+
+  @paid_at = paid_at
+  true
 }

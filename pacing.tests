@@ -78,3 +78,16 @@ test "a writer that waited for others to spin is only judged by its own spin" {
   turns.come_back(0, 900)
   expect not turns.should_step_aside(false, 901)
 }
+
+test "large records are all copied if they're rare, and hardly ever if they're the rule" {
+  var budget = CopyBudget.new()
+  expect not budget.spend(max_copied_size + 1, 0)
+  expect [0, 1, 2, 3, 4]
+      .map(requests => budget.spend(10_000, requests))
+      .count(is_copied => is_copied)
+    == 4
+  var copies = 0
+  for requests in 5..3205 { copies += Int(budget.spend(10_000, requests)) }
+  expect copies == 100
+  for requests in 4000..8000 by 32 { expect budget.spend(max_copied_size, requests) }
+}

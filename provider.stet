@@ -8,11 +8,6 @@ const stripe_count = 64
 // Each stripe has a second lock, its *bench*, where writers that have stepped aside wait.
 const lock_count = 2 * stripe_count
 
-// A large record is copied like any other if it's rare, so that its writer frees its memory. One
-// that's huge or among others would keep the lock too busy, so the tape adopts it.
-const max_copied_size = 64 << 10
-const min_requests_between_copies = 32
-
 // An operation's first argument picks its stripe. It's usually a ring's *address*, which is its
 // stripe plus `lock_count` times its slot there.
 pub locked port Rings = Stripe
@@ -43,8 +38,7 @@ type OpenRing {
   // The reservation that the last report named. Its time is taken here, and not when it's reserved,
   // because reading the clock for each reservation costs about a quarter of the throughput.
   suspect: Suspect? = none,
-  // The number of the last large record to be committed.
-  last_large: Int = 0,
+  large_copies: CopyBudget = CopyBudget.new(),
 }
 
 data Suspect { number: Int, first_reported: MonotonicTime }
@@ -187,9 +181,7 @@ internal fn Stripe.commit_large(edit self, address: Int, ticket: Ticket, take re
     fails Refusal uses tasks {
   edit ring = @find(address, ticket.ring) else fail :expired
   start = ring.ledger.commit(ticket.number, record.size) else fail :expired
-  is_rare = ticket.number - ring.last_large >= min_requests_between_copies
-  ring.last_large = ticket.number
-  if is_rare and record.size <= max_copied_size {
+  if ring.large_copies.spend(record.size, ring.ledger.next_number) {
     ring.tape.write(start, record)
   } else {
     ring.tape.adopt(start, record)
