@@ -34,11 +34,12 @@ pub type Ledger {
   line: Deque<Request> = Deque(),
   pub readonly next_number: Number = 0,
 }
-  tested claim @taken < @ready.size or (@taken == 0 and @ready.size == 0)
-  tested claim is_laid_out(@ready[@taken..], @entries.items(), @tail(), @capacity)
-  tested claim is_tidy(@entries.items())
+  claim @taken < @ready.size or (@taken == 0 and @ready.size == 0)
+  claim is_laid_out(@ready, @entries.items())
+  claim is_within_a_lap(@ready, @taken, @entries.items(), @capacity)
+  claim is_tidy(@entries.items())
   // Nobody has been overtaken: whoever has space asked before all who are still waiting.
-  tested claim is_in_order(@entries.items(), @line.items(), @next_number)
+  claim is_in_order(@entries.items(), @line.items(), @next_number)
   // While anyone is waiting, only a grant to the front of the line takes free space.
   claim every pub method except [grant_next] {
     if old @line.size > 0 { @free_bytes() >= (old self).free_bytes() }
@@ -63,25 +64,31 @@ spec fn records_in(entries: [Entry]) -> [Span] {
 // The records that haven't been read, in order.
 spec fn Ledger.records(self) -> [Span] { @ready[@taken..] + records_in(@entries.items()) }
 
-// The ready records and then the entries follow one another without overlapping, within one lap of
-// the ring.
-spec fn is_laid_out(ready: [Span], entries: [Entry], tail: Int, capacity: Int) -> Bool {
-  0 <= tail
-    and (every j in 0..ready.size {
-      tail <= ready[j].start
-        and ready[j].start + max(ready[j].size, 1) <= tail + capacity
-        and every i in 0..j { ready[i].start + max(ready[i].size, 1) <= ready[j].start }
-    })
+spec fn end_of(start: Int, size: Int) -> Int { start + max(size, 1) }
+
+// The ready records and then the entries follow one another without overlapping.
+spec fn is_laid_out(ready: [Span], entries: [Entry]) -> Bool {
+  (every j in 0..ready.size {
+    0 <= ready[j].start
+      and every i in 0..j { end_of(ready[i].start, ready[i].size) <= ready[j].start }
+  })
     and every j in 0..entries.size {
-      tail <= entries[j].start
-        and entries[j].start + max(entries[j].size, 1) <= tail + capacity
-        and (every i in 0..ready.size {
-          ready[i].start + max(ready[i].size, 1) <= entries[j].start
-        })
+      0 <= entries[j].start
+        and (every i in 0..ready.size { end_of(ready[i].start, ready[i].size) <= entries[j].start })
         and every i in 0..j {
-          entries[i].start + max(entries[i].size, 1) <= entries[j].start
+          end_of(entries[i].start, entries[i].size) <= entries[j].start
         }
     }
+}
+
+// The newest of them ends within one lap of the ring from the oldest that's unread.
+spec fn is_within_a_lap(ready: [Span], taken: Int, entries: [Entry], capacity: Int) -> Bool {
+  require 0 <= taken
+
+  if taken >= ready.size and entries.size == 0 { return true }
+  oldest = if taken < ready.size { ready[taken] } else { entries[0].span() }
+  newest = if entries.size > 0 { entries[entries.size - 1].span() } else { ready[ready.size - 1] }
+  end_of(newest.start, newest.size) <= oldest.start + capacity
 }
 
 // No record that could be read is left among the entries, and no padding is kept at either end.
@@ -109,7 +116,11 @@ fn footprint(size: Size) -> Size { max(size, 1) }
 
 fn Entry.end(self) -> Int { @start + footprint(@size) }
 
-fn Entry.span(self) -> Span { Span { start: @start, size: @size } }
+fn Entry.span(self) -> Span {
+  claim result.start == @start and result.size == @size
+
+  Span { start: @start, size: @size }
+}
 
 // An empty ring starts over at position 0.
 inline fn Ledger.head(self) -> Int {
@@ -123,9 +134,9 @@ pub inline fn Ledger.tail(self) -> Int {
 }
 
 pub inline fn Ledger.free_bytes(self) -> Int {
-  tested claim 0 <= result <= @capacity
-  tested claim (result == @capacity) == (@entries.size == 0 and @ready.size == @taken)
-  tested claim if result < @capacity {
+  claim 0 <= result <= @capacity
+  claim (result == @capacity) == (@entries.size == 0 and @ready.size == @taken)
+  claim if result < @capacity {
     newest = if @entries.size > 0 {
       @entries[@entries.size - 1].span()
     } else {
@@ -145,9 +156,8 @@ pub fn Ledger.line_size(self) -> Size { @line.size }
 
 // Reserves space at the head. Returns none if there isn't enough, or if anyone is waiting.
 pub inline fn Ledger.reserve(edit self, size: Size, owner: Int) -> Grant? {
-  tested claim (result is not none)
-    == (old @line.size == 0 and max(size, 1) <= (old self).free_bytes())
-  tested claim match result {
+  claim (result is not none) == (old @line.size == 0 and max(size, 1) <= (old self).free_bytes())
+  claim match result {
     some(grant) => grant.number == old @next_number
       and grant.offset == (old self).head() % @capacity
       and @has_placed(old self, grant.number, owner, size)
@@ -178,8 +188,8 @@ spec fn Ledger.has_placed(self, before: Ledger, number: Int, owner: Int, size: I
 // Puts a request at the back of the line, and returns the number that its reservation will have.
 pub fn Ledger.enqueue(edit self, size: Size, owner: Int) -> Number {
   require size <= @capacity  // Or it would hold up the line forever.
-  tested claim result == old @next_number
-  tested claim @line.items() == old @line.items() + [Request { number: result, owner, size }]
+  claim result == old @next_number
+  claim @line.items() == old @line.items() + [Request { number: result, owner, size }]
 
   number = @next_number
   @next_number += 1
@@ -190,9 +200,8 @@ pub fn Ledger.enqueue(edit self, size: Size, owner: Int) -> Number {
 // Reserves space for the request at the front of the line, if it fits, and returns its number.
 pub fn Ledger.grant_next(edit self) -> Number? {
   spec line = old @line.items()
-  tested claim (result is not none)
-    == (line.size > 0 and max(line[0].size, 1) <= (old self).free_bytes())
-  tested claim match result {
+  claim (result is not none) == (line.size > 0 and max(line[0].size, 1) <= (old self).free_bytes())
+  claim match result {
     some(number) => number == line[0].number
       and @line.items() == line[1..]
       and @has_placed(old self, number, line[0].owner, line[0].size)
@@ -210,7 +219,7 @@ pub fn Ledger.grant_next(edit self) -> Number? {
 // Takes a request out of the line. Returns false if it isn't there.
 pub fn Ledger.withdraw(edit self, number: Number) -> Bool {
   spec line = old @line.items()
-  tested claim match line.find_where(request => request.number == number) {
+  claim match line.find_where(request => request.number == number) {
     some(index) => result and @line.items() == line.without(index)
     none => not result and @line.items() == line
   }
@@ -240,7 +249,7 @@ pub fn Ledger.offset_of(self, number: Number) -> Size? {
 
 // Returns the index of a reservation that's still open.
 fn Ledger.find_open(self, number: Number) -> Int? {
-  tested claim match result {
+  claim match result {
     some(index) => 0 <= index < @entries.size
       and @entries[index].number == number
       and @entries[index].state is :open
@@ -318,8 +327,8 @@ pub fn Ledger.extend(edit self, number: Number, size: Size) -> Growth {
 fn remove_abandoned(edit entries: Deque<Entry>, from: Int, to: Int) {
   require 0 <= from <= to <= entries.size
   proved require every i in from..to { entries.items()[i].state is :abandoned }
-  tested claim records_in(entries.items()) == records_in(old entries.items())
-  tested claim entries.items() == (old entries.items())[..from] + (old entries.items())[to..]
+  claim records_in(entries.items()) == records_in(old entries.items())
+  claim entries.items() == (old entries.items())[..from] + (old entries.items())[to..]
 
   proof removal_keeps_records(entries.items(), from, to)
   for done in from..to {
@@ -333,9 +342,9 @@ fn remove_abandoned(edit entries: Deque<Entry>, from: Int, to: Int) {
 // if the reservation isn't open.
 pub inline fn Ledger.commit(edit self, number: Number, size: Size) -> Int? {
   spec before = old @entries.items()
-  tested claim (result is not none) == (old self).is_open(number) and not @is_open(number)
-  tested claim result is not none or identical(self, old self)
-  tested claim every i in 0..before.size {
+  claim (result is not none) == (old self).is_open(number) and not @is_open(number)
+  claim result is not none or identical(self, old self)
+  claim every i in 0..before.size {
     if before[i].number == number and before[i].state is :open {
       changed = Entry { ..before[i], size, state: :committed }
       result == before[i].start and @has_advanced(old self, before.with_item_at(i, changed))
@@ -376,49 +385,69 @@ spec fn Ledger.has_advanced(self, before: Ledger, entries: [Entry]) -> Bool {
 
 // Gives up a reservation. Returns false if it isn't open.
 pub fn Ledger.abandon(edit self, number: Number) -> Bool {
-  tested claim result == (old self).is_open(number) and not @is_open(number)
-  tested claim if result { not @is_live(number) }
+  claim result == (old self).is_open(number) and not @is_open(number)
+  claim if result { not @is_live(number) }
 
   index = @find_open(number) else return false
   @entries[index].state = :abandoned
   proof change_keeps_records(old @entries.items(), index, @entries.items()[index])
   reclaim_padding(edit @entries)
+  spec before = @entries.items()
   advance(edit @entries, edit @ready)
+  proof split_keeps_records(before, before.size - @entries.size)
   true
 }
 
 fn reclaim_padding(edit entries: Deque<Entry>) {
   spec before = old entries.items()
-  tested claim entries.size <= before.size and entries.items() == before[..entries.size]
-  tested claim every i in entries.size..before.size { before[i].state is :abandoned }
-  tested claim entries.size == 0 or before[entries.size - 1].state is not :abandoned
-  tested claim records_in(entries.items()) == records_in(before)
+  claim entries.size <= before.size and entries.items() == before[..entries.size]
+  claim every i in entries.size..before.size { before[i].state is :abandoned }
+  claim entries.size == 0 or before[entries.size - 1].state is not :abandoned
+  claim records_in(entries.items()) == records_in(before)
 
   while entries.last() is some(entry) and entry.state is :abandoned { entries.pop_back() }
+}
+
+spec fn lies_among(span: Span, entries: [Entry]) -> Bool {
+  entries.size > 0
+    and entries[0].start <= span.start
+    and end_of(span.start, span.size)
+      <= end_of(entries[entries.size - 1].start, entries[entries.size - 1].size)
 }
 
 // Makes the records before the oldest open reservation ready, and skips the padding among them.
 fn advance(edit entries: Deque<Entry>, edit ready: List<Span>) {
   spec before = old entries.items()
-  tested claim entries.size <= before.size
-    and entries.items() == before[before.size - entries.size..]
-  tested claim every i in 0..before.size - entries.size { before[i].state is not :open }
-  tested claim entries.size == 0 or entries.items()[0].state is :open
-  tested claim ready == old ready + records_in(before[..before.size - entries.size])
+  proved require is_laid_out(ready, entries.items())
+  claim is_laid_out(ready, entries.items())
+  claim every i in old ready.size..ready.size { lies_among(ready[i], before) }
+  claim entries.size <= before.size and entries.items() == before[before.size - entries.size..]
+  claim every i in 0..before.size - entries.size { before[i].state is not :open }
+  claim entries.size == 0 or entries.items()[0].state is :open
+  claim ready == old ready + records_in(before[..before.size - entries.size])
 
   while entries.first() is some(entry) and entry.state is not :open {
+    invariant is_laid_out(ready, entries.items())
+    invariant entries.size <= before.size
+      and entries.items() == before[before.size - entries.size..]
+    invariant every i in old ready.size..ready.size { lies_among(ready[i], before) }
+
     if entry.state is :committed { ready.push(entry.span()) }
     entries.pop_front()
   }
 }
 
-pub fn Ledger.has_ready_record(self) -> Bool { @taken < @ready.size }
+pub fn Ledger.has_ready_record(self) -> Bool {
+  claim result == (@ready[@taken..].size > 0)
+
+  @taken < @ready.size
+}
 
 // Removes and returns the records at the tail, up to the first reservation that's still open.
 pub fn Ledger.take_records(edit self, max_records: Size) -> List<Span> {
-  tested claim result + @ready[@taken..] == old @ready[@taken..]
-  tested claim @entries.items() == old @entries.items()
-  tested claim result.size == max_records or (result.size < max_records and not @has_ready_record())
+  claim result + @ready[@taken..] == old @ready[@taken..]
+  claim @entries.items() == old @entries.items()
+  claim result.size == max_records or (result.size < max_records and not @has_ready_record())
 
   end = @taken + min(max_records, @ready_count())
   records = copy @ready[@taken..end]
@@ -436,8 +465,8 @@ pub fn Ledger.take_records(edit self, max_records: Size) -> List<Span> {
 
 // Returns the open reservation at the tail, which has to be finished before anything can be read.
 pub fn Ledger.blocker(self) -> read Entry? {
-  tested claim (result is not none) == (@entries.size > 0 and not @has_ready_record())
-  tested claim if result is some(entry) { entry == @entries.items()[0] and entry.state is :open }
+  claim (result is not none) == (@entries.size > 0 and not @has_ready_record())
+  claim if result is some(entry) { entry == @entries.items()[0] and entry.state is :open }
 
   if @has_ready_record() { none } else { @entries.first() }
 }

@@ -25,3 +25,8 @@ proof fn change_keeps_records(entries: [Entry], index: Int, changed: Entry) {
   require entries[index].state is not :committed, changed.state is not :committed
   claim records_in(entries.with_item_at(index, changed)) == records_in(entries)
 }
+
+proof fn split_keeps_records(entries: [Entry], at: Int) {
+  require 0 <= at <= entries.size
+  claim records_in(entries[..at]) + records_in(entries[at..]) == records_in(entries)
+}
