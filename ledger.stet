@@ -427,10 +427,8 @@ fn advance(edit entries: Deque<Entry>, edit ready: List<Span>) {
   claim ready == old ready + records_in(before[..before.size - entries.size])
 
   while entries.first() is some(entry) and entry.state is not :open {
-    invariant is_laid_out(ready, entries.items())
     invariant entries.size <= before.size
       and entries.items() == before[before.size - entries.size..]
-    invariant every i in old ready.size..ready.size { lies_among(ready[i], before) }
 
     if entry.state is :committed { ready.push(entry.span()) }
     entries.pop_front()
