@@ -5,8 +5,6 @@
 // record does on one core. So a ring that's flat out is fastest when its threads use it in bursts.
 // Nothing here changes what's reserved, committed or read. It only changes when.
 
-import hint
-
 // Spins are measured in *beats*. A beat is some 400 cycles, which is about what a writer that has
 // the ring to itself needs for one small record.
 pub type Beats = Size where it <= max_beats
@@ -17,7 +15,6 @@ const steps_per_beat = 100
 // Keeps the core busy without touching memory. A sleep would be too long, and would let other tasks
 // run. A loop on the clock would never end in a test, where time stands still.
 pub fn spin(beats: Beats) {
-  hint.no_inline()
   var state = u64(1)
   for _ in 0..beats * steps_per_beat { state = (state *% 0x9e37_79b9_7f4a_7c15).rotate_left(1) }
 

@@ -1,4 +1,4 @@
-// The state that threads share. Each method here runs under a lock, so it has to be short.
+// The state that threads share. Each method here runs under a lock, so a ring's have to be short.
 
 part of commitring
 
@@ -242,8 +242,8 @@ internal fn Stripe.take_or_linger(
 ) -> FirstLook uses tasks {
   edit ring = @ring(address, key)
   if ring.ledger.line_size() == 0 {
-    held = ring.ledger.ready_count()
-    if ring.linger.begin(held, max_records, ring.ledger.next_number) is some(beats) {
+    ready = ring.ledger.ready_count()
+    if ring.linger.begin(ready, max_records, ring.ledger.next_number) is some(beats) {
       return :linger(beats)
     }
   }
