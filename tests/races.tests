@@ -56,13 +56,13 @@ fn run_watchdog(ring: Ring, rounds: Size) -> Outcome {
   Outcome { expired }
 }
 
-fn race(small: Plans, medium: Plans, large: Plans, watchdog_rounds: Size) {
-  ring = Ring.new(8)
+fn race(small: Plans, medium: Plans, large: Plans, watchdog_rounds: Size, scale: Size = 1) {
+  ring = Ring.new(8 * scale)
   start = Clock.monotonic()
   outcomes = simulate(only: [], () => cores.map([0, 1, 2, 3, 4], role => match role {
-    0 => run_writer(ring, 2, small)
-    1 => run_writer(ring, 3, medium)
-    2 => run_writer(ring, 7, large)
+    0 => run_writer(ring, 2 * scale, small)
+    1 => run_writer(ring, 3 * scale, medium)
+    2 => run_writer(ring, 7 * scale, large)
     3 => run_watchdog(ring, watchdog_rounds)
     else => run_consumer(ring)
   }))
@@ -75,7 +75,7 @@ fn race(small: Plans, medium: Plans, large: Plans, watchdog_rounds: Size) {
   // Only an expiry loses a record, and all of the space comes back.
   planned = (small + medium + large).count(plan => plan is not :abandon)
   expect planned - expired.size <= sent.size <= planned
-  expect ring.try_reserve(8) is not none
+  expect ring.try_reserve(8 * scale) is not none
 
   // A lost wake would have left the consumer asleep until an extra timeout.
   expect Clock.monotonic() - start < 90m
@@ -87,6 +87,11 @@ test "what's read is what was committed, in the order of the reservations" {
 
 test "a commit that races an expiry is either read or refused" {
   race([:commit, :extend], [:trim, :commit], [:commit, :abandon], 8)
+}
+
+// Records of these sizes cross pages, so the consumer copies them out while the writers go on.
+test "records are whole when the consumer borrows the ring's pages" {
+  race([:commit, :extend, :commit], [:trim, :abandon, :commit], [:commit, :commit], 2, scale: 3000)
 }
 
 test "any writers agree with the consumer" (small: Plans, medium: Plans, large: Plans, rounds: u8) {
