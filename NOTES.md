@@ -5,7 +5,9 @@
   on their own schedules, and this kit has no atomic memory. So the ring shares out one range of
   offsets, and each reservation owns the memory that its writer fills, with no lock held. A commit
   then copies the record to its place in the ring's pages, under the lock, which is faster than
-  handing each record's memory to another thread. A record over 64 KiB is never copied.
+  handing each record's memory to another thread. A record over 64 KiB is handed over instead.
+- **May a thread be held up briefly for the sake of throughput?** The spec says nothing about latency,
+  and the owner asked for speed, so a ring that's flat out does that, as the rules below say.
 - **What makes a ticket expire?** The spec names no time limit, so the ring has none. A ticket
   expires when someone calls `expire` on it, usually because the report names it. A ticket that was
   committed or abandoned can't commit anything either.

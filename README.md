@@ -59,25 +59,36 @@ A call that's refused fails with a `Refusal`: `:too_large`, `:full`, `:not_at_he
 `:timed_out` or `:canceled`.
 
 ## Memory and speed
-Stet doesn't let independent threads edit one list, so the ring isn't one block of memory. It shares
-out a range of offsets, and each reservation owns an allocation for its part. That moves to the
-consumer without a copy, except that Stet copies what a server's request, a worker or an `isolated`
-call passes in or out. Besides its capacity, a ring needs about 100 bytes for each record in it, and
-a record that was trimmed or extended may keep up to twice its size.
+Stet doesn't let independent threads edit one list, so a writer fills memory that its reservation
+owns, which needs no allocation up to 256 bytes. A commit copies the record into the ring's pages.
+A read borrows those pages, and copies the records out once it has released the lock. A record over
+64 KiB keeps its own memory instead, and so do most of those over 8 KiB if they come often.
 
-Reserving, committing and reading a batch each take the ring's lock once. bench/main.stet gave these
-times for each record, with one consumer and a 1 MiB ring on four cores:
+A ring allocates pages as it first needs them, up to about its capacity and one batch more, and keeps
+them until it's dropped. It also needs 16 to 40 bytes for each record in it, in lists that have room
+to grow. A record that kept its own memory, and was trimmed or extended, may keep twice its size.
 
-| Writers | 64 bytes | 4 KiB | 64 KiB |
-|-|-|-|-|
-| 1 | 0.3 µs | 1.7 µs | 9 µs |
-| 3 | 0.3 µs | 1.1 µs | 5 µs |
-| 8 | 0.25 µs | 1.3 µs | 7 µs |
+A ring is fastest when one thread has it at a time. So while it's flat out, the consumer spins for up
+to 0.2 ms or so to let a batch grow, and competing writers take turns, waiting at the end of a
+commit. Each stops once it no longer helps. The turns aren't strictly fair: in bench/log.stet, the
+longest that a writer was held up was 10 to 50 ms.
+
+These are from four cores of a noisy machine, with one consumer and a 1 MiB ring. bench/log.stet is a
+busy program's log, and bench/main.stet has records of one size.
+
+| Writers | The log | Its peak memory | 64 bytes | 4 KiB | 64 KiB |
+|-|-|-|-|-|-|
+| 1 | 0.23 µs | 4.4 MB | 0.18 µs | 0.9 µs | 10 µs |
+| 3 | 0.21 µs | 5.5 MB | 0.17 µs | 1.1 µs | 6 µs |
+| 8 | 0.25 µs | 8.2 MB | 0.20 µs | 1.8 µs | 9 µs |
+
+Each time is for one record. About half of a small one's goes on taking the lock, once to reserve and
+once to commit. bench/unusual.stet times small rings, slow writers and other loads.
 
 ## What's proved
 These are proved of the bookkeeping in ledger.stet, for every call that returns:
 - No byte of the ring belongs to two reservations or unread records, even where they wrap.
-- A commit stores exactly the bytes that it's given, in its reservation's place. Nothing else adds a
+- A commit adds a record of the size that it's given, in its reservation's place. Nothing else adds a
   record, and only a read removes or changes one. A read takes them from the oldest on, and stops
   only at its limit, at an open reservation or when the ring is empty.
 - A commit succeeds exactly when its reservation is open. One that has been committed, abandoned or
@@ -89,11 +100,13 @@ These are proved of the bookkeeping in ledger.stet, for every call that returns:
   empty and has nothing to read.
 
 ## What's only tested
+- That a record's bytes are read as they were written. The ledger only knows where each record is.
 - The layer around the bookkeeping: locking, waking, timeouts, granting as soon as there's room,
-  abandoning on a drop or a panic, the slices, and the figures in a report.
+  pacing, abandoning on a drop or a panic, the slices, and the figures in a report.
 - Which extensions are allowed, how much a trim frees, and that an open reservation keeps its place.
 
-The tests compare the ring with a slow model, race it on simulated cores, and run it on real threads.
+The tests compare the ring with a slow model and with a plain version, race it on simulated cores,
+and run it on real threads.
 
 Trimming to a larger size or extending to a smaller one is checked at run time, and panics. So does
 using a ring under a different provider than it was made under.
