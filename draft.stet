@@ -7,8 +7,8 @@ pub type Draft {
   // This has the bytes unless `spilled` does. Past `size`, it's all zeros.
   inline_bytes: [u8; inline_size] = [0; inline_size],
   spilled: List<u8> = [],
-  // The most bytes that `spilled` has had since its memory was last fitted to it.
-  peak_size: Size = 0,
+  // The bytes that `spilled` has memory for.
+  room: Size = 0,
 }
 
 pub inline fn Draft.new() -> Draft { Draft {} }
@@ -29,11 +29,17 @@ fn Draft.spill(edit self, size: Size) {
   if @spilled.is_empty() {
     @spilled = List.filled(size, 0)
     @spilled[..@size].copy_from(@inline_bytes[..@size])
-  } else {
-    @spilled.grow_to(size, 0)
+    @room = size
+    return
   }
 
-  @peak_size = max(@peak_size, size)
+  // If this doubled, as a list does, the next small trim would have to shrink it again.
+  if size > @room {
+    @room = max(size, @room + @room / 2)
+    @spilled.reserve_exact(@room - @size)
+  }
+
+  @spilled.grow_to(size, 0)
 }
 
 // The ring stops counting bytes that are trimmed. If a draft kept their memory, a ring of trimmed
@@ -44,9 +50,9 @@ pub fn Draft.truncate(edit self, size: Size) {
   @size = size
   @inline_bytes[min(size, inline_size)..].fill(0)
   @spilled.truncate(size)
-  if size < @peak_size / 2 {
+  if 2 * size < @room {
     @spilled.shrink_to_fit()
-    @peak_size = size
+    @room = size
   }
 }
 
