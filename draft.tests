@@ -30,3 +30,10 @@ test "a draft that has spilled and is trimmed to nothing starts over as zeros" {
   draft.grow_to(4)
   expect draft.bytes() == [0, 0, 0, 0]
 }
+
+test "a draft of up to 256 bytes allocates nothing" {
+  var draft = Draft.new()
+  draft.grow_to(100)
+  draft.grow_to(256)
+  expect draft.spilled.is_empty() and draft.room == 0
+}

@@ -10,7 +10,9 @@ fn Tape.take_all(edit self, take spans: List<Span>) -> List<List<u8>> {
   }
 }
 
-fn Tape.page_count(self) -> Int { @spare.size + @pages.count(page => not page.is_empty()) }
+pub fn page_count(tape: Tape) -> Int {
+  tape.spare.size + tape.pages.count(page => not page.is_empty())
+}
 
 type Gap = Size where it <= 20
 
@@ -58,7 +60,7 @@ test "an adopted record takes no pages, and is read among the copied ones" {
   tape.write(0, "a")
   tape.adopt(1, large)
   tape.write(1 + large.size, "z")
-  expect tape.page_count() == 2
+  expect page_count(tape) == 2
   spans =
     [(0, 1), (1, large.size), (1 + large.size, 1)].map(((start, size)) => Span { start, size })
   expect tape.take_all(spans) == [['a'], large, ['z']]
@@ -71,6 +73,6 @@ test "a tape uses the same few pages for ever, whether its tail moves by reads o
     tape.slide_to(1000 * lap)
     tape.write(1000 * lap, "0123456789")
     _ = tape.take_all([Span { start: 1000 * lap, size: 10 }])
-    expect tape.page_count() == 4 and tape.pages.size == 1
+    expect page_count(tape) == 4 and tape.pages.size == 1
   }
 }

@@ -36,3 +36,23 @@ test "records that keep their own memory take at most twice the ring, however th
     }
   })
 }
+
+const small_size = 4000
+
+fn fill_with_small_records(ring: Ring) {
+  while ring.try_reserve(small_size) is some(reservation) { reservation.commit() }
+}
+
+test "a ring's memory doesn't grow as it goes round, and is freed when it's dropped" {
+  tasks.isolated(limits: tasks.Limits { memory: capacity + slack }, () => {
+    with Rings = commitring.new_provider() {
+      for _ in 0..3 {
+        ring = Ring.new(capacity)
+        for _ in 0..20 {
+          fill_with_small_records(ring)
+          expect ring.try_read(100).size == 100
+        }
+      }
+    }
+  })
+}
