@@ -27,3 +27,100 @@ test "a record over 64 KiB keeps its own memory, and so do most large ones if th
   ring.commit_zeros(16, 64 << 10)
   expect tape.page_count(the_ring().tape) == 4 * 8
 }
+
+test "a read takes 1,024 records unless it's told otherwise" {
+  ring = Ring.new(4096)
+  ring.commit_zeros(3000, 1)
+  expect ring.read().size == 1024 and ring.try_read().size == 1024
+}
+
+test "rings are dealt out evenly among the stripes, and none is on a bench" {
+  rings = List.filled_by(stripe_count, _ => Ring.new(1))
+  expect rings.map(ring => ring.address % lock_count).sorted()
+    == List.filled_by(stripe_count, i => i)
+}
+
+fn linger_count() -> Int {
+  Rings.take_or_linger.calls.count(call => call.result is some(:linger(_)))
+}
+
+// Returns a ring that has one record, and has been read so often that its next read would linger.
+fn ring_about_to_linger() -> Ring {
+  ring = Ring.new(1 << 20)
+  for _ in 0..256 {
+    ring.commit_zeros(1, 1)
+    _ = ring.read()
+  }
+
+  expect linger_count() == 0
+  ring.commit_zeros(1, 1)
+  ring
+}
+
+// Joins the line for the whole ring, without a task to wait there.
+fn Ring.join_line(self) -> Ticket {
+  @ticket(Rings.enqueue(@address, @key, @capacity, 0, tasks.Notify.new()))
+}
+
+test "a read only lingers if its timeout is at least 1 ms" {
+  ring = ring_about_to_linger()
+  (timeout, lingers) = each((0s, 0), (999us, 0), (1ms, 1), (forever, 1))
+  expect ring.read(timeout: timeout).size == 1 and linger_count() == lingers
+}
+
+test "try_read never lingers" {
+  expect ring_about_to_linger().try_read().size == 1 and linger_count() == 0
+}
+
+test "a read doesn't linger while a writer is in line" {
+  ring = ring_about_to_linger()
+  _ = ring.join_line()
+  expect ring.read().size == 1 and linger_count() == 0
+}
+
+type Meanwhile = nothing | records_pour_in | ring_fills
+
+test "a read only lingers again if the last spin grew its batch, and held up no writer" {
+  ring = ring_about_to_linger()
+  expect Rings.take_or_linger(ring.address, ring.key, 1024) is :linger(_)
+  meanwhile = each(Meanwhile.all)
+  if meanwhile is not :nothing { ring.commit_zeros(500, 1) }
+  request: Ticket? = if meanwhile is :ring_fills { ring.join_line() } else { none }
+  _ = ring.try_read()
+  if request is some(ticket) { Rings.abandon(ring.address, ticket) }
+
+  ring.commit_zeros(1, 1)
+  _ = ring.read()
+  expect linger_count() == if meanwhile is :records_pour_in { 2 } else { 1 }
+}
+
+// Each commit comes after the next reservation, as it does when two writers compete.
+fn Ring.commit_overlapping(self, count: Size) {
+  var older = @must_reserve(1)
+  for _ in 0..count { replace(edit older, @must_reserve(1)).commit() }
+}
+
+test "a writer that steps aside sits out on a lock that no ring uses, and then comes back" {
+  rings = List.filled_by(stripe_count + 1, _ => Ring.new(4096))
+  ring = rings[each(0, stripe_count - 2, stripe_count - 1, stripe_count)]
+  ring.commit_overlapping(520)
+  expect Rings.sit_out called
+  for call in Rings.sit_out.calls {
+    expect rings.all(other => other.address % lock_count != call.args._bench % lock_count)
+  }
+
+  expect Rings.come_back.calls.size == Rings.sit_out.calls.size
+}
+
+test "a writer that has the ring to itself never steps aside" {
+  Ring.new(4096).commit_zeros(1000, 1)
+  expect Rings.sit_out never called
+}
+
+test "nobody steps aside while a writer is in line" {
+  ring = Ring.new(4096)
+  held = List.filled_by(1000, _ => ring.must_reserve(1))
+  _ = ring.join_line()
+  for reservation in take held { reservation.commit() }
+  expect Rings.sit_out never called
+}
