@@ -54,6 +54,13 @@ pub type Ledger {
       if number < old @next_number and not (old self).is_live(number) { not @is_live(number) }
     }
   }
+  // A reservation stays open, in its place and at its size, until a call names it. Each of these
+  // four claims that it leaves the others alone.
+  claim every pub method except [trim, extend, commit, abandon] {
+    every entry in old @entries.items() {
+      if entry.state is :open { @entries.items().has(entry) }
+    }
+  }
   // Only a commit adds a record, and only a read removes one.
   claim every pub method except [commit, take_records] { @records() == (old self).records() }
 
@@ -234,16 +241,30 @@ pub fn Ledger.withdraw(edit self, number: Number) -> Bool {
   false
 }
 
+spec fn Entry.is_open_as(self, number: Int) -> Bool { @number == number and @state is :open }
+
 spec fn Ledger.is_open(self, number: Int) -> Bool {
-  any entry in @entries.items() { entry.number == number and entry.state is :open }
+  any entry in @entries.items() { entry.is_open_as(number) }
 }
 
 spec fn Ledger.is_live(self, number: Int) -> Bool {
   @is_open(number) or any request in @line.items() { request.number == number }
 }
 
+// Each reservation that was open before, apart from this one, is still open and hasn't changed.
+spec fn Ledger.keeps_others(self, before: Ledger, number: Int) -> Bool {
+  every entry in before.entries.items() {
+    if entry.state is :open and entry.number != number { @entries.items().has(entry) }
+  }
+}
+
 // Returns the offset of a reservation that's still open.
 pub fn Ledger.offset_of(self, number: Number) -> Size? {
+  claim (result is not none) == @is_open(number)
+  claim every entry in @entries.items() {
+    if entry.is_open_as(number) { result == entry.start % @capacity }
+  }
+
   @entries[try @find_open(number)].start % @capacity
 }
 
@@ -288,7 +309,20 @@ fn Ledger.holds_at_least(self, number: Number, size: Size) -> Bool {
 
 // Shrinks a reservation to `size` bytes. Returns false if it isn't open.
 pub fn Ledger.trim(edit self, number: Number, size: Size) -> Bool {
+  spec before = old @entries.items()
   require @holds_at_least(number, size)
+  claim result == (old self).is_open(number)
+  claim result or identical(self, old self)
+  claim @keeps_others(old self, number)
+
+  // It stays where it is, and what it gives back is only free if it's at the head.
+  claim every i in 0..before.size {
+    if before[i].is_open_as(number) {
+      freed = if i == before.size - 1 { max(before[i].size, 1) - max(size, 1) } else { 0 }
+      @entries.items() == before.with_item_at(i, Entry { ..before[i], size })
+        and @free_bytes() == (old self).free_bytes() + freed
+    }
+  }
 
   index = @find_open(number) else return false
   @entries[index].size = size
@@ -300,6 +334,32 @@ pub type Growth = grown | not_open | not_at_head | full
 // Grows a reservation to `size` bytes, into the free space at the head, or else into the padding
 // that follows it. While anyone is waiting, the free space is theirs.
 pub fn Ledger.extend(edit self, number: Number, size: Size) -> Growth {
+  spec before = old @entries.items()
+  spec free = (old self).free_bytes()
+  claim (result is :not_open) == not (old self).is_open(number)
+  claim result is :grown or identical(self, old self)
+  claim @keeps_others(old self, number)
+
+  // It stays where it is, and only takes free space if it's at the head.
+  claim every i in 0..before.size {
+    if before[i].is_open_as(number) and result is :grown {
+      used = if i == before.size - 1 { max(size, 1) - max(before[i].size, 1) } else { 0 }
+      @entries.items().get(i) == Entry { ..before[i], size } and @free_bytes() == free - used
+    }
+  }
+
+  // It's only refused for the space that it lacks.
+  claim every i in 0..before.size {
+    if before[i].is_open_as(number) {
+      extra = max(size, 1) - max(before[i].size, 1)
+      spare = if old @line.size == 0 { free } else { 0 }
+      (result is :full) == (i == before.size - 1 and extra > spare)
+        and (result is :not_at_head) == any j in i + 1..before.size {
+          before[j].state is not :abandoned and before[j].start < end_of(before[i].start, size)
+        }
+    }
+  }
+
   index = @find_open(number) else return :not_open
   if size < @entries[index].size { panic("an extension doesn't shrink a reservation") }
   end = @entries[index].start + footprint(size)
@@ -344,8 +404,9 @@ pub inline fn Ledger.commit(edit self, number: Number, size: Size) -> Int? {
   spec before = old @entries.items()
   claim (result is not none) == (old self).is_open(number) and not @is_open(number)
   claim result is not none or identical(self, old self)
+  claim @keeps_others(old self, number)
   claim every i in 0..before.size {
-    if before[i].number == number and before[i].state is :open {
+    if before[i].is_open_as(number) {
       changed = Entry { ..before[i], size, state: :committed }
       result == before[i].start and @has_advanced(old self, before.with_item_at(i, changed))
     }
@@ -386,7 +447,8 @@ spec fn Ledger.has_advanced(self, before: Ledger, entries: [Entry]) -> Bool {
 // Gives up a reservation. Returns false if it isn't open.
 pub fn Ledger.abandon(edit self, number: Number) -> Bool {
   claim result == (old self).is_open(number) and not @is_open(number)
-  claim if result { not @is_live(number) }
+  claim if result { not @is_live(number) } else { identical(self, old self) }
+  claim @keeps_others(old self, number)
 
   index = @find_open(number) else return false
   @entries[index].state = :abandoned
