@@ -42,7 +42,7 @@ pub type Ledger {
   claim is_in_order(@entries.items(), @line.items(), @next_number)
   // While anyone is waiting, only a grant to the front of the line takes free space.
   claim every pub method except [grant_next] {
-    if old @line.size > 0 { @free_bytes() >= (old self).free_bytes() }
+    if old @line.size > 0 { @free_space() >= (old self).free_space() }
   }
   // Nobody loses their place in line.
   claim every pub method except [enqueue, grant_next, withdraw] {
@@ -129,18 +129,36 @@ fn Entry.span(self) -> Span {
   Span { start: @start, size: @size }
 }
 
-// An empty ring starts over at position 0.
+// Where the newest reservation or record ends. An empty ring starts over at position 0.
+spec fn Ledger.head_position(self) -> Int {
+  if @entries.items().last() is some(entry) { return end_of(entry.start, entry.size) }
+  if @ready.last() is some(span) { end_of(span.start, span.size) } else { 0 }
+}
+
+// Where the oldest reservation or unread record starts.
+pub spec fn Ledger.tail_position(self) -> Int {
+  if @taken < @ready.size { return @ready[@taken].start }
+  if @entries.size > 0 { @entries.items()[0].start } else { 0 }
+}
+
+spec fn Ledger.free_space(self) -> Int { @capacity - (@head_position() - @tail_position()) }
+
 inline fn Ledger.head(self) -> Int {
+  claim result == @head_position()
+
   if @entries.last() is some(entry) { return entry.end() }
   if @ready.last() is some(span) { span.start + footprint(span.size) } else { 0 }
 }
 
 pub inline fn Ledger.tail(self) -> Int {
+  claim result == @tail_position()
+
   if @ready.get(@taken) is some(span) { return span.start }
   if @entries.first() is some(entry) { entry.start } else { 0 }
 }
 
 pub inline fn Ledger.free_bytes(self) -> Int {
+  claim result == @free_space()
   claim 0 <= result <= @capacity
   claim (result == @capacity) == (@entries.size == 0 and @ready.size == @taken)
   claim if result < @capacity {
@@ -161,12 +179,21 @@ pub fn Ledger.ready_count(self) -> Int { @ready.size - @taken }
 
 pub fn Ledger.line_size(self) -> Size { @line.size }
 
+pub spec fn Ledger.is_waiting(self, number: Int) -> Bool {
+  any request in @line.items() { request.number == number }
+}
+
+// Whether the request at the front of the line fits.
+pub spec fn Ledger.can_grant(self) -> Bool {
+  @line.size > 0 and max(@line.items()[0].size, 1) <= @free_space()
+}
+
 // Reserves space at the head. Returns none if there isn't enough, or if anyone is waiting.
 pub inline fn Ledger.reserve(edit self, size: Size, owner: Int) -> Grant? {
-  claim (result is not none) == (old @line.size == 0 and max(size, 1) <= (old self).free_bytes())
+  claim (result is not none) == (old @line.size == 0 and max(size, 1) <= (old self).free_space())
   claim match result {
     some(grant) => grant.number == old @next_number
-      and grant.offset == (old self).head() % @capacity
+      and grant.offset == (old self).head_position() % @capacity
       and @has_placed(old self, grant.number, owner, size)
     none => identical(self, old self)
   }
@@ -187,7 +214,7 @@ spec fn Ledger.has_placed(self, before: Ledger, number: Int, owner: Int, size: I
     entry.number == number
       and entry.owner == owner
       and entry.size == size
-      and entry.start == before.head()
+      and entry.start == before.head_position()
       and entry.state is :open
   }
 }
@@ -207,7 +234,7 @@ pub fn Ledger.enqueue(edit self, size: Size, owner: Int) -> Number {
 // Reserves space for the request at the front of the line, if it fits, and returns its number.
 pub fn Ledger.grant_next(edit self) -> Number? {
   spec line = old @line.items()
-  claim (result is not none) == (line.size > 0 and max(line[0].size, 1) <= (old self).free_bytes())
+  claim (result is not none) == (old self).can_grant()
   claim match result {
     some(number) => number == line[0].number
       and @line.items() == line[1..]
@@ -243,13 +270,11 @@ pub fn Ledger.withdraw(edit self, number: Number) -> Bool {
 
 spec fn Entry.is_open_as(self, number: Int) -> Bool { @number == number and @state is :open }
 
-spec fn Ledger.is_open(self, number: Int) -> Bool {
+pub spec fn Ledger.is_open(self, number: Int) -> Bool {
   any entry in @entries.items() { entry.is_open_as(number) }
 }
 
-spec fn Ledger.is_live(self, number: Int) -> Bool {
-  @is_open(number) or any request in @line.items() { request.number == number }
-}
+spec fn Ledger.is_live(self, number: Int) -> Bool { @is_open(number) or @is_waiting(number) }
 
 // Each reservation that was open before, apart from this one, is still open and hasn't changed.
 spec fn Ledger.keeps_others(self, before: Ledger, number: Int) -> Bool {
@@ -258,11 +283,17 @@ spec fn Ledger.keeps_others(self, before: Ledger, number: Int) -> Bool {
   }
 }
 
+pub spec fn Ledger.is_open_at(self, number: Int, offset: Int) -> Bool {
+  any entry in @entries.items() {
+    entry.is_open_as(number) and entry.start % @capacity == offset
+  }
+}
+
 // Returns the offset of a reservation that's still open.
 pub fn Ledger.offset_of(self, number: Number) -> Size? {
-  claim (result is not none) == @is_open(number)
-  claim every entry in @entries.items() {
-    if entry.is_open_as(number) { result == entry.start % @capacity }
+  claim match result {
+    some(offset) => @is_open_at(number, offset)
+    none => not @is_open(number)
   }
 
   @entries[try @find_open(number)].start % @capacity
@@ -320,7 +351,7 @@ pub fn Ledger.trim(edit self, number: Number, size: Size) -> Bool {
     if before[i].is_open_as(number) {
       freed = if i == before.size - 1 { max(before[i].size, 1) - max(size, 1) } else { 0 }
       @entries.items() == before.with_item_at(i, Entry { ..before[i], size })
-        and @free_bytes() == (old self).free_bytes() + freed
+        and @free_space() == (old self).free_space() + freed
     }
   }
 
@@ -335,7 +366,7 @@ pub type Growth = grown | not_open | not_at_head | full
 // that follows it. While anyone is waiting, the free space is theirs.
 pub fn Ledger.extend(edit self, number: Number, size: Size) -> Growth {
   spec before = old @entries.items()
-  spec free = (old self).free_bytes()
+  spec free = (old self).free_space()
   claim (result is :not_open) == not (old self).is_open(number)
   claim result is :grown or identical(self, old self)
   claim @keeps_others(old self, number)
@@ -344,7 +375,7 @@ pub fn Ledger.extend(edit self, number: Number, size: Size) -> Growth {
   claim every i in 0..before.size {
     if before[i].is_open_as(number) and result is :grown {
       used = if i == before.size - 1 { max(size, 1) - max(before[i].size, 1) } else { 0 }
-      @entries.items().get(i) == Entry { ..before[i], size } and @free_bytes() == free - used
+      @entries.items().get(i) == Entry { ..before[i], size } and @free_space() == free - used
     }
   }
 

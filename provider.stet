@@ -23,6 +23,10 @@ pub port type Stripe {
   free_slots: List<Int> = [],
   rings_made: Int = 0,
 }
+  // Each operation grants all that fits, and leaves no consumer listed as asleep beside a record.
+  claim every slot in @slots {
+    if slot is some(ring) { ring.is_settled() }
+  }
 
 type OpenRing {
   // This tells a ring from the others that have had its slot.
@@ -40,6 +44,12 @@ type OpenRing {
   suspect: Suspect? = none,
   large_copies: CopyBudget = CopyBudget.new(),
 }
+  claim every number: Int { @sleepers.has(number) == @ledger.is_waiting(number) }
+
+// The front of the line doesn't fit, and a consumer that sleeps has nothing to read.
+spec fn OpenRing.is_settled(self) -> Bool {
+  not @ledger.can_grant() and (@reader is none or not @ledger.has_ready_record())
+}
 
 data Suspect { number: Int, first_reported: MonotonicTime }
 
@@ -49,6 +59,8 @@ pub fn new_provider() -> List<Stripe> { List.filled_by(lock_count, _ => Stripe {
 // Follows every change that could free space or make a record ready. Granting here, and not when a
 // writer wakes, lets the whole line through at once.
 inline fn OpenRing.settle(edit self) {
+  claim @is_settled()
+
   if @ledger.line_size() > 0 or @reader is not none { @wake_sleepers() }
 }
 
@@ -128,6 +140,17 @@ internal fn Stripe.enqueue(
 
 // Returns the offset that a request was granted, or none if it's still waiting.
 internal fn Stripe.granted_offset(self, address: Int, ticket: Ticket) -> Size? fails Refusal {
+  claim if @find(address, ticket.ring) is some(ring) {
+    if fails {
+      not ring.ledger.is_waiting(ticket.number) and not ring.ledger.is_open(ticket.number)
+    } else {
+      match result {
+        some(offset) => ring.ledger.is_open_at(ticket.number, offset)
+        none => ring.ledger.is_waiting(ticket.number)
+      }
+    }
+  }
+
   ring = @ring(address, ticket.ring)
   if ring.sleepers.has(ticket.number) { return none }
   ring.ledger.offset_of(ticket.number) else fail :expired
