@@ -53,6 +53,15 @@ pub fn Ring.new(capacity: Capacity) -> Ring uses Rings, tasks {
 // `owner` is any number that will tell you, in a report, whose reservation this is.
 pub inline fn Ring.try_reserve(self, size: Size, owner: Int = 0) -> Reservation? fails Refusal
     uses Rings {
+  claim if succeeds and result is some(reservation) {
+    reservation.is_new(self, size)
+      and any Rings.reserve(_, _, asked, _) returned some(grant) {
+        asked == size
+          and reservation.ticket.number == grant.number
+          and reservation.offset == grant.offset
+      }
+  }
+
   if size > @capacity { fail :too_large }
   grant = try Rings.reserve(@address, @key, size, owner)
   var reservation = Reservation.new(self, grant.number)
@@ -75,6 +84,13 @@ pub inline fn Ring.reserve(
 }
 
 fn Ring.wait_in_line(self, size: Size, owner: Int, timeout: Duration) -> Reservation fails Refusal {
+  claim if succeeds {
+    result.is_new(self, size)
+      and any Rings.granted_offset(_, ticket) returned some(offset) {
+        result.ticket == ticket and result.offset == offset
+      }
+  }
+
   turn = tasks.Notify.new()
   var reservation = Reservation.new(self, Rings.enqueue(@address, @key, size, owner, turn))
   var offset: Size? = none

@@ -4,14 +4,21 @@ const inline_size = 256
 
 pub type Draft {
   pub readonly size: Size = 0,
-  // This has the bytes unless `spilled` does. Past `size`, it's all zeros.
+  // This has the bytes unless `spilled` does.
   inline_bytes: [u8; inline_size] = [0; inline_size],
   spilled: List<u8> = [],
   // The bytes that `spilled` has memory for.
   room: Size = 0,
 }
+  claim if @spilled.is_empty() { @size <= inline_size } else { @spilled.size == @size }
+  claim every i in @size..inline_size { @inline_bytes[i] == 0 }
+  claim @spilled.size <= @room <= 2 * @spilled.size
 
-pub inline fn Draft.new() -> Draft { Draft {} }
+pub inline fn Draft.new() -> Draft {
+  claim result.size == 0
+
+  Draft {}
+}
 
 pub inline fn Draft.bytes(self) -> edit [u8] {
   if @spilled.is_empty() { @inline_bytes[..@size] } else { @spilled[..] }
@@ -20,32 +27,33 @@ pub inline fn Draft.bytes(self) -> edit [u8] {
 // Adds zeros until there are `size` bytes.
 pub inline fn Draft.grow_to(edit self, size: Size) {
   require size >= @size
+  claim @bytes() == (old self).bytes() + repeated_byte(0, size - old @size)
 
-  if size > inline_size or not @spilled.is_empty() { @spill(size) }
-  @size = size
+  if size > inline_size or not @spilled.is_empty() { @spill(size) } else { @size = size }
 }
 
 fn Draft.spill(edit self, size: Size) {
+  proved require size >= @size
+
   if @spilled.is_empty() {
     @spilled = List.filled(size, 0)
     @spilled[..@size].copy_from(@inline_bytes[..@size])
     @room = size
-    return
-  }
-
-  // If this doubled, as a list does, the next small trim would have to shrink it again.
-  if size > @room {
+  } else if size > @room {
+    // If this doubled, as a list does, the next small trim would have to shrink it again.
     @room = max(size, @room + @room / 2)
     @spilled.reserve_exact(@room - @size)
   }
 
   @spilled.grow_to(size, 0)
+  @size = size
 }
 
 // The ring stops counting bytes that are trimmed. If a draft kept their memory, a ring of trimmed
 // records could take any multiple of its capacity.
 pub fn Draft.truncate(edit self, size: Size) {
   require size <= @size
+  claim @bytes() == (old self).bytes()[..size]
 
   @size = size
   @inline_bytes[min(size, inline_size)..].fill(0)
@@ -59,9 +67,10 @@ pub fn Draft.truncate(edit self, size: Size) {
 // Returns the first `size` bytes, and leaves none. It only copies them if they're inline.
 pub fn Draft.take_first(edit self, size: Size) -> List<u8> {
   require size <= @size
+  claim result == (old self).bytes()[..size] and @size == 0
 
   @truncate(size)
   record = if @spilled.is_empty() { copy @bytes() } else { @spilled.take() }
-  @truncate(0)
+  self = Draft {}
   record
 }

@@ -33,6 +33,11 @@ inline fn Reservation.begin(edit self, offset: Size, size: Size) {
   @draft.grow_to(size)
 }
 
+// It's for this ring, and has `size` bytes, which are all zeros.
+spec fn Reservation.is_new(self, ring: Ring, size: Size) -> Bool {
+  @address == ring.address and @ticket.ring == ring.key and @bytes() == repeated_byte(0, size)
+}
+
 pub fn Reservation.size(self) -> Size { @draft.size }
 
 // Lends all of the reserved bytes as one slice, even if they wrap. They start as zeros.
@@ -50,6 +55,8 @@ pub fn Reservation.fill<R: Owned, E>(edit self, write: fn(edit [u8], edit [u8]) 
 // Keeps the first `size` bytes, and gives back the rest.
 pub fn Reservation.trim_to(edit self, size: Size) fails Refusal uses Rings {
   require size <= @size()
+  claim @bytes() == if succeeds { (old self).bytes()[..size] } else { (old self).bytes() }
+  claim succeeds == Rings.trim(@address, @ticket, size) returned _
 
   Rings.trim(@address, @ticket, size)
   @draft.truncate(size)
@@ -59,6 +66,9 @@ pub fn Reservation.trim_to(edit self, size: Size) fails Refusal uses Rings {
 // the reservation. It never waits, and a refusal leaves the reservation as it was.
 pub fn Reservation.extend_to(edit self, size: Size) fails Refusal uses Rings {
   require size >= @size()
+  spec added = if succeeds { size - old @draft.size } else { 0 }
+  claim @bytes() == (old self).bytes() + repeated_byte(0, added)
+  claim succeeds == Rings.extend(@address, @ticket, size) returned _
 
   if size > @ring_capacity { fail :too_large }
   Rings.extend(@address, @ticket, size)
@@ -68,11 +78,28 @@ pub fn Reservation.extend_to(edit self, size: Size) fails Refusal uses Rings {
 // Hands the record to the consumer, who gets it after those that were reserved earlier. While
 // writers are competing flat out, it may then keep this thread back for a moment, so that they take
 // turns.
-pub fn Reservation.commit(take self) fails Refusal uses Rings { @commit_first(@size()) }
+pub fn Reservation.commit(take self) fails Refusal uses Rings {
+  claim before Rings.commit(_, _, record) { record == old @bytes() }
+  claim before Rings.commit_large(_, _, record) { record == old @bytes() }
+
+  @commit_first(@size())
+}
 
 // Does a `trim_to` and a `commit`, and takes the lock only once.
 pub inline fn Reservation.commit_first(take self, size: Size) fails Refusal uses Rings {
+  spec written = (old @bytes())[..size]
   require size <= @size()
+
+  // The ring is given just the bytes that were written, under this reservation's ticket.
+  claim before Rings.commit(address, ticket, record) {
+    address == @address and ticket == @ticket and record == written
+  }
+
+  claim before Rings.commit_large(address, ticket, record) {
+    address == @address and ticket == @ticket and record == written
+  }
+
+  claim succeeds == (Rings.commit returned _ or Rings.commit_large returned _)
 
   if size <= tape.max_small_size {
     if Rings.commit(@address, @ticket, @bytes()[..size]) is some(requests) { @step_aside(requests) }
