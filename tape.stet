@@ -4,8 +4,17 @@
 // allocates nothing, and no thread frees what another allocated. That would be slow, and would
 // leave each writer's heap holding as much as the whole ring.
 
+part proofs/tape
+
 // Where a record lies on the tape.
 pub data Span { start: Int, size: Size }
+
+// Each span ends before the later ones start. An empty one takes a position too.
+pub spec fn are_in_order(spans: [Span]) -> Bool {
+  every j in 0..spans.size {
+    every i in 0..j { spans[i].start + max(spans[i].size, 1) <= spans[j].start }
+  }
+}
 
 // A page that hasn't been written to is empty, and any other has the tape's page size.
 type Page = List<u8>
@@ -26,6 +35,55 @@ pub type Tape {
   // The records that have kept their own memory, by their starts.
   adopted: Map<Int, List<u8>> = Map(),
 }
+  claim every page in @pages.items() { page.size == 0 or page.size == 1 << @page_shift }
+  claim every page in @spare { page.size == 1 << @page_shift }
+  claim every _, record in @adopted { record.size > max_small_size }
+
+spec fn page_of(position: Int, shift: PageShift) -> Int {
+  opaque
+  position >> shift
+}
+
+spec fn place_in_page(position: Int, shift: PageShift) -> Int {
+  opaque
+  position & ((1 << shift) - 1)
+}
+
+// This is none if the tape has no page there.
+spec fn Tape.byte_at(self, position: Int) -> u8? {
+  if position > Int.max_value() { return none }
+  page = try @pages.items().get(page_of(position, @page_shift) - @first_page)
+  page.get(place_in_page(position, @page_shift))
+}
+
+pub spec fn Tape.has_adopted(self, start: Int) -> Bool { @adopted.has(start) }
+
+// Whether there's a whole record to read at this span, either adopted or in the pages.
+pub spec fn Tape.has(self, span: Span) -> Bool {
+  if @adopted.get(span.start) is some(record) { return record.size == span.size }
+  every position in span.start..span.start + span.size { @byte_at(position) is not none }
+}
+
+pub spec fn Tape.record_at(self, span: Span) -> [u8] {
+  if @adopted.get(span.start) is some(record) { return record }
+  range_list(0, span.size).map(i => @byte_at(span.start + i) else 0)
+}
+
+// If the other tape has a record at this span, this one has the same record there.
+pub spec fn Tape.keeps(self, other: Tape, span: Span) -> Bool {
+  if other.has(span) { @has(span) and @record_at(span) == other.record_at(span) }
+}
+
+// These bytes are in the pages from `start` on, and no byte elsewhere has been lost or changed.
+spec fn Tape.has_written(self, before: Tape, start: Int, bytes: [u8]) -> Bool {
+  (every position in start..start + bytes.size { @byte_at(position) == bytes[position - start] })
+    and every position: Int {
+      if (position < start or position >= start + bytes.size)
+          and before.byte_at(position) is not none {
+        @byte_at(position) == before.byte_at(position)
+      }
+    }
+}
 
 // A small ring gets small pages.
 pub fn Tape.new(capacity: Size) -> Tape {
@@ -36,44 +94,84 @@ fn Tape.page_size(self) -> Int { 1 << @page_shift }
 
 // Returns an index in `pages`, and a place in that page.
 fn Tape.locate(self, position: Int) -> (Int, Int) {
+  claim result.0 == page_of(position, @page_shift) - @first_page
+  claim result.1 == place_in_page(position, @page_shift)
+
   ((position >> @page_shift) - @first_page, position & (@page_size() - 1))
 }
 
 fn Tape.unused_page(edit self) -> Page { @spare.pop() else List.filled(@page_size(), 0) }
 
 fn Tape.keep_spare(edit self, take page: Page) {
-  if not page.is_empty() { @spare.push(page) }
+  if page.size == @page_size() { @spare.push(page) }
 }
 
 // Stores a copy of a record. It mustn't start before the tail that `slide_to` was last given.
 pub inline fn Tape.write(edit self, start: Int, record: [u8]) {
+  spec written = Span { start, size: record.size }
+  claim @has_adopted(start) or (@has(written) and @record_at(written) == record)
+  claim every other: Span {
+    if other.start + other.size <= start or other.start >= start + record.size {
+      @keeps(old self, other)
+    }
+  }
+
+  claim identical(self, Tape { ..old self, pages: @pages, spare: @spare })
+
   (index, at) = @locate(start)
   if edit @pages.get(index) is some(page) and at + record.size <= page.size {
     page[at..at + record.size].copy_from(record)
   } else {
     @write_pieces(start, record)
   }
+
+  prove @has_written(old self, start, record)
 }
 
 fn Tape.write_pieces(edit self, start: Int, record: [u8]) {
+  claim @has_written(old self, start, record)
+  claim identical(self, Tape { ..old self, pages: @pages, spare: @spare })
+
   var done = 0
   while done < record.size {
-    (index, at) = @locate(start + done)
-    while @pages.size <= index { @pages.push_back([]) }
-    if @pages[index].is_empty() {
-      page = @unused_page()
-      @pages[index] = page
-    }
+    invariant 0 <= done <= record.size and @has_written(old self, start, record[..done])
 
-    size = min(record.size - done, @page_size() - at)
-    @pages[index][at..at + size].copy_from(record[done..done + size])
-    done += size
+    done += @write_piece(start + done, record[done..])
+  }
+}
+
+// Writes as many of the bytes as fit in one page, and returns how many that is.
+inline fn Tape.write_piece(edit self, start: Int, bytes: [u8]) -> Size {
+  claim result <= bytes.size and @has_written(old self, start, bytes[..result])
+  claim identical(self, Tape { ..old self, pages: @pages, spare: @spare })
+
+  (index, at) = @locate(start)
+  @provide_page(index)
+  size = min(bytes.size, @page_size() - at)
+  @pages[index][at..at + size].copy_from(bytes[..size])
+  size
+}
+
+inline fn Tape.provide_page(edit self, index: Int) {
+  spec before = old @pages.items()
+  claim 0 <= index < @pages.size and @pages.items()[index].size == 1 << @page_shift
+  claim before.size <= @pages.size
+  claim every i in 0..before.size { before[i].size == 0 or @pages.items()[i] == before[i] }
+  claim identical(self, Tape { ..old self, pages: @pages, spare: @spare })
+
+  while @pages.size <= index { @pages.push_back([]) }
+  if @pages[index].is_empty() {
+    page = @unused_page()
+    @pages[index] = page
   }
 }
 
 // Stores a large record without copying it.
 pub fn Tape.adopt(edit self, start: Int, take record: List<u8>) {
+  spec written = Span { start, size: old record.size }
   require record.size > max_small_size
+  claim @has(written) and @record_at(written) == record
+  claim every other: Span { other.start == start or @keeps(old self, other) }
 
   @adopted[start] = record
 }
@@ -100,6 +198,8 @@ inline fn Tape.take_adopted(edit self, span: Span) -> List<u8>? {
 }
 
 inline fn Tape.read(self, span: Span) -> List<u8> {
+  claim if not @has_adopted(span.start) { result == @record_at(span) }
+
   (index, at) = @locate(span.start)
   if @pages.get(index) is some(page) and at + span.size <= page.size {
     copy page[at..at + span.size]
@@ -109,9 +209,15 @@ inline fn Tape.read(self, span: Span) -> List<u8> {
 }
 
 fn Tape.read_pieces(self, span: Span) -> List<u8> {
+  claim result.size == span.size
+  claim if not @has_adopted(span.start) { result == @record_at(span) }
+
   var record = List<u8>()
   record.reserve_exact(span.size)
   while record.size < span.size {
+    invariant record.size <= span.size
+    invariant every i in 0..record.size { @byte_at(span.start + i) == record[i] }
+
     (index, at) = @locate(span.start + record.size)
     record.extend(@pages[index][at..min(at + span.size - record.size, @page_size())])
   }
