@@ -74,6 +74,26 @@ pub spec fn Tape.keeps(self, other: Tape, span: Span) -> Bool {
   if other.has(span) { @has(span) and @record_at(span) == other.record_at(span) }
 }
 
+// Whether these spans all have records, and are in the order that a read takes them in.
+pub spec fn Tape.has_all(self, spans: [Span]) -> Bool {
+  are_in_order(spans) and every span in spans { @has(span) }
+}
+
+pub spec fn Tape.records_at(self, spans: [Span]) -> [[u8]] { spans.map(span => @record_at(span)) }
+
+// Whether a record can be written here, or else the tape has slid past.
+pub spec fn Tape.reaches_back_to(self, position: Int) -> Bool {
+  @first_page <= page_of(position, @page_shift)
+}
+
+// The adopted records are those that there were before, less any at these spans.
+pub spec fn Tape.has_released(self, before: Tape, spans: [Span]) -> Bool {
+  (every span in spans { not @adopted.has(span.start) }) and every start: Int {
+    @adopted.get(start) == before.adopted.get(start)
+      or (not @adopted.has(start) and any span in spans { span.start == start })
+  }
+}
+
 // These bytes are in the pages from `start` on, and no byte elsewhere has been lost or changed.
 spec fn Tape.has_written(self, before: Tape, start: Int, bytes: [u8]) -> Bool {
   (every position in start..start + bytes.size { @byte_at(position) == bytes[position - start] })
@@ -178,8 +198,17 @@ pub fn Tape.adopt(edit self, start: Int, take record: List<u8>) {
 
 // Follows the ring's tail, which only goes back when the ring is empty and starts over.
 pub fn Tape.slide_to(edit self, tail: Int) {
+  claim @reaches_back_to(tail)
+  claim if (old self).reaches_back_to(tail) {
+    every span: Span { span.start < tail or @keeps(old self, span) }
+  }
+
+  claim identical(@adopted, old @adopted)
+
   (index, _) = @locate(tail)
-  for _ in 0..if index < 0 { @pages.size } else { min(index, @pages.size) } {
+  for dropped in 0..if index < 0 { @pages.size } else { min(index, @pages.size) } {
+    invariant @pages.items() == (old @pages.items())[dropped..]
+
     @keep_spare(@pop_page())
   }
 
@@ -190,7 +219,27 @@ fn Tape.pop_page(edit self) -> Page { @pages.pop_front() else panic("the caller 
 
 // Returns the records that were stored at these spans. Each can only be taken once.
 pub fn Tape.take_records(edit self, spans: [Span]) -> List<List<u8>> {
-  spans.map(span => @take_adopted(span) else @read(span))
+  spec is_whole = (old self).has_all(spans)
+  claim if is_whole {
+    result == (old self).records_at(spans) and @has_released(old self, spans)
+  }
+
+  claim identical(self, Tape { ..old self, adopted: @adopted })
+
+  var records = List<List<u8>>()
+  records.reserve_exact(spans.size)
+  for done, span in spans {
+    invariant identical(self, Tape { ..old self, adopted: @adopted })
+    invariant records.size == done
+    invariant if is_whole { @has_released(old self, spans[..done]) }
+    invariant if is_whole {
+      every i in 0..done { records[i] == (old self).record_at(spans[i]) }
+    }
+
+    records.push(@take_adopted(span) else @read(span))
+  }
+
+  records
 }
 
 inline fn Tape.take_adopted(edit self, span: Span) -> List<u8>? {
@@ -228,26 +277,108 @@ fn Tape.read_pieces(self, span: Span) -> List<u8> {
 // Some records, or else the part of the tape to take them from once the lock has been released.
 pub type Batch = copied(List<List<u8>>) | lent(List<Span>, Tape)
 
+pub spec fn Batch.is_whole(self) -> Bool {
+  match self {
+    :copied(_) => true
+    :lent(spans, front) => front.has_all(spans)
+  }
+}
+
+pub spec fn Batch.records(self) -> [[u8]] {
+  match self {
+    :copied(records) => records
+    :lent(spans, front) => front.records_at(spans)
+  }
+}
+
+// Whatever starts here or later is as it was.
+pub spec fn Tape.keeps_from(self, before: Tape, position: Int) -> Bool {
+  @reaches_back_to(position) and every span: Span { span.start < position or @keeps(before, span) }
+}
+
 // Removes the oldest records. It copies a page of them at most.
 pub fn Tape.take_batch(edit self, take spans: List<Span>) -> Batch {
+  spec taken = old spans
+  spec is_whole =
+    (old self).has_all(taken) and (taken.size == 0 or (old self).reaches_back_to(taken[0].start))
+  claim if is_whole {
+    result.is_whole() and result.records() == (old self).records_at(taken)
+  }
+
+  claim if is_whole { @has_released(old self, taken) }
+  claim match taken.last() {
+    some(last) => every position: Int {
+      if is_whole and position >= last.start + max(last.size, 1) { @keeps_from(old self, position) }
+    }
+    none => identical(self, old self)
+  }
+
   last = spans.last() else return :copied([])
   end = last.start + last.size
   if end - spans[0].start <= @page_size() { return :copied(@take_records(spans)) }
+  adopted = @split_adopted(spans)
   var front = @split_front(end)
-  if not @adopted.is_empty() {
-    for span in spans {
-      if @take_adopted(span) is some(record) { front.adopted[span.start] = record }
-    }
+  front.adopted = adopted
+  prove if is_whole {
+    every span in spans { front.keeps(old self, span) }
   }
 
   :lent(spans, front)
 }
 
+// Removes and returns the adopted records at these spans.
+fn Tape.split_adopted(edit self, spans: [Span]) -> Map<Int, List<u8>> {
+  spec is_whole = (old self).has_all(spans)
+  claim if is_whole { @has_released(old self, spans) }
+  claim if is_whole {
+    every span in spans { result.get(span.start) == (old @adopted).get(span.start) }
+  }
+
+  claim every _, record in result { record.size > max_small_size }
+  claim identical(self, Tape { ..old self, adopted: @adopted })
+
+  var records = Map<Int, List<u8>>()
+  if @adopted.is_empty() { return records }
+  for done, span in spans {
+    invariant identical(self, Tape { ..old self, adopted: @adopted })
+    invariant every _, record in records { record.size > max_small_size }
+    invariant if is_whole { @has_released(old self, spans[..done]) }
+    invariant if is_whole {
+      every i in 0..spans.size {
+        records.get(spans[i].start)
+          == if i < done { (old @adopted).get(spans[i].start) } else { none }
+      }
+    }
+
+    if @take_adopted(span) is some(record) { records[span.start] = record }
+  }
+
+  records
+}
+
 // Removes the pages before `end`. Later records may share the page that it's in, so that's copied.
 fn Tape.split_front(edit self, end: Int) -> Tape {
+  claim @page_shift == old @page_shift and @first_page == page_of(end, @page_shift)
+  claim identical(@adopted, old @adopted) and result.adopted.is_empty()
+  claim if (old self).reaches_back_to(end) {
+    every position: Int {
+      if position < end {
+        result.byte_at(position) == (old self).byte_at(position)
+      } else {
+        @byte_at(position) == (old self).byte_at(position)
+      }
+    }
+  }
+
   var front = Tape { page_shift: @page_shift, first_page: @first_page }
   (index, at) = @locate(end)
-  for _ in 0..min(index, @pages.size) { front.pages.push_back(@pop_page()) }
+  for moved in 0..min(index, @pages.size) {
+    invariant front.pages.items() == (old @pages.items())[..moved]
+    invariant @pages.items() == (old @pages.items())[moved..]
+
+    front.pages.push_back(@pop_page())
+  }
+
   @first_page += index
   if not @pages.is_empty() and not @pages[0].is_empty() {
     var page = @unused_page()
@@ -260,5 +391,7 @@ fn Tape.split_front(edit self, end: Int) -> Tape {
 
 // Takes back the pages that were lent with a batch.
 pub fn Tape.recycle(edit self, take lent: Tape) {
+  claim identical(self, Tape { ..old self, spare: @spare })
+
   while lent.pages.pop_back() is some(page) { @keep_spare(page) }
 }
