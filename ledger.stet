@@ -3,7 +3,7 @@
 // A *position* counts bytes along an endless tape. The ring is the part of that tape that starts at
 // the *tail* and has the ring's capacity. Records are read at the tail, and reserved at the *head*.
 
-import ./tape { Span }
+import ./tape { Span, are_in_order }
 
 part proofs/ledger
 
@@ -63,13 +63,32 @@ pub type Ledger {
   }
   // Only a commit adds a record, and only a read removes one.
   claim every pub method except [commit, take_records] { @records() == (old self).records() }
+  // The tail only moves when the oldest reservation or record goes.
+  claim every pub method except [abandon, take_records] {
+    @tail_position() == (old self).tail_position()
+  }
 
 spec fn records_in(entries: [Entry]) -> [Span] {
   entries.filter_map(entry => if entry.state is :committed { entry.span() } else { none })
 }
 
 // The records that haven't been read, in order.
-spec fn Ledger.records(self) -> [Span] { @ready[@taken..] + records_in(@entries.items()) }
+pub spec fn Ledger.records(self) -> [Span] { @ready[@taken..] + records_in(@entries.items()) }
+
+// Counts the unread records that were reserved before this open reservation.
+pub spec fn Ledger.records_ahead_of(self, number: Int) -> Int {
+  @ready.size
+    - @taken
+    + @entries.items().count(entry => entry.state is :committed and entry.number < number)
+}
+
+// No unread record overlaps another, or lies before the tail.
+pub proof fn records_follow_the_tail(ledger: Ledger) {
+  claim are_in_order(ledger.records())
+  claim every span in ledger.records() { span.start >= ledger.tail_position() }
+
+  records_are_laid_out(ledger.entries.items())
+}
 
 spec fn end_of(start: Int, size: Int) -> Int { start + max(size, 1) }
 
@@ -443,6 +462,8 @@ pub inline fn Ledger.commit(edit self, number: Number, size: Size) -> Int? {
     }
   }
 
+  claim if result is some(start) { @has_inserted(old self, number, Span { start, size }) }
+
   // A writer that has the ring to itself always holds the only entry.
   if @entries.size != 1 or @entries[0].number != number {
     return @commit_among_others(number, size)
@@ -456,13 +477,22 @@ pub inline fn Ledger.commit(edit self, number: Number, size: Size) -> Int? {
 }
 
 fn Ledger.commit_among_others(edit self, number: Number, size: Size) -> Int? {
-  edit entry = @entries[try @find_open(number)]
+  index = try @find_open(number)
+  edit entry = @entries[index]
   if size > entry.size { panic("a commit doesn't extend a reservation") }
   start = entry.start
   entry.size = size
   entry.state = :committed
   advance(edit @entries, edit @ready)
+  proof commit_inserts_record(old self, self, index, size)
   start
+}
+
+// The records are those that there were before, with this one in its reservation's turn.
+pub spec fn Ledger.has_inserted(self, before: Ledger, number: Int, span: Span) -> Bool {
+  records = before.records()
+  ahead = before.records_ahead_of(number)
+  0 <= ahead <= records.size and @records() == records[..ahead] + [span] + records[ahead..]
 }
 
 // These entries are all here and in order, but the records at their front have become ready.
@@ -479,6 +509,7 @@ spec fn Ledger.has_advanced(self, before: Ledger, entries: [Entry]) -> Bool {
 pub fn Ledger.abandon(edit self, number: Number) -> Bool {
   claim result == (old self).is_open(number) and not @is_open(number)
   claim if result { not @is_live(number) } else { identical(self, old self) }
+  claim @records().size == 0 or @tail_position() >= (old self).tail_position()
   claim @keeps_others(old self, number)
 
   index = @find_open(number) else return false
@@ -537,7 +568,13 @@ pub fn Ledger.has_ready_record(self) -> Bool {
 // Removes and returns the records at the tail, up to the first reservation that's still open.
 pub fn Ledger.take_records(edit self, max_records: Size) -> List<Span> {
   claim result + @ready[@taken..] == old @ready[@taken..]
+  claim result + @records() == (old self).records()
   claim @entries.items() == old @entries.items()
+  claim @records().size == 0 or match result.last() {
+    some(last) => @tail_position() >= end_of(last.start, last.size)
+    none => @tail_position() == (old self).tail_position()
+  }
+
   claim result.size == max_records or (result.size < max_records and not @has_ready_record())
 
   end = @taken + min(max_records, @ready_count())
