@@ -45,6 +45,25 @@ type OpenRing {
   large_copies: CopyBudget = CopyBudget.new(),
 }
   claim every number: Int { @sleepers.has(number) == @ledger.is_waiting(number) }
+  // The tape keeps in step with the ledger: it has every unread record, has a place for every
+  // reservation, and has no adopted record that a later one could be mistaken for.
+  claim every span in @ledger.records() { @tape.has(span) }
+  claim @tape.reaches_back_to(@ledger.tail_position())
+  claim every start: Int {
+    if @tape.has_adopted(start) {
+      any span in @ledger.records() { span.start == start }
+    }
+  }
+
+// The bytes of the records that haven't been read, in the order of their reservations.
+spec fn OpenRing.unread(self) -> [[u8]] { @tape.records_at(@ledger.records()) }
+
+// The unread records are those that there were before, with this one in its reservation's turn.
+spec fn OpenRing.has_added(self, before: OpenRing, number: Int, record: [u8]) -> Bool {
+  unread = before.unread()
+  ahead = before.ledger.records_ahead_of(number)
+  0 <= ahead <= unread.size and @unread() == unread[..ahead] + [record] + unread[ahead..]
+}
 
 // The front of the line doesn't fit, and a consumer that sleeps has nothing to read.
 spec fn OpenRing.is_settled(self) -> Bool {
@@ -59,12 +78,14 @@ pub fn new_provider() -> List<Stripe> { List.filled_by(lock_count, _ => Stripe {
 // Follows every change that could free space or make a record ready. Granting here, and not when a
 // writer wakes, lets the whole line through at once.
 inline fn OpenRing.settle(edit self) {
-  claim @is_settled()
+  claim @is_settled() and @unread() == (old self).unread()
 
   if @ledger.line_size() > 0 or @reader is not none { @wake_sleepers() }
 }
 
 fn OpenRing.wake_sleepers(edit self) {
+  claim @is_settled() and @unread() == (old self).unread()
+
   while @ledger.grant_next() is some(number) {
     turn = @sleepers.swap_remove(number) else panic("each waiting request has a sleeper")
     turn.wake_all()
@@ -179,8 +200,7 @@ internal fn Stripe.extend(edit self, address: Int, ticket: Ticket, size: Size) f
 internal fn Stripe.commit(edit self, address: Int, ticket: Ticket, record: [u8]) -> Int?
     fails Refusal uses tasks {
   edit ring = @find(address, ticket.ring) else fail :expired
-  start = ring.ledger.commit(ticket.number, record.size) else fail :expired
-  ring.tape.write(start, record)
+  if not ring.commit_copy(ticket.number, record) { fail :expired }
   ring.settle()
   requests = ring.ledger.next_number
   if ring.ledger.line_size() > 0 { return none }
@@ -203,19 +223,43 @@ internal fn Stripe.come_back(edit self, address: Int, key: tasks.Notify, left_at
 internal fn Stripe.commit_large(edit self, address: Int, ticket: Ticket, take record: List<u8>)
     fails Refusal uses tasks {
   edit ring = @find(address, ticket.ring) else fail :expired
-  start = ring.ledger.commit(ticket.number, record.size) else fail :expired
-  if ring.large_copies.spend(record.size, ring.ledger.next_number) {
-    ring.tape.write(start, record)
-  } else {
-    ring.tape.adopt(start, record)
-  }
-
+  if not ring.commit_large(ticket.number, record) { fail :expired }
   ring.settle()
 }
 
 // Returns false if the reservation isn't open.
+inline fn OpenRing.commit_copy(edit self, number: Int, record: [u8]) -> Bool {
+  claim result == (old @ledger).is_open(number)
+  claim if result { @has_added(old self, number, record) } else { identical(self, old self) }
+
+  start = @ledger.commit(number, record.size) else return false
+  proof ledger.records_follow_the_tail(@ledger)
+  @tape.write(start, record)
+  true
+}
+
+// Returns false if the reservation isn't open.
+fn OpenRing.commit_large(edit self, number: Int, take record: List<u8>) -> Bool {
+  claim result == (old @ledger).is_open(number)
+  claim if result { @has_added(old self, number, record) } else { identical(self, old self) }
+
+  start = @ledger.commit(number, record.size) else return false
+  proof ledger.records_follow_the_tail(@ledger)
+  if @large_copies.spend(record.size, @ledger.next_number) {
+    @tape.write(start, record)
+  } else {
+    @tape.adopt(start, record)
+  }
+
+  true
+}
+
+// Returns false if the reservation isn't open.
 fn OpenRing.abandon(edit self, number: Int) -> Bool {
+  claim @unread() == (old self).unread()
+
   was_open = @ledger.abandon(number)
+  proof ledger.records_follow_the_tail(@ledger)
   @tape.slide_to(@ledger.tail())
   was_open
 }
@@ -242,11 +286,21 @@ internal fn Stripe.take_batch(
 ) -> Batch uses tasks {
   edit ring = @ring(address, key)
   ring.linger.end(ring.ledger.next_number, ring.ledger.line_size() > 0)
-  spans = ring.ledger.take_records(max_records)
-  if spans.is_empty() and will_sleep { ring.reader = key }
-  batch = ring.tape.take_batch(spans)
-  ring.tape.slide_to(ring.ledger.tail())
+  if will_sleep and not ring.ledger.has_ready_record() { ring.reader = key }
+  batch = ring.take_batch(max_records)
   ring.settle()
+  batch
+}
+
+fn OpenRing.take_batch(edit self, max_records: Size) -> Batch {
+  claim result.is_whole() and result.records() + @unread() == (old self).unread()
+  claim result.records().size == min(max_records, (old @ledger).ready_count())
+
+  proof ledger.records_follow_the_tail(@ledger)
+  spans = @ledger.take_records(max_records)
+  proof ledger.records_follow_the_tail(@ledger)
+  batch = @tape.take_batch(spans)
+  @tape.slide_to(@ledger.tail())
   batch
 }
 
