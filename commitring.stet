@@ -80,6 +80,8 @@ pub inline fn Ring.reserve(
   owner: Int = 0,
   timeout: Duration = forever,
 ) -> Reservation fails Refusal uses Rings, tasks {
+  claim if succeeds { result.is_new(self, size) }
+
   @try_reserve(size, owner) else @wait_in_line(size, owner, timeout)
 }
 
@@ -108,6 +110,11 @@ fn Ring.wait_in_line(self, size: Size, owner: Int, timeout: Duration) -> Reserva
 // order that they were reserved. Their space is free again at once.
 pub fn Ring.try_read(self, max_records: BatchSize = default_batch_size) -> List<List<u8>>
     uses Rings {
+  claim Rings.take_batch.calls.size == 1
+  claim any Rings.take_batch(address, _, limit, _) returned batch {
+    address == @address and limit == max_records and batch.is_read_as(result)
+  }
+
   @unpack(Rings.take_batch(@address, @key, max_records, false))
 }
 
@@ -118,6 +125,30 @@ pub fn Ring.read(
   max_records: BatchSize = default_batch_size,
   timeout: Duration = forever,
 ) -> List<List<u8>> fails Refusal uses Rings, tasks {
+  // No batch that's taken is lost, or changed on its way to the caller.
+  claim every Rings.take_or_linger(_, _, _) returned look {
+    if look is :taken(batch) {
+      batch.is_read_as([]) or (succeeds and batch.is_read_as(result))
+    }
+  }
+
+  claim every Rings.take_batch(_, _, _, _) returned batch {
+    batch.is_read_as([]) or (succeeds and batch.is_read_as(result))
+  }
+
+  // Nor is any record made up.
+  claim if succeeds and result.size > 0 {
+    (any Rings.take_or_linger(address, _, limit) returned look {
+      address == @address
+        and limit == max_records
+        and look is :taken(batch)
+        and batch.is_read_as(result)
+    })
+      or any Rings.take_batch(address, _, limit, _) returned batch {
+        address == @address and limit == max_records and batch.is_read_as(result)
+      }
+  }
+
   if not tasks.may_wait() { fail :canceled }
   var records = List<List<u8>>()
   if timeout >= min_timeout_to_linger {
@@ -138,6 +169,8 @@ pub fn Ring.read(
 }
 
 fn Ring.unpack(self, take batch: Batch) -> List<List<u8>> {
+  claim batch.is_read_as(result)
+
   match take batch {
     :copied(records) => records
     :lent(spans, lent) => {

@@ -27,6 +27,63 @@ pub port type Stripe {
   claim every slot in @slots {
     if slot is some(ring) { ring.is_settled() }
   }
+  // A new ring never takes the slot of one that's open.
+  claim every j, slot in @free_slots {
+    0 <= slot < @slots.size and @slots[slot] is none and every i in 0..j { @free_slots[i] != slot }
+  }
+  // Only a commit, a read or a drop changes what a ring has to read.
+  claim every method except [commit, commit_large, take_batch, take_or_linger, close, find, ring] {
+    every slot: Int { @unread(slot) == (old self).unread(slot) }
+  }
+
+spec fn Stripe.unread(self, slot: Int) -> [[u8]] {
+  if @slots.get(slot) is some(some(ring)) { ring.unread() } else { [] }
+}
+
+// The rings at the other addresses have the same records to read as before.
+spec fn Stripe.keeps_other_rings(self, before: Stripe, address: Int) -> Bool {
+  every slot: Int {
+    slot == address / lock_count or @unread(slot) == before.unread(slot)
+  }
+}
+
+spec fn Stripe.is_open(self, address: Int, ticket: Ticket) -> Bool {
+  @find(address, ticket.ring) is some(ring) and ring.ledger.is_open(ticket.number)
+}
+
+// The ticket is used up, and its ring has this record to read, in the ticket's turn.
+spec fn Stripe.has_committed(
+  self,
+  before: Stripe,
+  address: Int,
+  ticket: Ticket,
+  record: [u8],
+) -> Bool {
+  ring = before.find(address, ticket.ring) else return false
+  unread = ring.unread()
+  ahead = ring.ledger.records_ahead_of(ticket.number)
+  0 <= ahead <= unread.size
+    and @unread(address / lock_count) == unread[..ahead] + [record] + unread[ahead..]
+    and not @is_open(address, ticket)
+    and @keeps_other_rings(before, address)
+}
+
+// The batch has the oldest records, as many as were ready up to the limit, and the ring has the
+// rest.
+spec fn Stripe.has_given(
+  self,
+  before: Stripe,
+  address: Int,
+  batch: Batch,
+  max_records: Int,
+) -> Bool {
+  slot = address / lock_count
+  ring = (before.slots.get(slot) else none) else return false
+  batch.is_whole()
+    and batch.records() + @unread(slot) == ring.unread()
+    and batch.records().size == min(max_records, ring.ledger.ready_count())
+    and @keeps_other_rings(before, address)
+}
 
 type OpenRing {
   // This tells a ring from the others that have had its slot.
@@ -78,13 +135,20 @@ pub fn new_provider() -> List<Stripe> { List.filled_by(lock_count, _ => Stripe {
 // Follows every change that could free space or make a record ready. Granting here, and not when a
 // writer wakes, lets the whole line through at once.
 inline fn OpenRing.settle(edit self) {
-  claim @is_settled() and @unread() == (old self).unread()
+  claim @has_settled(old self)
 
   if @ledger.line_size() > 0 or @reader is not none { @wake_sleepers() }
 }
 
+// It's settled, and apart from grants to those who were waiting, nothing has changed.
+spec fn OpenRing.has_settled(self, before: OpenRing) -> Bool {
+  @is_settled() and @key == before.key and @unread() == before.unread() and every number: Int {
+    before.ledger.is_waiting(number) or @ledger.is_open(number) == before.ledger.is_open(number)
+  }
+}
+
 fn OpenRing.wake_sleepers(edit self) {
-  claim @is_settled() and @unread() == (old self).unread()
+  claim @has_settled(old self)
 
   while @ledger.grant_next() is some(number) {
     turn = @sleepers.swap_remove(number) else panic("each waiting request has a sleeper")
@@ -118,6 +182,8 @@ internal fn Stripe.open(edit self, stripe: Int, key: tasks.Notify, capacity: Cap
 
 // Nobody can be waiting, since they'd be borrowing the Ring.
 internal fn Stripe.close(edit self, address: Int, key: tasks.Notify) {
+  claim @keeps_other_rings(old self, address)
+
   if @find(address, key) is none { return }
   @slots[address / lock_count] = none
   @free_slots.push(address / lock_count)
@@ -199,6 +265,13 @@ internal fn Stripe.extend(edit self, address: Int, ticket: Ticket, size: Size) f
 // If the writer should now step aside, this returns how many requests the ring has had.
 internal fn Stripe.commit(edit self, address: Int, ticket: Ticket, record: [u8]) -> Int?
     fails Refusal uses tasks {
+  claim succeeds == (old self).is_open(address, ticket)
+  claim if succeeds {
+    @has_committed(old self, address, ticket, record)
+  } else {
+    identical(self, old self)
+  }
+
   edit ring = @find(address, ticket.ring) else fail :expired
   if not ring.commit_copy(ticket.number, record) { fail :expired }
   ring.settle()
@@ -222,6 +295,13 @@ internal fn Stripe.come_back(edit self, address: Int, key: tasks.Notify, left_at
 
 internal fn Stripe.commit_large(edit self, address: Int, ticket: Ticket, take record: List<u8>)
     fails Refusal uses tasks {
+  claim succeeds == (old self).is_open(address, ticket)
+  claim if succeeds {
+    @has_committed(old self, address, ticket, record)
+  } else {
+    identical(self, old self)
+  }
+
   edit ring = @find(address, ticket.ring) else fail :expired
   if not ring.commit_large(ticket.number, record) { fail :expired }
   ring.settle()
@@ -256,6 +336,8 @@ fn OpenRing.commit_large(edit self, number: Int, take record: List<u8>) -> Bool 
 
 // Returns false if the reservation isn't open.
 fn OpenRing.abandon(edit self, number: Int) -> Bool {
+  claim result == (old @ledger).is_open(number) and not @ledger.is_open(number)
+  claim if result { not @ledger.is_waiting(number) }
   claim @unread() == (old self).unread()
 
   was_open = @ledger.abandon(number)
@@ -284,23 +366,27 @@ internal fn Stripe.take_batch(
   max_records: Size,
   will_sleep: Bool,
 ) -> Batch uses tasks {
+  claim @has_given(old self, address, result, max_records)
+
   edit ring = @ring(address, key)
-  ring.linger.end(ring.ledger.next_number, ring.ledger.line_size() > 0)
   if will_sleep and not ring.ledger.has_ready_record() { ring.reader = key }
-  batch = ring.take_batch(max_records)
-  ring.settle()
-  batch
+  ring.take_batch(max_records)
 }
 
 fn OpenRing.take_batch(edit self, max_records: Size) -> Batch {
   claim result.is_whole() and result.records() + @unread() == (old self).unread()
   claim result.records().size == min(max_records, (old @ledger).ready_count())
+  claim @is_settled()
 
+  @linger.end(@ledger.next_number, @ledger.line_size() > 0)
   proof ledger.records_follow_the_tail(@ledger)
   spans = @ledger.take_records(max_records)
   proof ledger.records_follow_the_tail(@ledger)
   batch = @tape.take_batch(spans)
   @tape.slide_to(@ledger.tail())
+  prove every span in @ledger.records() { @tape.keeps(old @tape, span) }
+  prove batch.records() + @unread() == (old self).unread()
+  @settle()
   batch
 }
 
@@ -317,6 +403,11 @@ internal fn Stripe.take_or_linger(
   key: tasks.Notify,
   max_records: Size,
 ) -> FirstLook uses tasks {
+  claim match result {
+    :taken(batch) => @has_given(old self, address, batch, max_records)
+    :linger(_) => every slot: Int { @unread(slot) == (old self).unread(slot) }
+  }
+
   edit ring = @ring(address, key)
   if ring.ledger.line_size() == 0 {
     ready = ring.ledger.ready_count()
@@ -325,7 +416,7 @@ internal fn Stripe.take_or_linger(
     }
   }
 
-  :taken(@take_batch(address, key, max_records, false))
+  :taken(ring.take_batch(max_records))
 }
 
 internal fn Stripe.blocker(edit self, address: Int, key: tasks.Notify) -> Blocker? uses Clock {
@@ -349,6 +440,9 @@ internal fn Stripe.blocker(edit self, address: Int, key: tasks.Notify) -> Blocke
 }
 
 internal fn Stripe.expire(edit self, address: Int, ticket: Ticket) -> Bool uses tasks {
+  claim result == (old self).is_open(address, ticket)
+  claim if result { not @is_open(address, ticket) }
+
   edit ring = @ring(address, ticket.ring)
   was_open = ring.abandon(ticket.number)
   ring.settle()

@@ -291,6 +291,11 @@ pub spec fn Batch.records(self) -> [[u8]] {
   }
 }
 
+// A ring only gives out batches that are whole, but its port can't claim that.
+pub spec fn Batch.is_read_as(self, records: [[u8]]) -> Bool {
+  if @is_whole() { records == @records() }
+}
+
 // Whatever starts here or later is as it was.
 pub spec fn Tape.keeps_from(self, before: Tape, position: Int) -> Bool {
   @reaches_back_to(position) and every span: Span { span.start < position or @keeps(before, span) }
