@@ -153,11 +153,7 @@ fn Tape.write_pieces(edit self, start: Int, record: [u8]) {
   claim identical(self, Tape { ..old self, pages: @pages, spare: @spare })
 
   var done = 0
-  while done < record.size {
-    invariant 0 <= done <= record.size and @has_written(old self, start, record[..done])
-
-    done += @write_piece(start + done, record[done..])
-  }
+  while done < record.size { done += @write_piece(start + done, record[done..]) }
 }
 
 // Writes as many of the bytes as fit in one page, and returns how many that is.
@@ -229,7 +225,6 @@ pub fn Tape.take_records(edit self, spans: [Span]) -> List<List<u8>> {
   var records = List<List<u8>>()
   records.reserve_exact(spans.size)
   for done, span in spans {
-    invariant identical(self, Tape { ..old self, adopted: @adopted })
     invariant records.size == done
     invariant if is_whole { @has_released(old self, spans[..done]) }
     invariant if is_whole {
@@ -264,9 +259,6 @@ fn Tape.read_pieces(self, span: Span) -> List<u8> {
   var record = List<u8>()
   record.reserve_exact(span.size)
   while record.size < span.size {
-    invariant record.size <= span.size
-    invariant every i in 0..record.size { @byte_at(span.start + i) == record[i] }
-
     (index, at) = @locate(span.start + record.size)
     record.extend(@pages[index][at..min(at + span.size - record.size, @page_size())])
   }

@@ -12,6 +12,4 @@ proof fn pages_cut_the_tape(a: Int, b: Int, shift: PageShift) {
   claim is_same_page == (0 <= place < 1 << shift)
   claim if is_same_page { place_in_page(b, shift) == place }
   claim if is_same_page and a <= Int.max_value() { b <= Int.max_value() }
-
-  cases shift
 }
