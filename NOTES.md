@@ -32,7 +32,8 @@
 - While records are pouring in, `read` spins for up to 0.2 ms or so to let a small batch grow. It
   doesn't if a writer is in line or its timeout is under 1 ms, and `try_read` never does.
 - While writers compete flat out, they take turns of 0.2 ms or so. A commit then holds its thread,
-  after its record is in, until that writer's next turn. The turns have no fixed order.
+  after its record is in, until that writer's next turn. The turns have no fixed order, and nobody
+  steps aside while a writer is in line for space.
 - A report's `stuck_for` counts from the first report that named that reservation, so it starts at 0.
 - A request can be expired after it's granted and before its writer wakes. `reserve` then fails with
   `:expired`.

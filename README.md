@@ -86,13 +86,30 @@ Each time is for one record. About half of a small one's goes on taking the lock
 once to commit. bench/unusual.stet times small rings, slow writers and other loads.
 
 ## What's proved
-These are proved of the bookkeeping in ledger.stet, for every call that returns:
+Each of these is proved for every call that returns. None says that a call won't panic or wait.
+
+**A record is read as it was written.** This is proved in three stretches, which meet at the lock:
+- A reservation starts as zeros, a trim keeps its first bytes, and an extension adds zeros. One that's
+  refused changes no byte. A commit hands the ring exactly the bytes that it names, and succeeds only
+  if the ring accepts them.
+- The ring accepts them exactly when the reservation is open, and puts them among its unread records
+  in the order of the reservations. A batch is the oldest of those, as many as are ready up to the
+  limit, and the rest stay. That holds whether a record is copied, keeps its own memory or is lent in
+  pages. Nothing else changes a ring's unread records, short of dropping it.
+- `read` and `try_read` return just the records of the batch that they took. A `read` that fails has
+  taken none.
+
+**Nobody is left in line who fits.** After every operation, the request at the front is too large for
+the free space. A writer that waited is told the offset of its own open reservation.
+
+**The bookkeeping** in ledger.stet keeps these rules:
 - No byte of the ring belongs to two reservations or unread records, even where they wrap.
-- A commit adds a record of the size that it's given, in its reservation's place. Nothing else adds a
-  record, and only a read removes or changes one. A read takes them from the oldest on, and stops
-  only at its limit, at an open reservation or when the ring is empty.
-- A commit succeeds exactly when its reservation is open. One that has been committed, abandoned or
-  expired is never open again.
+- A reservation stays open, in its place and at its size, whatever is done to the others.
+- A trim or an extension changes its size and not its place. A trim frees exactly what it gives back
+  if it's at the head, and nothing elsewhere. An extension is refused exactly when the reservation
+  isn't open, a later one or a record is in the way, or the free space is too little or is waited for.
+- A record is ready once no open reservation comes before it.
+- A reservation that has been committed, abandoned or expired is never open again.
 - Space is granted in the order that it was asked for. While anyone is waiting, only a grant to the
   front of the line takes free space. A request whose turn it is isn't refused if it fits.
 - No abandoned space is kept at the head or the tail.
@@ -100,13 +117,16 @@ These are proved of the bookkeeping in ledger.stet, for every call that returns:
   empty and has nothing to read.
 
 ## What's only tested
-- That a record's bytes are read as they were written. The ledger only knows where each record is.
-- The layer around the bookkeeping: locking, waking, timeouts, granting as soon as there's room,
-  pacing, abandoning on a drop or a panic, the slices, and the figures in a report.
-- Which extensions are allowed, how much a trim frees, and that an open reservation keeps its place.
+- That the three stretches join up: a call reaches its own ring, under that ring's lock, and its
+  arguments and answer cross the port unchanged.
+- That a reserve, a trim, an extension or an abandon passes its size or ticket on to the bookkeeping,
+  and gives the right `Refusal`.
+- That a writer who's granted space is woken, and so is a consumer who has a record to read.
+- Timeouts, abandoning on a drop or a panic, where `fill` splits its slices, and a report's figures.
+- Pacing, and how much memory a ring takes. The figures for speed are only measured.
 
 The tests compare the ring with a slow model and with a plain version, race it on simulated cores,
-and run it on real threads.
+run it under memory limits, and run it on real threads.
 
 Trimming to a larger size or extending to a smaller one is checked at run time, and panics. So does
 using a ring under a different provider than it was made under.

@@ -11,6 +11,7 @@ pub type Draft {
   room: Size = 0,
 }
   claim if @spilled.is_empty() { @size <= inline_size } else { @spilled.size == @size }
+  // So growing inline needs to write no zeros.
   claim every i in @size..inline_size { @inline_bytes[i] == 0 }
   claim @spilled.size <= @room <= 2 * @spilled.size
 

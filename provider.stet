@@ -101,6 +101,7 @@ type OpenRing {
   suspect: Suspect? = none,
   large_copies: CopyBudget = CopyBudget.new(),
 }
+  // Exactly those who are in line can be woken.
   claim every number: Int { @sleepers.has(number) == @ledger.is_waiting(number) }
   // The tape keeps in step with the ledger: it has every unread record, has a place for every
   // reservation, and has no adopted record that a later one could be mistaken for.
@@ -140,7 +141,7 @@ inline fn OpenRing.settle(edit self) {
   if @ledger.line_size() > 0 or @reader is not none { @wake_sleepers() }
 }
 
-// It's settled, and apart from grants to those who were waiting, nothing has changed.
+// It's settled, has the same records, and has the same reservations but for those it has granted.
 spec fn OpenRing.has_settled(self, before: OpenRing) -> Bool {
   @is_settled() and @key == before.key and @unread() == before.unread() and every number: Int {
     before.ledger.is_waiting(number) or @ledger.is_open(number) == before.ledger.is_open(number)
