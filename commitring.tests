@@ -80,6 +80,31 @@ test "a reservation expires with its ring" {
   expect reservation.commit() fails :expired
 }
 
+test "a large reservation expires with its ring too" {
+  ring = Ring.new(1 << 20)
+  reservation = ring.must_reserve(100_000)
+  _ = take ring
+  expect reservation.commit() fails :expired
+}
+
+type Misuse = trim_to_more | extend_to_less | commit_more
+
+test "resizing a reservation the wrong way stops only its own task, and abandons it" {
+  ring = Ring.new(8)
+  misuse = each(Misuse.all)
+  sim.allow_panics(1)
+  expect tasks.isolated(() => {
+    var reservation = ring.must_reserve(4)
+    match misuse {
+      :trim_to_more => reservation.trim_to(5)
+      :extend_to_less => reservation.extend_to(3)
+      :commit_more => reservation.commit_first(5)
+    }
+  }) fails tasks.StopReport { .. }
+
+  expect ring.read_texts() == [] and ring.try_reserve(8) is not none
+}
+
 test "a reservation that outlives its ring can't touch the one that took its slot" {
   ring = Ring.new(4)
   address = ring.address
@@ -460,6 +485,7 @@ test "a ring agrees with the model" (extra_capacity: Amount, steps: List<Step>) 
 
 // Generated lists are short, and seldom get a ring to wrap while it has padding and a line.
 test "a ring agrees with the model through a long, busy run" (seed: u64) {
+  set_time_limit(120s)
   var rng = random.new(seed)
   steps = List.filled_by(150, _ => {
     pick = rng.below(6)

@@ -194,7 +194,11 @@ pub inline fn Ledger.free_bytes(self) -> Int {
   @capacity - (@head() - @tail())
 }
 
-pub fn Ledger.ready_count(self) -> Int { @ready.size - @taken }
+pub fn Ledger.ready_count(self) -> Int {
+  claim result == @ready[@taken..].size
+
+  @ready.size - @taken
+}
 
 pub fn Ledger.line_size(self) -> Size { @line.size }
 

@@ -23,6 +23,7 @@ test "records are read as they were written, in whatever order, and however page
   is_reversed: Bool,
   batch_size: Gap,
 ) {
+  set_time_limit(120s)
   var tape = Tape { page_shift: each(0, 2, 4) }, spans = List<Span>(), end = 0
   for one in placed {
     spans.push(Span { start: end + one.gap, size: one.record.size })
