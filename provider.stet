@@ -152,6 +152,14 @@ fn OpenRing.wake_sleepers(edit self) {
   claim @has_settled(old self)
 
   while @ledger.grant_next() is some(number) {
+    // A grant changes no record. The proof is slow to find without this.
+    invariant @ledger.records() == (old @ledger).records()
+    invariant every other: Int {
+      (old @ledger).is_waiting(other)
+        or (not @ledger.is_waiting(other)
+          and @ledger.is_open(other) == (old @ledger).is_open(other))
+    }
+
     turn = @sleepers.swap_remove(number) else panic("each waiting request has a sleeper")
     turn.wake_all()
   }
