@@ -301,6 +301,19 @@ test "a read that times out is empty, and one that's canceled fails and takes no
   expect ring.read_texts() == ["kept"]
 }
 
+test "a read that's canceled just as a record arrives leaves it for the next read" {
+  ring = Ring.new(8)
+
+  // The consumer is canceled as soon as the writer has finished, and its result is dropped.
+  tasks.cancel_when(
+    () => ring.send_after(1s, "last"),
+    () => {
+      _ = ring.read() catch _ { return }
+    },
+  )
+  expect ring.read_texts() == ["last"]
+}
+
 test "the report names the oldest open reservation, and what it holds up" {
   sim.set_max_delay(0ms)
   ring = Ring.new(16)
