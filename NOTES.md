@@ -28,7 +28,8 @@
 - Padding is reclaimed as soon as the head comes back to it, or the tail reaches it.
 - An empty ring starts over at offset 0.
 - While anyone is waiting, an extension can use padding but not free space.
-- `reserve` only notices a cancel when it has to wait. `read` always does, and then takes nothing.
+- `read` always notices a cancel, and then takes nothing. `reserve` only notices one while it waits,
+  and may still succeed if it's granted space at the same moment.
 - While records are pouring in, `read` spins for up to 0.2 ms or so to let a small batch grow. It
   doesn't if a writer is in line or its timeout is under 1 ms, and `try_read` never does.
 - While writers compete flat out, they take turns of 0.2 ms or so. A commit then holds its thread,

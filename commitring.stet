@@ -119,7 +119,8 @@ pub fn Ring.try_read(self, max_records: BatchSize = default_batch_size) -> List<
 }
 
 // Like `try_read`, but waits for at least one record. Returns no records if the timeout passes.
-// While records are pouring in, it lets a small batch grow first, for up to 0.2 ms or so.
+// A task that's canceled takes none, and fails. While records are pouring in, it lets a small batch
+// grow first, for up to 0.2 ms or so.
 pub fn Ring.read(
   self,
   max_records: BatchSize = default_batch_size,
@@ -149,7 +150,9 @@ pub fn Ring.read(
       }
   }
 
-  if not tasks.may_wait() { fail :canceled }
+  // A canceled task's result is often dropped, so it mustn't take records. A wait that ends just
+  // before a cancel doesn't report it, so this asks after each one, and `may_wait` is one too.
+  if not tasks.may_wait() or tasks.is_canceled() { fail :canceled }
   var records = List<List<u8>>()
   if timeout >= min_timeout_to_linger {
     match take Rings.take_or_linger(@address, @key, max_records) {
@@ -160,6 +163,7 @@ pub fn Ring.read(
 
   if not records.is_empty() { return records }
   has_records = @key.wait_until(timeout, () => {
+    if tasks.is_canceled() { fail Refusal.canceled }
     records = @unpack(Rings.take_batch(@address, @key, max_records, true))
     not records.is_empty()
   })
