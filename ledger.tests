@@ -167,3 +167,12 @@ test "an older reservation can grow over its abandoned neighbors" {
   expect ledger.commits(grants[0], 4) and ledger.commits(grants[3], 1)
   expect ledger.take_spans() == [(0, 4), (5, 1)]
 }
+
+// This only fails by running out of time.
+test "an extension over many abandoned neighbors is quick, even in the middle of a long backlog" {
+  count = 100_000
+  var ledger = Ledger.new(3 * count + 1)
+  grants = List.filled_by(3 * count + 1, _ => ledger.must_reserve(1))
+  for neighbor in grants[count + 1..=2 * count] { expect ledger.abandon(neighbor.number) }
+  expect ledger.extend(grants[count].number, 1 + count) == :grown
+}
