@@ -423,15 +423,17 @@ pub fn Ledger.extend(edit self, number: Number, size: Size) -> Growth {
     if extra > @free_bytes() or (extra > 0 and not @line.is_empty()) { return :full }
   }
 
-  var covered = next
-  while covered < @entries.size and @entries[covered].start < end {
-    invariant every i in next..covered { @entries.items()[i].state is :abandoned }
+  var following = next
+  while following < @entries.size and @entries[following].state is :abandoned {
+    invariant every i in next..following { @entries.items()[i].state is :abandoned }
 
-    if @entries[covered].state is not :abandoned { return :not_at_head }
-    covered += 1
+    following += 1
   }
 
-  remove_abandoned(edit @entries, next, covered)
+  if following < @entries.size and @entries[following].start < end { return :not_at_head }
+
+  // A gap is padding too. All of them go at once, so the next extension has none to move.
+  remove_abandoned(edit @entries, next, following)
   spec cleared = @entries.items()
   @entries[index].size = size
   proof change_keeps_records(cleared, index, @entries.items()[index])
@@ -445,10 +447,43 @@ fn remove_abandoned(edit entries: Deque<Entry>, from: Int, to: Int) {
   claim entries.items() == (old entries.items())[..from] + (old entries.items())[to..]
 
   proof removal_keeps_records(entries.items(), from, to)
-  for done in from..to {
-    invariant entries.items() == (old entries.items())[..from] + (old entries.items())[done..]
+  remove_range(edit entries, from, to)
+}
 
-    entries.remove(from)
+// Closes the gap from the nearer end, and moves each entry once at most.
+fn remove_range(edit entries: Deque<Entry>, from: Int, to: Int) {
+  spec before = old entries.items()
+  require 0 <= from <= to <= entries.size
+  claim entries.items() == before[..from] + before[to..]
+
+  count = to - from
+  if count == 0 { return }
+  if from < entries.size - to {
+    for i in reverse 0..from {
+      invariant entries.items() == before[..i + count] + before[i..from] + before[to..]
+
+      entries[i + count] = entries[i]
+    }
+
+    spec shifted = entries.items()
+    for done in 0..count {
+      invariant entries.items() == shifted[done..]
+
+      entries.pop_front()
+    }
+  } else {
+    for i in to..entries.size {
+      invariant entries.items() == before[..from] + before[to..i] + before[i - count..]
+
+      entries[i - count] = entries[i]
+    }
+
+    spec shifted = entries.items()
+    for done in 0..count {
+      invariant entries.items() == shifted[..shifted.size - done]
+
+      entries.pop_back()
+    }
   }
 }
 
