@@ -162,13 +162,13 @@ pub fn Ring.read(
   }
 
   if not records.is_empty() { return records }
-  has_records = @key.wait_until(timeout, () => {
-    if tasks.is_canceled() { fail Refusal.canceled }
+  _ = @key.wait_until(timeout, () => {
+    if tasks.is_canceled() { return true }
     records = @unpack(Rings.take_batch(@address, @key, max_records, true))
     not records.is_empty()
   })
 
-  if not has_records and tasks.is_canceled() { fail :canceled }
+  if records.is_empty() and tasks.is_canceled() { fail :canceled }
   records
 }
 
