@@ -79,8 +79,15 @@ pub fn Reservation.extend_to(edit self, size: Size) fails Refusal uses Rings {
 // writers are competing flat out, it may then keep this thread back for a moment, so that they take
 // turns.
 pub fn Reservation.commit(take self) fails Refusal uses Rings {
-  claim before Rings.commit(_, _, record) { record == old @bytes() }
-  claim before Rings.commit_large(_, _, record) { record == old @bytes() }
+  claim before Rings.commit(address, ticket, record) {
+    address == @address and ticket == @ticket and record == old @bytes()
+  }
+
+  claim before Rings.commit_large(address, ticket, record) {
+    address == @address and ticket == @ticket and record == old @bytes()
+  }
+
+  claim succeeds == (Rings.commit returned _ or Rings.commit_large returned _)
 
   @commit_first(@size())
 }
