@@ -11,6 +11,19 @@
 - **What makes a ticket expire?** The spec names no time limit, so the ring has none. A ticket
   expires when someone calls `expire` on it, usually because the report names it. A ticket that was
   committed or abandoned can't commit anything either.
+- **Should a record survive a consumer that's stopped?** Today a batch leaves the ring as it's taken,
+  and is limited by its count and not its bytes. So a consumer that passes its memory or CPU limit
+  inside `read` loses that batch, as when 1,024 records of 8 KB meet a limit of 1 MiB. The
+  alternatives are a limit on a batch's bytes, or keeping records until the consumer confirms them.
+- **May an extension take padding while a writer is in line?** Today it may. If the reservations
+  after that padding are then abandoned, the writer waits for space that it would otherwise have had.
+  The alternative is to refuse every extension while anyone waits.
+- **Should using the wrong provider be an ordinary failure?** Today it can end the program, or leave
+  a reservation open, as README.md says. The alternative is a new `Refusal`, which `try_read`,
+  `blocker` and `expire` could then fail with too.
+- **Does a ring have to serve 100,000 writers at once?** Leaving the middle of the line, or extending
+  past an abandoned neighbor, takes time in proportion to the line or the backlog, under the lock. If
+  100,000 writers all do either, that adds up to some 7 s. The alternative is linked lists.
 
 ## Rules that must always hold
 1. Each record that I commit is read whole and once, in the order of the reservations.

@@ -56,7 +56,10 @@ demo/main.stet shows a consumer that gets past a writer that hangs. Build it wit
 | `ring.expire(ticket)` | Abandons that reservation for its writer, whose commit then fails. |
 
 A call that's refused fails with a `Refusal`: `:too_large`, `:full`, `:not_at_head`, `:expired`,
-`:timed_out` or `:canceled`.
+`:timed_out` or `:canceled`. A `read` that's canceled leaves its records in the ring.
+
+A task that waits in `reserve` while it holds another reservation may be waiting for itself, and then
+everyone waits behind it. Use `try_reserve` or a timeout there.
 
 ## Memory and speed
 Stet doesn't let independent threads edit one list, so a writer fills memory that its reservation
@@ -119,14 +122,18 @@ the free space. A writer that waited is told the offset of its own open reservat
 ## What's only tested
 - That the three stretches join up: a call reaches its own ring, under that ring's lock, and its
   arguments and answer cross the port unchanged.
-- That a reserve, a trim, an extension or an abandon passes its size or ticket on to the bookkeeping,
-  and gives the right `Refusal`.
-- That a writer who's granted space is woken, and so is a consumer who has a record to read.
-- Timeouts, abandoning on a drop or a panic, where `fill` splits its slices, and a report's figures.
-- Pacing, and how much memory a ring takes. The figures for speed are only measured.
+- That a reserve, a trim, an extension, an abandon or an expiry passes its size or ticket on to the
+  bookkeeping, and gives the right answer.
+- That a writer who's granted space is woken, and that `read` wakes and takes a batch if there is one.
+- Timeouts, cancels, abandoning on a drop or a panic, `fill`'s two slices, and a report's figures.
+- Pacing, how much memory a ring takes, and that it stays quick with a long backlog. The figures for
+  speed are only measured.
 
 The tests compare the ring with a slow model and with a plain version, race it on simulated cores,
 run it under memory limits, and run it on real threads.
 
-Trimming to a larger size or extending to a smaller one is checked at run time, and panics. So does
-using a ring under a different provider than it was made under.
+Trimming to a larger size or extending to a smaller one is checked at run time, and panics.
+
+Only use a ring and its reservations under the provider that it was made under. Under another, a call
+on the ring panics with a lock held, which can end the whole program. A reservation's calls fail with
+`:expired`, and it stays open in its ring until someone expires it.
