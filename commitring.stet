@@ -41,7 +41,7 @@ Refusal is Shown {
 // Threads share a ring by capturing it. Dropping it discards its records, and expires its
 // reservations.
 pub unique type Ring { address: Int, key: tasks.Notify, pub readonly capacity: Capacity }
-  cleanup Rings.close(address, key)
+  cleanup Rings.discard(address, key)
 
 // Returns an empty ring that holds up to `capacity` bytes of reservations and unread records.
 pub fn Ring.new(capacity: Capacity) -> Ring uses Rings, tasks {

@@ -32,7 +32,15 @@ pub port type Stripe {
     0 <= slot < @slots.size and @slots[slot] is none and every i in 0..j { @free_slots[i] != slot }
   }
   // Only a commit, a read or a drop changes what a ring has to read.
-  claim every method except [commit, commit_large, take_batch, take_or_linger, close, find, ring] {
+  claim every method except [
+    commit,
+    commit_large,
+    take_batch,
+    take_or_linger,
+    discard,
+    find,
+    ring,
+  ] {
     every slot: Int { @unread(slot) == (old self).unread(slot) }
   }
 
@@ -190,7 +198,7 @@ internal fn Stripe.open(edit self, stripe: Int, key: tasks.Notify, capacity: Cap
 }
 
 // Nobody can be waiting, since they'd be borrowing the Ring.
-internal fn Stripe.close(edit self, address: Int, key: tasks.Notify) {
+internal fn Stripe.discard(edit self, address: Int, key: tasks.Notify) {
   claim @keeps_other_rings(old self, address)
 
   if @find(address, key) is none { return }
