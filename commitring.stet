@@ -12,7 +12,7 @@ import ./ledger { Ledger }
 import ./pacing { CopyBudget, Linger, Turns }
 import ./tape
 
-part provider, report, reservation
+part closing, provider, report, reservation
 
 pub type Capacity = ledger.Capacity
 pub type BatchSize = Size where it >= 1
@@ -23,7 +23,7 @@ pub const default_batch_size = 1024
 // A spin could overrun a timeout that's much shorter than this.
 const min_timeout_to_linger = 1ms
 
-pub type Refusal = too_large | full | not_at_head | expired | timed_out | canceled
+pub type Refusal = too_large | full | not_at_head | expired | timed_out | canceled | closed
 
 Refusal is Shown {
   fn text(self) -> Text {
@@ -34,6 +34,7 @@ Refusal is Shown {
       :expired => "the reservation has expired"
       :timed_out => "the ring had no space in time"
       :canceled => "the task was canceled, or passed its deadline"
+      :closed => "the ring is closed"
     }
   }
 }
@@ -111,16 +112,16 @@ fn Ring.wait_in_line(self, size: Size, owner: Int, timeout: Duration) -> Reserva
 pub fn Ring.try_read(self, max_records: BatchSize = default_batch_size) -> List<List<u8>>
     uses Rings {
   claim Rings.take_batch.calls.size == 1
-  claim any Rings.take_batch(address, _, limit, _) returned batch {
+  claim any Rings.take_batch(address, _, limit) returned batch {
     address == @address and limit == max_records and batch.is_read_as(result)
   }
 
-  @unpack(Rings.take_batch(@address, @key, max_records, false))
+  @unpack(Rings.take_batch(@address, @key, max_records))
 }
 
 // Like `try_read`, but waits for at least one record. Returns no records if the timeout passes.
-// A task that's canceled takes none, and fails. While records are pouring in, it lets a small batch
-// grow first, for up to 0.2 ms or so.
+// A task that's canceled takes none, and fails. Otherwise it fails with `:closed` once the ring is
+// finished. While records are pouring in, it lets a small batch grow first, for up to 0.2 ms or so.
 pub fn Ring.read(
   self,
   max_records: BatchSize = default_batch_size,
@@ -133,8 +134,10 @@ pub fn Ring.read(
     }
   }
 
-  claim every Rings.take_batch(_, _, _, _) returned batch {
-    batch.is_read_as([]) or (succeeds and batch.is_read_as(result))
+  claim every Rings.take_or_sleep(_, _, _) returned look {
+    if look is :taken(batch) {
+      batch.is_read_as([]) or (succeeds and batch.is_read_as(result))
+    }
   }
 
   // Nor is any record made up.
@@ -145,8 +148,11 @@ pub fn Ring.read(
         and look is :taken(batch)
         and batch.is_read_as(result)
     })
-      or any Rings.take_batch(address, _, limit, _) returned batch {
-        address == @address and limit == max_records and batch.is_read_as(result)
+      or any Rings.take_or_sleep(address, _, limit) returned look {
+        address == @address
+          and limit == max_records
+          and look is :taken(batch)
+          and batch.is_read_as(result)
       }
   }
 
@@ -162,13 +168,20 @@ pub fn Ring.read(
   }
 
   if not records.is_empty() { return records }
+  var is_finished = false
   _ = @key.wait_until(timeout, () => {
     if tasks.is_canceled() { return true }
-    records = @unpack(Rings.take_batch(@address, @key, max_records, true))
-    not records.is_empty()
+    match take Rings.take_or_sleep(@address, @key, max_records) {
+      :taken(batch) => records = @unpack(batch)
+      :finished => is_finished = true
+      :sleep => return false
+    }
+
+    true
   })
 
   if records.is_empty() and tasks.is_canceled() { fail :canceled }
+  if records.is_empty() and is_finished { fail :closed }
   records
 }
 

@@ -413,6 +413,10 @@ fn Ring.ticket(self, number: Int) -> Ticket { Ticket { ring: @key, number } }
 // Reservation would have used up, and join the line without a task to wait there.
 fn Ring.step_beside(self, edit model: Model, step: Step) {
   match step {
+    :try_reserve(size) if model.is_closed =>
+      expect Rings.reserve(@address, @key, size, 0) fails :closed
+    :enqueue(size) if model.is_closed =>
+      expect Rings.enqueue(@address, @key, size, 0, tasks.Notify.new()) fails :closed
     :try_reserve(size) => {
       grant = Rings.reserve(@address, @key, size, 0)
       expect grant?.number == model.try_reserve(size)
@@ -474,6 +478,7 @@ fn Ring.expect_state_of(self, model: Model) {
     }
   }
 
+  expect @status().name == model.status()
   expect @blocker()?.ticket.number == model.blocker()
   if @blocker() is some(report) {
     number = report.ticket.number
@@ -497,10 +502,8 @@ test "a ring agrees with the model" (extra_capacity: Amount, steps: List<Step>) 
 }
 
 // Generated lists are short, and seldom get a ring to wrap while it has padding and a line.
-test "a ring agrees with the model through a long, busy run" (seed: u64) {
-  set_time_limit(120s)
-  var rng = random.new(seed)
-  steps = List.filled_by(150, _ => {
+fn busy_steps(edit rng: random.Rng, count: Size) -> List<Step> {
+  List.filled_by(count, _ => {
     pick = rng.below(6)
     amount = rng.below(4)
     match rng.below(12) {
@@ -514,6 +517,46 @@ test "a ring agrees with the model through a long, busy run" (seed: u64) {
       else => :read(amount)
     }
   })
+}
 
-  expect_agreement(23, steps)
+test "a ring agrees with the model through a long, busy run" (seed: u64) {
+  set_time_limit(120s)
+  var rng = random.new(seed)
+  expect_agreement(23, busy_steps(edit rng, 150))
+}
+
+// These are kept apart from the steps above, or few runs would get far before their ring was
+// closed.
+type LateStep = ordinary(Step) | close
+
+fn expect_agreement_to_the_end(capacity: Capacity, steps: [Step], late_steps: [LateStep]) {
+  ring = Ring.new(capacity)
+  var model = Model { capacity }
+  for step in steps { ring.step_beside(edit model, step) }
+  for late_step in late_steps {
+    match late_step {
+      :ordinary(step) => ring.step_beside(edit model, step)
+      :close => {
+        ring.close()
+        model.close()
+      }
+    }
+
+    ring.expect_state_of(model)
+  }
+}
+
+test "a ring that's closed agrees with the model" (
+  extra_capacity: Amount,
+  steps: List<Step>,
+  late_steps: List<LateStep>,
+) {
+  expect_agreement_to_the_end(1 + extra_capacity, steps, late_steps)
+}
+
+test "a ring that's closed while it's busy agrees with the model" (seed: u64) {
+  set_time_limit(120s)
+  var rng = random.new(seed)
+  late_steps = busy_steps(edit rng, 30).map(step => LateStep.ordinary(step))
+  expect_agreement_to_the_end(23, busy_steps(edit rng, 20), [LateStep.close] + late_steps)
 }

@@ -202,6 +202,11 @@ pub fn Ledger.ready_count(self) -> Int {
 
 pub fn Ledger.line_size(self) -> Size { @line.size }
 
+// Whether it has no reservation, no unread record and nobody in line.
+pub fn Ledger.is_empty(self) -> Bool {
+  @entries.is_empty() and @ready.is_empty() and @line.is_empty()
+}
+
 pub spec fn Ledger.is_waiting(self, number: Int) -> Bool {
   any request in @line.items() { request.number == number }
 }

@@ -11,6 +11,7 @@ pub data Model {
   tail_offset: Int = 0,
   tape: List<Int?> = [],
   requests: List<Request> = [],
+  is_closed: Bool = false,
 }
 
 pub fn Model.writers_waiting(self) -> Int { @requests.count(request => request.stage is :waiting) }
@@ -123,4 +124,11 @@ pub fn Model.read(edit self, max_records: Int) -> List<List<u8>> {
 pub fn Model.blocker(self) -> Int? {
   oldest = try @requests.find_where(request => request.stage is not :gone)
   if @is_open(oldest) { oldest } else { none }
+}
+
+pub fn Model.close(edit self) { @is_closed = true }
+
+pub fn Model.status(self) -> Text {
+  if not @is_closed { return "open" }
+  if @requests.all(request => request.stage is :gone) { "finished" } else { "closing" }
 }

@@ -37,6 +37,7 @@ pub port type Stripe {
     commit_large,
     take_batch,
     take_or_linger,
+    take_or_sleep,
     discard,
     find,
     ring,
@@ -93,11 +94,14 @@ spec fn Stripe.has_given(
     and @keeps_other_rings(before, address)
 }
 
+type Stage = open | closed
+
 type OpenRing {
   // This tells a ring from the others that have had its slot.
   key: tasks.Notify,
   ledger: Ledger,
   tape: Tape,
+  stage: Stage = :open,
   linger: Linger,
   turns: Turns = Turns.new(),
   // Each request in the ledger's line has a key here, so that a grant wakes only its own writer.
@@ -131,18 +135,21 @@ spec fn OpenRing.has_added(self, before: OpenRing, number: Int, record: [u8]) ->
   0 <= ahead <= unread.size and @unread() == unread[..ahead] + [record] + unread[ahead..]
 }
 
-// The front of the line doesn't fit, and a consumer that sleeps has nothing to read.
+// The front of the line doesn't fit, and a consumer that sleeps has nothing to read or to hear.
 spec fn OpenRing.is_settled(self) -> Bool {
-  not @ledger.can_grant() and (@reader is none or not @ledger.has_ready_record())
+  not @ledger.can_grant()
+    and (@reader is none or not (@ledger.has_ready_record() or @is_finished()))
 }
+
+fn OpenRing.is_finished(self) -> Bool { @stage is not :open and @ledger.is_empty() }
 
 data Suspect { number: Int, first_reported: MonotonicTime }
 
 // Returns the provider for `Rings`. Provide it once, around the call that starts the threads.
 pub fn new_provider() -> List<Stripe> { List.filled_by(lock_count, _ => Stripe {}) }
 
-// Follows every change that could free space or make a record ready. Granting here, and not when a
-// writer wakes, lets the whole line through at once.
+// Follows every change that could free space, make a record ready or finish the ring. Granting
+// here, and not when a writer wakes, lets the whole line through at once.
 inline fn OpenRing.settle(edit self) {
   claim @has_settled(old self)
 
@@ -172,7 +179,7 @@ fn OpenRing.wake_sleepers(edit self) {
     turn.wake_all()
   }
 
-  if @reader is some(reader) and @ledger.has_ready_record() {
+  if @reader is some(reader) and (@ledger.has_ready_record() or @is_finished()) {
     reader.wake_all()
     @reader = none
   }
@@ -222,8 +229,10 @@ internal fn Stripe.reserve(
   key: tasks.Notify,
   size: Size,
   owner: Int,
-) -> Grant? {
-  @ring(address, key).ledger.reserve(size, owner)
+) -> Grant? fails Refusal {
+  edit ring = @ring(address, key)
+  if ring.stage is not :open { fail :closed }
+  ring.ledger.reserve(size, owner)
 }
 
 // Returns the request's number, and wakes `turn` once it's granted.
@@ -234,8 +243,9 @@ internal fn Stripe.enqueue(
   size: Size,
   owner: Int,
   turn: tasks.Notify,
-) -> Int uses tasks {
+) -> Int fails Refusal uses tasks {
   edit ring = @ring(address, key)
+  if ring.stage is not :open { fail :closed }
   number = ring.ledger.enqueue(size, owner)
   ring.sleepers[number] = turn
   ring.settle()
@@ -375,19 +385,15 @@ internal fn Stripe.abandon(edit self, address: Int, ticket: Ticket) uses tasks {
   ring.settle()
 }
 
-// If there are none and the caller will sleep, `key` is woken when the next one is ready.
 internal fn Stripe.take_batch(
   edit self,
   address: Int,
   key: tasks.Notify,
   max_records: Size,
-  will_sleep: Bool,
 ) -> Batch uses tasks {
   claim @has_given(old self, address, result, max_records)
 
-  edit ring = @ring(address, key)
-  if will_sleep and not ring.ledger.has_ready_record() { ring.reader = key }
-  ring.take_batch(max_records)
+  @ring(address, key).take_batch(max_records)
 }
 
 fn OpenRing.take_batch(edit self, max_records: Size) -> Batch {
@@ -426,7 +432,7 @@ internal fn Stripe.take_or_linger(
   }
 
   edit ring = @ring(address, key)
-  if ring.ledger.line_size() == 0 {
+  if ring.stage is :open and ring.ledger.line_size() == 0 {
     ready = ring.ledger.ready_count()
     if ring.linger.begin(ready, max_records, ring.ledger.next_number) is some(beats) {
       return :linger(beats)
@@ -434,6 +440,28 @@ internal fn Stripe.take_or_linger(
   }
 
   :taken(ring.take_batch(max_records))
+}
+
+internal type Look = taken(Batch) | finished | sleep
+
+// If the caller should sleep, `key` is woken when a record is ready or the ring is finished.
+internal fn Stripe.take_or_sleep(
+  edit self,
+  address: Int,
+  key: tasks.Notify,
+  max_records: Size,
+) -> Look uses tasks {
+  claim match result {
+    :taken(batch) => @has_given(old self, address, batch, max_records)
+    :finished | :sleep => every slot: Int { @unread(slot) == (old self).unread(slot) }
+  }
+
+  edit ring = @ring(address, key)
+  if ring.ledger.has_ready_record() { return :taken(ring.take_batch(max_records)) }
+  if ring.is_finished() { return :finished }
+  ring.linger.end(ring.ledger.next_number, ring.ledger.line_size() > 0)
+  ring.reader = key
+  :sleep
 }
 
 internal fn Stripe.blocker(edit self, address: Int, key: tasks.Notify) -> Blocker? uses Clock {
@@ -464,4 +492,15 @@ internal fn Stripe.expire(edit self, address: Int, ticket: Ticket) -> Bool uses 
   was_open = ring.abandon(ticket.number)
   ring.settle()
   was_open
+}
+
+internal fn Stripe.close(edit self, address: Int, key: tasks.Notify) uses tasks {
+  edit ring = @ring(address, key)
+  ring.stage = :closed
+  ring.settle()
+}
+
+internal fn Stripe.status(self, address: Int, key: tasks.Notify) -> Status {
+  ring = @ring(address, key)
+  if ring.stage is :open { :open } else if ring.is_finished() { :finished } else { :closing }
 }

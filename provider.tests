@@ -78,6 +78,12 @@ test "a read doesn't linger while a writer is in line" {
   expect ring.read().size == 1 and linger_count() == 0
 }
 
+test "a read doesn't linger once the ring is closed" {
+  ring = ring_about_to_linger()
+  ring.close()
+  expect ring.read().size == 1 and linger_count() == 0
+}
+
 type Meanwhile = nothing | records_pour_in | ring_fills
 
 test "a read only lingers again if the last spin grew its batch, and held up no writer" {
