@@ -22,6 +22,11 @@ pub data Request { number: Number, owner: Int, size: Size }
 // What a writer is told about its reservation. The offset is from the beginning of the ring.
 pub data Grant { number: Number, offset: Size }
 
+pub type Fate = expired | turned_away
+
+// A reservation or a request that a deadline ended, and the size that it had then.
+pub data CutOff { owner: Int, size: Size, fate: Fate }
+
 // Padding is an abandoned entry, or a gap between two records or entries.
 pub type Ledger {
   pub readonly capacity: Capacity,
@@ -44,8 +49,8 @@ pub type Ledger {
   claim every pub method except [grant_next] {
     if old @line.size > 0 { @free_space() >= (old self).free_space() }
   }
-  // Nobody loses their place in line.
-  claim every pub method except [enqueue, grant_next, withdraw] {
+  // Nobody loses their place in line, until everyone is cut off.
+  claim every pub method except [enqueue, grant_next, withdraw, cut_off] {
     @line.items() == old @line.items()
   }
   // A number that has been committed or given up is never good again.
@@ -54,9 +59,9 @@ pub type Ledger {
       if number < old @next_number and not (old self).is_live(number) { not @is_live(number) }
     }
   }
-  // A reservation stays open, in its place and at its size, until a call names it. Each of these
-  // four claims that it leaves the others alone.
-  claim every pub method except [trim, extend, commit, abandon] {
+  // A reservation stays open, in its place and at its size, until a call names it or everyone is
+  // cut off. Each of the first four claims that it leaves the others alone.
+  claim every pub method except [trim, extend, commit, abandon, cut_off] {
     every entry in old @entries.items() {
       if entry.state is :open { @entries.items().has(entry) }
     }
@@ -64,7 +69,7 @@ pub type Ledger {
   // Only a commit adds a record, and only a read removes one.
   claim every pub method except [commit, take_records] { @records() == (old self).records() }
   // The tail only moves when the oldest reservation or record goes.
-  claim every pub method except [abandon, take_records] {
+  claim every pub method except [abandon, cut_off, take_records] {
     @tail_position() == (old self).tail_position()
   }
 
@@ -564,6 +569,45 @@ pub fn Ledger.abandon(edit self, number: Number) -> Bool {
   advance(edit @entries, edit @ready)
   proof split_keeps_records(before, before.size - @entries.size)
   true
+}
+
+// The open reservations and then the line, which is the order that they were asked for in.
+pub spec fn Ledger.under_way(self) -> [CutOff] {
+  open_in(@entries.items()) + @line.items()
+    .map(request => CutOff { owner: request.owner, size: request.size, fate: :turned_away })
+}
+
+spec fn open_in(entries: [Entry]) -> [CutOff] {
+  entries
+    .filter(entry => entry.state is :open)
+    .map(entry => CutOff { owner: entry.owner, size: entry.size, fate: :expired })
+}
+
+// No reservation is open, nobody is in line, and every record is ready.
+pub spec fn Ledger.has_only_records(self) -> Bool { @entries.size == 0 and @line.size == 0 }
+
+// Ends every open reservation and every request in line, and lists them. The records all stay.
+pub fn Ledger.cut_off(edit self) -> List<CutOff> {
+  claim result == (old self).under_way()
+  claim @has_only_records()
+  claim @records().size == 0 or @tail_position() >= (old self).tail_position()
+
+  var ended = List<CutOff>()
+  for entry in @entries {
+    match entry.state {
+      :open => ended.push(CutOff { owner: entry.owner, size: entry.size, fate: :expired })
+      :committed => @ready.push(entry.span())
+      :abandoned => {}
+    }
+  }
+
+  for request in @line {
+    ended.push(CutOff { owner: request.owner, size: request.size, fate: :turned_away })
+  }
+
+  @entries.clear()
+  @line.clear()
+  ended
 }
 
 fn reclaim_padding(edit entries: Deque<Entry>) {

@@ -176,3 +176,19 @@ test "an extension over many abandoned neighbors is quick, even in the middle of
   for neighbor in grants[count + 1..=2 * count] { expect ledger.abandon(neighbor.number) }
   expect ledger.extend(grants[count].number, 1 + count) == :grown
 }
+
+test "cutting off ends the open reservations and the line, and makes every record ready" {
+  var ledger = Ledger.new(16)
+  grants = [1, 2, 3, 4, 5].map(owner => ledger.reserve(3, owner) else panic("there's room"))
+  expect ledger.commits(grants[0], 3) and ledger.commits(grants[3], 2)
+  expect ledger.abandon(grants[2].number) and ledger.trim(grants[4].number, 0)
+  _ = ledger.enqueue(9, 6)
+  expect ledger.cut_off() == [
+    CutOff { owner: 2, size: 3, fate: :expired },
+    CutOff { owner: 5, size: 0, fate: :expired },
+    CutOff { owner: 6, size: 9, fate: :turned_away },
+  ]
+
+  expect ledger.grant_next() is none and not ledger.commits(grants[1], 3)
+  expect ledger.take_spans() == [(0, 3), (9, 2)] and ledger.is_empty()
+}
