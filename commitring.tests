@@ -412,18 +412,19 @@ fn Ring.ticket(self, number: Int) -> Ticket { Ticket { ring: @key, number } }
 // Takes a step in both rings. It calls the port itself, so that it can reuse tickets that a
 // Reservation would have used up, and join the line without a task to wait there.
 fn Ring.step_beside(self, edit model: Model, step: Step) {
+  owner = model.requests.size
   match step {
     :try_reserve(size) if model.is_closed =>
-      expect Rings.reserve(@address, @key, size, 0) fails :closed
+      expect Rings.reserve(@address, @key, size, owner) fails :closed
     :enqueue(size) if model.is_closed =>
-      expect Rings.enqueue(@address, @key, size, 0, tasks.Notify.new()) fails :closed
+      expect Rings.enqueue(@address, @key, size, owner, tasks.Notify.new()) fails :closed
     :try_reserve(size) => {
-      grant = Rings.reserve(@address, @key, size, 0)
+      grant = Rings.reserve(@address, @key, size, owner)
       expect grant?.number == model.try_reserve(size)
       if grant is some(given) { expect given.offset == model.offset(given.number) }
     }
     :enqueue(size) => if size <= @capacity {
-      expect Rings.enqueue(@address, @key, size, 0, tasks.Notify.new()) == model.enqueue(size)
+      expect Rings.enqueue(@address, @key, size, owner, tasks.Notify.new()) == model.enqueue(size)
     }
     :read(amount) => expect @try_read(amount + 1) == model.read(amount + 1)
     :trim(pick, _) | :extend(pick, _) | :commit(pick, _) | :abandon(pick) | :expire(pick) => if pick
@@ -474,11 +475,14 @@ fn Ring.expect_state_of(self, model: Model) {
     match request.stage {
       :waiting => expect Rings.granted_offset(@address, @ticket(number)) is none
       :open => expect Rings.granted_offset(@address, @ticket(number)) == model.offset(number)
+      :gone if request.fate == "turned_away" =>
+        expect Rings.granted_offset(@address, @ticket(number)) fails :closed
       :committed(_) | :gone => expect Rings.granted_offset(@address, @ticket(number)) fails :expired
     }
   }
 
   expect @status().name == model.status()
+  expect @cut_off().map(one => (one.owner, Int(one.size), Text(one.fate.name))) == model.cut_off()
   expect @blocker()?.ticket.number == model.blocker()
   if @blocker() is some(report) {
     number = report.ticket.number
@@ -527,18 +531,27 @@ test "a ring agrees with the model through a long, busy run" (seed: u64) {
 
 // These are kept apart from the steps above, or few runs would get far before their ring was
 // closed.
-type LateStep = ordinary(Step) | close
+type LateStep = ordinary(Step) | close(Grace?) | wait_then(Milliseconds, Step)
+type Grace = Int where -1 <= it <= 8
+type Milliseconds = Int where 0 <= it <= 4
 
 fn expect_agreement_to_the_end(capacity: Capacity, steps: [Step], late_steps: [LateStep]) {
+  sim.set_max_delay(0ms)
   ring = Ring.new(capacity)
   var model = Model { capacity }
   for step in steps { ring.step_beside(edit model, step) }
   for late_step in late_steps {
     match late_step {
       :ordinary(step) => ring.step_beside(edit model, step)
-      :close => {
-        ring.close()
-        model.close()
+      :close(grace) => {
+        ring.close(grace.map(ms => 1ms * ms))
+        model.close(grace)
+      }
+      // Nothing looks at the ring in between, so this step may be the first to find the deadline.
+      :wait_then(ms, step) => {
+        _ = tasks.sleep(1ms * ms)
+        model.wait(ms)
+        ring.step_beside(edit model, step)
       }
     }
 
@@ -557,6 +570,11 @@ test "a ring that's closed agrees with the model" (
 test "a ring that's closed while it's busy agrees with the model" (seed: u64) {
   set_time_limit(120s)
   var rng = random.new(seed)
-  late_steps = busy_steps(edit rng, 30).map(step => LateStep.ordinary(step))
-  expect_agreement_to_the_end(23, busy_steps(edit rng, 20), [LateStep.close] + late_steps)
+  var late_steps = [LateStep.close(none)]
+    + busy_steps(edit rng, 30).map(step => LateStep.wait_then(rng.below(2), step))
+  for _ in 0..2 {
+    late_steps.insert(rng.below(late_steps.size), :close(rng.below(9)))
+  }
+
+  expect_agreement_to_the_end(23, busy_steps(edit rng, 20), late_steps)
 }

@@ -2,7 +2,9 @@
 
 // A request's number is its index in `requests`.
 pub type Stage = waiting | open | committed(List<u8>) | gone
-pub data Request { size: Int, stage: Stage }
+
+// `fate` says what the deadline did to it, if anything.
+pub data Request { size: Int, stage: Stage, fate: Text? = none }
 
 // `tape` has an item for each byte from the tail to the head, which is the number of the request
 // that holds it, or none for padding.
@@ -12,6 +14,8 @@ pub data Model {
   tape: List<Int?> = [],
   requests: List<Request> = [],
   is_closed: Bool = false,
+  // The milliseconds until the deadline, which are zero or less once it has come.
+  time_left: Int? = none,
 }
 
 pub fn Model.writers_waiting(self) -> Int { @requests.count(request => request.stage is :waiting) }
@@ -126,7 +130,38 @@ pub fn Model.blocker(self) -> Int? {
   if @is_open(oldest) { oldest } else { none }
 }
 
-pub fn Model.close(edit self) { @is_closed = true }
+pub fn Model.close(edit self, grace: Int?) {
+  @is_closed = true
+  if grace is some(ms) { @time_left = min(@time_left else ms, ms) }
+  @wait(0)
+}
+
+pub fn Model.wait(edit self, ms: Int) {
+  left = (@time_left else return) - ms
+  @time_left = left
+  if left > 0 { return }
+  for edit request in @requests {
+    if request.stage is :waiting {
+      request = Request { ..request, stage: :gone, fate: "turned_away" }
+    }
+  }
+
+  for number in 0..@requests.size {
+    if not @is_open(number) { continue }
+    @requests[number].fate = "expired"
+    @abandon(number)
+  }
+}
+
+// Returns the number, size and fate of each.
+pub fn Model.cut_off(self) -> List<(Int, Int, Text)> {
+  var listed = List<(Int, Int, Text)>()
+  for number, request in @requests {
+    if request.fate is some(fate) { listed.push((number, request.size, fate)) }
+  }
+
+  listed
+}
 
 pub fn Model.status(self) -> Text {
   if not @is_closed { return "open" }

@@ -94,7 +94,10 @@ spec fn Stripe.has_given(
     and @keeps_other_rings(before, address)
 }
 
-type Stage = open | closed
+type Stage = open | closed | closed_until(MonotonicTime) | past_deadline(Losses)
+
+// What the deadline ended, and the numbers of the requests that it turned away.
+type Losses { cut_off: List<CutOff>, turned_away: Set<Int> }
 
 type OpenRing {
   // This tells a ring from the others that have had its slot.
@@ -185,6 +188,32 @@ fn OpenRing.wake_sleepers(edit self) {
   }
 }
 
+// No thread keeps time for a ring. So each operation that the deadline could change begins with
+// this, and finds the ring as it would be if the deadline had struck on time. Only a ring that has
+// a deadline to come reads the clock.
+inline fn OpenRing.catch_up(edit self) {
+  if @stage is :closed_until(deadline) and Clock.monotonic() >= deadline { @pass_deadline() }
+}
+
+// The line goes along with the reservations, so nobody is granted the space that they leave.
+fn OpenRing.pass_deadline(edit self) {
+  for _, turn in @sleepers { turn.wake_all() }
+  turned_away = Set.of(@sleepers.keys())
+  @sleepers.clear()
+  @stage = :past_deadline(Losses { cut_off: @ledger.cut_off(), turned_away })
+  @tape.slide_to(@ledger.tail())
+  @settle()
+}
+
+// Says why a request that joined the line is neither waiting nor open.
+fn OpenRing.refusal(self, number: Int) -> Refusal {
+  if @stage is :past_deadline(losses) and losses.turned_away.has(number) {
+    :closed
+  } else {
+    :expired
+  }
+}
+
 internal fn Stripe.next_stripe(edit self, _stripe: Int) -> Int {
   @rings_made += 1
   @rings_made % stripe_count
@@ -253,7 +282,8 @@ internal fn Stripe.enqueue(
 }
 
 // Returns the offset that a request was granted, or none if it's still waiting.
-internal fn Stripe.granted_offset(self, address: Int, ticket: Ticket) -> Size? fails Refusal {
+internal fn Stripe.granted_offset(edit self, address: Int, ticket: Ticket) -> Size? fails Refusal
+    uses tasks, Clock {
   claim if @find(address, ticket.ring) is some(ring) {
     if fails {
       not ring.ledger.is_waiting(ticket.number) and not ring.ledger.is_open(ticket.number)
@@ -265,22 +295,26 @@ internal fn Stripe.granted_offset(self, address: Int, ticket: Ticket) -> Size? f
     }
   }
 
-  ring = @ring(address, ticket.ring)
+  edit ring = @ring(address, ticket.ring)
+  ring.catch_up()
   if ring.sleepers.has(ticket.number) { return none }
-  ring.ledger.offset_of(ticket.number) else fail :expired
+  ring.ledger.offset_of(ticket.number) else fail ring.refusal(ticket.number)
 }
 
 internal fn Stripe.trim(edit self, address: Int, ticket: Ticket, size: Size) fails Refusal
-    uses tasks {
+    uses tasks, Clock {
   edit ring = @find(address, ticket.ring) else fail :expired
+  ring.catch_up()
 
   // allow(slow-guard): the loop is a binary search, which the usual lookup skips.
   if not ring.ledger.trim(ticket.number, size) { fail :expired }
   ring.settle()
 }
 
-internal fn Stripe.extend(edit self, address: Int, ticket: Ticket, size: Size) fails Refusal {
+internal fn Stripe.extend(edit self, address: Int, ticket: Ticket, size: Size) fails Refusal
+    uses tasks, Clock {
   edit ring = @find(address, ticket.ring) else fail :expired
+  ring.catch_up()
   match ring.ledger.extend(ticket.number, size) {
     :grown => {}
     :not_open => fail :expired
@@ -291,7 +325,7 @@ internal fn Stripe.extend(edit self, address: Int, ticket: Ticket, size: Size) f
 
 // If the writer should now step aside, this returns how many requests the ring has had.
 internal fn Stripe.commit(edit self, address: Int, ticket: Ticket, record: [u8]) -> Int?
-    fails Refusal uses tasks {
+    fails Refusal uses tasks, Clock {
   claim succeeds == (old self).is_open(address, ticket)
   claim if succeeds {
     @has_committed(old self, address, ticket, record)
@@ -300,6 +334,7 @@ internal fn Stripe.commit(edit self, address: Int, ticket: Ticket, record: [u8])
   }
 
   edit ring = @find(address, ticket.ring) else fail :expired
+  ring.catch_up()
   if not ring.commit_copy(ticket.number, record) { fail :expired }
   ring.settle()
   requests = ring.ledger.next_number
@@ -321,7 +356,7 @@ internal fn Stripe.come_back(edit self, address: Int, key: tasks.Notify, left_at
 }
 
 internal fn Stripe.commit_large(edit self, address: Int, ticket: Ticket, take record: List<u8>)
-    fails Refusal uses tasks {
+    fails Refusal uses tasks, Clock {
   claim succeeds == (old self).is_open(address, ticket)
   claim if succeeds {
     @has_committed(old self, address, ticket, record)
@@ -330,6 +365,7 @@ internal fn Stripe.commit_large(edit self, address: Int, ticket: Ticket, take re
   }
 
   edit ring = @find(address, ticket.ring) else fail :expired
+  ring.catch_up()
   if not ring.commit_large(ticket.number, record) { fail :expired }
   ring.settle()
 }
@@ -374,8 +410,9 @@ fn OpenRing.abandon(edit self, number: Int) -> Bool {
 }
 
 // Gives up a request, whether or not it has been granted. It's a cleanup, so it's safe to repeat.
-internal fn Stripe.abandon(edit self, address: Int, ticket: Ticket) uses tasks {
+internal fn Stripe.abandon(edit self, address: Int, ticket: Ticket) uses tasks, Clock {
   edit ring = @find(address, ticket.ring) else return
+  ring.catch_up()
   if ring.sleepers.swap_remove(ticket.number) is not none {
     _ = ring.ledger.withdraw(ticket.number)
   } else {
@@ -390,10 +427,12 @@ internal fn Stripe.take_batch(
   address: Int,
   key: tasks.Notify,
   max_records: Size,
-) -> Batch uses tasks {
+) -> Batch uses tasks, Clock {
   claim @has_given(old self, address, result, max_records)
 
-  @ring(address, key).take_batch(max_records)
+  edit ring = @ring(address, key)
+  ring.catch_up()
+  ring.take_batch(max_records)
 }
 
 fn OpenRing.take_batch(edit self, max_records: Size) -> Batch {
@@ -425,13 +464,14 @@ internal fn Stripe.take_or_linger(
   address: Int,
   key: tasks.Notify,
   max_records: Size,
-) -> FirstLook uses tasks {
+) -> FirstLook uses tasks, Clock {
   claim match result {
     :taken(batch) => @has_given(old self, address, batch, max_records)
     :linger(_) => every slot: Int { @unread(slot) == (old self).unread(slot) }
   }
 
   edit ring = @ring(address, key)
+  ring.catch_up()
   if ring.stage is :open and ring.ledger.line_size() == 0 {
     ready = ring.ledger.ready_count()
     if ring.linger.begin(ready, max_records, ring.ledger.next_number) is some(beats) {
@@ -450,13 +490,14 @@ internal fn Stripe.take_or_sleep(
   address: Int,
   key: tasks.Notify,
   max_records: Size,
-) -> Look uses tasks {
+) -> Look uses tasks, Clock {
   claim match result {
     :taken(batch) => @has_given(old self, address, batch, max_records)
     :finished | :sleep => every slot: Int { @unread(slot) == (old self).unread(slot) }
   }
 
   edit ring = @ring(address, key)
+  ring.catch_up()
   if ring.ledger.has_ready_record() { return :taken(ring.take_batch(max_records)) }
   if ring.is_finished() { return :finished }
   ring.linger.end(ring.ledger.next_number, ring.ledger.line_size() > 0)
@@ -464,8 +505,10 @@ internal fn Stripe.take_or_sleep(
   :sleep
 }
 
-internal fn Stripe.blocker(edit self, address: Int, key: tasks.Notify) -> Blocker? uses Clock {
+internal fn Stripe.blocker(edit self, address: Int, key: tasks.Notify) -> Blocker?
+    uses tasks, Clock {
   edit ring = @ring(address, key)
+  ring.catch_up()
   entry = try ring.ledger.blocker()
   now = Clock.monotonic()
   first_reported = match ring.suspect {
@@ -484,23 +527,42 @@ internal fn Stripe.blocker(edit self, address: Int, key: tasks.Notify) -> Blocke
   }
 }
 
-internal fn Stripe.expire(edit self, address: Int, ticket: Ticket) -> Bool uses tasks {
+internal fn Stripe.expire(edit self, address: Int, ticket: Ticket) -> Bool uses tasks, Clock {
   claim result == (old self).is_open(address, ticket)
   claim if result { not @is_open(address, ticket) }
 
   edit ring = @ring(address, ticket.ring)
+  ring.catch_up()
   was_open = ring.abandon(ticket.number)
   ring.settle()
   was_open
 }
 
-internal fn Stripe.close(edit self, address: Int, key: tasks.Notify) uses tasks {
+internal fn Stripe.close(edit self, address: Int, key: tasks.Notify, grace: Duration?)
+    uses tasks, Clock {
   edit ring = @ring(address, key)
-  ring.stage = :closed
+  if ring.stage is :open { ring.stage = :closed }
+  if grace is some(period) { ring.bring_deadline_to(Clock.monotonic() + period) }
+  ring.catch_up()
   ring.settle()
 }
 
-internal fn Stripe.status(self, address: Int, key: tasks.Notify) -> Status {
-  ring = @ring(address, key)
+// Does nothing if the deadline is already that early.
+fn OpenRing.bring_deadline_to(edit self, deadline: MonotonicTime) {
+  if @stage is :past_deadline(_) { return }
+  if @stage is :closed_until(current) and current <= deadline { return }
+  @stage = :closed_until(deadline)
+}
+
+internal fn Stripe.status(edit self, address: Int, key: tasks.Notify) -> Status uses tasks, Clock {
+  edit ring = @ring(address, key)
+  ring.catch_up()
   if ring.stage is :open { :open } else if ring.is_finished() { :finished } else { :closing }
+}
+
+internal fn Stripe.cut_off(edit self, address: Int, key: tasks.Notify) -> List<CutOff>
+    uses tasks, Clock {
+  edit ring = @ring(address, key)
+  ring.catch_up()
+  if ring.stage is :past_deadline(losses) { losses.cut_off } else { [] }
 }

@@ -1,6 +1,6 @@
 // These close rings as a program would. Times count from the first close.
 
-import commitring { Reservation, Ring, Rings }
+import commitring { CutOff, Reservation, Ring, Rings }
 import sim
 import tasks
 
@@ -19,6 +19,8 @@ fn reserve_text(ring: Ring, text: Str, owner: Int) -> Reservation {
 }
 
 fn texts(batch: [List<u8>]) -> List<Text> { batch.map(record => record.utf8_lossy()) }
+
+fn expired(owner: Int, size: Size) -> CutOff { CutOff { owner, size, fate: :expired } }
 
 fn pause(time: Duration) { expect tasks.sleep(time) is :woke }
 
@@ -48,7 +50,7 @@ test "a closed ring refuses new requests, and is finished once it has been drain
   expect texts(ring.read(1)) == ["bbbb"] and ring.status() is :finished
   expect_end_after(ring, 0s)
   expect ring.read(timeout: each(0s, 1s)) fails :closed
-  expect ring.try_read() == []
+  expect ring.try_read() == [] and ring.cut_off() == []
 }
 
 test "writers that were in line when the ring was closed are granted space in order" {
@@ -86,6 +88,8 @@ test "closing an empty ring wakes its consumer" {
       ring.close()
     },
   )
+
+  expect ring.cut_off() == []
 }
 
 type Ending = abandon | drop | expire
@@ -108,10 +112,85 @@ test "the consumer sleeps on after a close, until the last reservation ends" {
     },
     () => expect_end_after(ring, 2s),
   )
+
+  expect ring.cut_off() == []
 }
 
 test "a canceled read fails as canceled, even on a finished ring" {
   ring = new_ring()
   ring.close()
   expect tasks.limit_waits(0s, () => ring.read()) fails :canceled
+}
+
+test "the deadline holds though nobody touches the ring until later" {
+  ring = new_ring()
+  first = reserve_text(ring, "aaaa", 1)
+  second = reserve_text(ring, "bbbb", 2)
+  third = reserve_text(ring, "cccc", 3)
+  fourth = reserve_text(ring, "dddd", 4)
+  ring.close(100ms)
+  pause(50ms)
+  second.commit()
+  third.abandon()
+  pause(100ms)
+  expect first.commit() fails :expired
+  fourth.abandon()
+  pause(850ms)
+  expect texts(ring.read()) == ["bbbb"]
+  expect ring.cut_off() == [expired(1, 4), expired(4, 4)]
+}
+
+type Call =
+  | trim
+  | extend
+  | commit
+  | commit_large
+  | abandon
+  | expire
+  | blocker
+  | read
+  | try_read
+  | status
+  | cut_off
+  | close
+
+test "whichever call comes first at the deadline finds that it has passed" {
+  sim.set_max_delay(0ms)
+  size = 100_000
+  ring = Ring.new(2 * size)
+  var late = ring.reserve(size, owner: 1)
+  call = each(Call.all)
+  if call is :read | :try_read { reserve_text(ring, "kept", 2).commit() }
+  ring.close(100ms)
+  pause(99ms)
+  expect ring.cut_off() == [] and ring.status() is :closing
+  pause(1ms)
+  match call {
+    :trim => expect late.trim_to(1) fails :expired
+    :extend => expect late.extend_to(size + 1) fails :expired
+    :commit => expect late.commit_first(1) fails :expired
+    :commit_large => expect late.commit() fails :expired
+    :abandon => late.abandon()
+    :expire => expect not ring.expire(late.ticket)
+    :blocker => expect ring.blocker() is none
+    :read => expect texts(ring.read(timeout: each(0s, 1s))) == ["kept"]
+    :try_read => expect texts(ring.try_read()) == ["kept"]
+    :status => expect ring.status() is :finished
+    :cut_off => {}
+    :close => ring.close(1h)
+  }
+
+  expect ring.cut_off() == [expired(1, size)] and ring.status() is :finished
+}
+
+test "a grace period of zero or less means now, and a huge one never ends" {
+  ring = new_ring()
+  reservation = ring.reserve(0, owner: 1)
+  huge = Duration.from_seconds(Int.max_value())
+  ring.close(huge)
+  pause(1000h)
+  expect ring.cut_off() == []
+  ring.close(each(0s, -1us, -huge))
+  expect reservation.commit() fails :expired
+  expect ring.cut_off() == [expired(1, 0)]
 }
