@@ -21,3 +21,30 @@ pub fn Ring.status(self) -> Status uses Rings { Rings.status(@address, @key) }
 // Lists the reservations that the deadline expired and the requests that it turned away, in the
 // order that they were asked for. It's empty before the deadline, and never changes after it.
 pub fn Ring.cut_off(self) -> List<CutOff> uses Rings { Rings.cut_off(@address, @key) }
+
+// What a task needs to know before it sleeps. The provider reads the clock, so that callers
+// needn't.
+internal data Times { now: MonotonicTime, deadline: MonotonicTime? }
+
+// Waits until `look` returns none, the timeout passes or the task is canceled. It looks after each
+// wake, and at the ring's deadline, since nobody else may be there to notice that. A close that
+// sets or moves the deadline wakes `key`, and the sleep is then planned again.
+fn wait_on<E>(key: tasks.Notify, timeout: Duration, look: nonblocking fn() -> Times? fails E)
+    fails E {
+  var began: MonotonicTime? = none, latest: Times? = none, deadline: MonotonicTime? = none
+  var left = timeout, until_deadline = timeout
+  loop {
+    was_woken = key.wait_until(min(left, until_deadline), () => {
+      latest = look()
+      times = latest else return true
+      began = began else times.now
+      times.deadline != deadline
+    })
+
+    times = latest else return
+    if tasks.is_canceled() or (not was_woken and left <= until_deadline) { return }
+    deadline = times.deadline
+    left = timeout - (times.now - (began else panic("the first look set it")))
+    until_deadline = (deadline else panic("only the deadline cuts a sleep short")) - times.now
+  }
+}

@@ -89,7 +89,7 @@ pub inline fn Ring.reserve(
 fn Ring.wait_in_line(self, size: Size, owner: Int, timeout: Duration) -> Reservation fails Refusal {
   claim if succeeds {
     result.is_new(self, size)
-      and any Rings.granted_offset(_, ticket) returned some(offset) {
+      and any Rings.granted_offset(_, ticket) returned :granted(offset) {
         result.ticket == ticket and result.offset == offset
       }
   }
@@ -97,12 +97,21 @@ fn Ring.wait_in_line(self, size: Size, owner: Int, timeout: Duration) -> Reserva
   turn = tasks.Notify.new()
   var reservation = Reservation.new(self, Rings.enqueue(@address, @key, size, owner, turn))
   var offset: Size? = none
-  _ = turn.wait_until(timeout, () => {
-    offset = Rings.granted_offset(@address, reservation.ticket)
-    offset is not none
+  wait_on(turn, timeout, () => {
+    match Rings.granted_offset(@address, reservation.ticket) {
+      :granted(at) => offset = at
+      :waiting(times) => return times
+    }
+
+    none
   })
 
-  granted = offset else fail if tasks.is_canceled() { :canceled } else { :timed_out }
+  granted = offset else {
+    Rings.leave_line(@address, reservation.ticket)
+    reservation.cancel_cleanup()
+    fail if tasks.is_canceled() { :canceled } else { :timed_out }
+  }
+
   reservation.begin(granted, size)
   reservation
 }
@@ -169,15 +178,15 @@ pub fn Ring.read(
 
   if not records.is_empty() { return records }
   var is_finished = false
-  _ = @key.wait_until(timeout, () => {
-    if tasks.is_canceled() { return true }
+  wait_on(@key, timeout, () => {
+    if tasks.is_canceled() { return none }
     match take Rings.take_or_sleep(@address, @key, max_records) {
       :taken(batch) => records = @unpack(batch)
       :finished => is_finished = true
-      :sleep => return false
+      :sleep(times) => return times
     }
 
-    true
+    none
   })
 
   if records.is_empty() and tasks.is_canceled() { fail :canceled }

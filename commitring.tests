@@ -473,8 +473,9 @@ fn outcome(call: fn() fails Refusal) -> Text {
 fn Ring.expect_state_of(self, model: Model) {
   for number, request in model.requests {
     match request.stage {
-      :waiting => expect Rings.granted_offset(@address, @ticket(number)) is none
-      :open => expect Rings.granted_offset(@address, @ticket(number)) == model.offset(number)
+      :waiting => expect Rings.granted_offset(@address, @ticket(number)) is :waiting(_)
+      :open =>
+        expect Rings.granted_offset(@address, @ticket(number)) == :granted(model.offset(number))
       :gone if request.fate == "turned_away" =>
         expect Rings.granted_offset(@address, @ticket(number)) fails :closed
       :committed(_) | :gone => expect Rings.granted_offset(@address, @ticket(number)) fails :expired

@@ -205,6 +205,11 @@ fn OpenRing.pass_deadline(edit self) {
   @settle()
 }
 
+fn OpenRing.times(self) -> Times {
+  deadline = if @stage is :closed_until(time) { some(time) } else { none }
+  Times { now: Clock.monotonic(), deadline }
+}
+
 // Says why a request that joined the line is neither waiting nor open.
 fn OpenRing.refusal(self, number: Int) -> Refusal {
   if @stage is :past_deadline(losses) and losses.turned_away.has(number) {
@@ -281,24 +286,36 @@ internal fn Stripe.enqueue(
   number
 }
 
-// Returns the offset that a request was granted, or none if it's still waiting.
-internal fn Stripe.granted_offset(edit self, address: Int, ticket: Ticket) -> Size? fails Refusal
+internal type Answer = granted(Size) | waiting(Times)
+
+// Returns the offset that a request was granted, unless it's still waiting.
+internal fn Stripe.granted_offset(edit self, address: Int, ticket: Ticket) -> Answer fails Refusal
     uses tasks, Clock {
   claim if @find(address, ticket.ring) is some(ring) {
     if fails {
       not ring.ledger.is_waiting(ticket.number) and not ring.ledger.is_open(ticket.number)
     } else {
       match result {
-        some(offset) => ring.ledger.is_open_at(ticket.number, offset)
-        none => ring.ledger.is_waiting(ticket.number)
+        :granted(offset) => ring.ledger.is_open_at(ticket.number, offset)
+        :waiting(_) => ring.ledger.is_waiting(ticket.number)
       }
     }
   }
 
   edit ring = @ring(address, ticket.ring)
   ring.catch_up()
-  if ring.sleepers.has(ticket.number) { return none }
-  ring.ledger.offset_of(ticket.number) else fail ring.refusal(ticket.number)
+  if ring.sleepers.has(ticket.number) { return :waiting(ring.times()) }
+  :granted(ring.ledger.offset_of(ticket.number) else fail ring.refusal(ticket.number))
+}
+
+// Gives up a request whose writer has timed out or been canceled. It fails if the deadline came
+// first, so that the writer is told what the list says.
+internal fn Stripe.leave_line(edit self, address: Int, ticket: Ticket) fails Refusal
+    uses tasks, Clock {
+  edit ring = @ring(address, ticket.ring)
+  ring.catch_up()
+  if ring.stage is :past_deadline(_) { fail ring.refusal(ticket.number) }
+  ring.give_up(ticket.number)
 }
 
 internal fn Stripe.trim(edit self, address: Int, ticket: Ticket, size: Size) fails Refusal
@@ -413,13 +430,17 @@ fn OpenRing.abandon(edit self, number: Int) -> Bool {
 internal fn Stripe.abandon(edit self, address: Int, ticket: Ticket) uses tasks, Clock {
   edit ring = @find(address, ticket.ring) else return
   ring.catch_up()
-  if ring.sleepers.swap_remove(ticket.number) is not none {
-    _ = ring.ledger.withdraw(ticket.number)
+  ring.give_up(ticket.number)
+}
+
+inline fn OpenRing.give_up(edit self, number: Int) {
+  if @sleepers.swap_remove(number) is not none {
+    _ = @ledger.withdraw(number)
   } else {
-    _ = ring.abandon(ticket.number)
+    _ = @abandon(number)
   }
 
-  ring.settle()
+  @settle()
 }
 
 internal fn Stripe.take_batch(
@@ -482,9 +503,10 @@ internal fn Stripe.take_or_linger(
   :taken(ring.take_batch(max_records))
 }
 
-internal type Look = taken(Batch) | finished | sleep
+internal type Look = taken(Batch) | finished | sleep(Times)
 
-// If the caller should sleep, `key` is woken when a record is ready or the ring is finished.
+// If the caller should sleep, `key` is woken when a record is ready, the ring is finished or its
+// deadline moves.
 internal fn Stripe.take_or_sleep(
   edit self,
   address: Int,
@@ -493,7 +515,7 @@ internal fn Stripe.take_or_sleep(
 ) -> Look uses tasks, Clock {
   claim match result {
     :taken(batch) => @has_given(old self, address, batch, max_records)
-    :finished | :sleep => every slot: Int { @unread(slot) == (old self).unread(slot) }
+    :finished | :sleep(_) => every slot: Int { @unread(slot) == (old self).unread(slot) }
   }
 
   edit ring = @ring(address, key)
@@ -502,7 +524,7 @@ internal fn Stripe.take_or_sleep(
   if ring.is_finished() { return :finished }
   ring.linger.end(ring.ledger.next_number, ring.ledger.line_size() > 0)
   ring.reader = key
-  :sleep
+  :sleep(ring.times())
 }
 
 internal fn Stripe.blocker(edit self, address: Int, key: tasks.Notify) -> Blocker?
@@ -547,11 +569,14 @@ internal fn Stripe.close(edit self, address: Int, key: tasks.Notify, grace: Dura
   ring.settle()
 }
 
-// Does nothing if the deadline is already that early.
+// Does nothing if the deadline is already that early. Otherwise, those who are asleep have to plan
+// for it.
 fn OpenRing.bring_deadline_to(edit self, deadline: MonotonicTime) {
   if @stage is :past_deadline(_) { return }
   if @stage is :closed_until(current) and current <= deadline { return }
   @stage = :closed_until(deadline)
+  for _, turn in @sleepers { turn.wake_all() }
+  @key.wake_all()
 }
 
 internal fn Stripe.status(edit self, address: Int, key: tasks.Notify) -> Status uses tasks, Clock {

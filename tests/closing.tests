@@ -1,6 +1,6 @@
 // These close rings as a program would. Times count from the first close.
 
-import commitring { CutOff, Reservation, Ring, Rings }
+import commitring { CutOff, Refusal, Reservation, Ring, Rings }
 import sim
 import tasks
 
@@ -22,6 +22,8 @@ fn texts(batch: [List<u8>]) -> List<Text> { batch.map(record => record.utf8_loss
 
 fn expired(owner: Int, size: Size) -> CutOff { CutOff { owner, size, fate: :expired } }
 
+fn turned_away(owner: Int, size: Size) -> CutOff { CutOff { owner, size, fate: :turned_away } }
+
 fn pause(time: Duration) { expect tasks.sleep(time) is :woke }
 
 // Expects a read with no timeout to fail as closed, this long after it began.
@@ -29,6 +31,17 @@ fn expect_end_after(ring: Ring, time: Duration) {
   start = Clock.monotonic()
   expect ring.read() fails :closed
   expect Clock.monotonic() - start == time
+}
+
+// Expects a request to be refused this long after it was made.
+fn expect_refusal(refusal: Refusal, time: Duration, request: fn() -> Reservation fails Refusal) {
+  start = Clock.monotonic()
+  _ = request() catch actual {
+    expect actual == refusal and Clock.monotonic() - start == time
+    return
+  }
+
+  panic("the request was granted")
 }
 
 test "a closed ring refuses new requests, and is finished once it has been drained" {
@@ -193,4 +206,138 @@ test "a grace period of zero or less means now, and a huge one never ends" {
   ring.close(each(0s, -1us, -huge))
   expect reservation.commit() fails :expired
   expect ring.cut_off() == [expired(1, 0)]
+}
+
+test "at the deadline the line is turned away, and the consumer gets what was held up" {
+  ring = new_ring()
+  first = ring.reserve(6, owner: 1)
+  reserve_text(ring, "bbbb", 2).commit()
+  var third = ring.reserve(4, owner: 3)
+  third.trim_to(3)
+  start = Clock.monotonic()
+  tasks.all(
+    () => {
+      pause(2ms)
+      ring.close(100ms)
+      pause(50ms)
+      expect ring.cut_off() == []
+    },
+    () => expect_refusal(:closed, 102ms, () => ring.reserve(8, owner: 4)),
+    () => {
+      pause(1ms)
+      expect_refusal(:closed, 101ms, () => ring.reserve(1, owner: 5))
+    },
+    () => {
+      expect texts(ring.read()) == ["bbbb"] and Clock.monotonic() - start == 102ms
+      expect ring.read() fails :closed
+    },
+  )
+
+  listed = [expired(1, 6), expired(3, 3), turned_away(4, 8), turned_away(5, 1)]
+  expect ring.cut_off() == listed
+  expect first.commit() fails :expired
+  expect third.extend_to(4) fails :expired
+  expect ring.cut_off() == listed
+}
+
+test "writers in line keep their timeouts, and meet the deadline with nobody reading" {
+  ring = new_ring()
+  reserve_text(ring, "0123456789abcdef", 1).commit()
+  grace = each(100ms, 0ms)
+  tasks.all(
+    () => {
+      pause(10ms)
+      ring.close(grace)
+    },
+    () => expect_refusal(
+      if grace == 0ms { :closed } else { :timed_out },
+      10ms + min(grace, 30ms),
+      () => ring.reserve(8, owner: 2, timeout: 40ms),
+    ),
+    () => {
+      pause(1ms)
+      expect_refusal(:closed, 9ms + grace, () => ring.reserve(1, owner: 3))
+    },
+  )
+
+  expect ring.cut_off()
+    == if grace == 0ms { [turned_away(2, 8), turned_away(3, 1)] } else { [turned_away(3, 1)] }
+  pause(1h)
+  expect ring.status() is :closing
+  expect texts(ring.read()) == ["0123456789abcdef"] and ring.status() is :finished
+}
+
+test "a later close can bring the deadline forward, but not put it back" {
+  ring = new_ring()
+  other = new_ring()
+  hung = ring.reserve(4, owner: 1)
+  tasks.all(
+    () => {
+      pause(5ms)
+      ring.close()
+      for grace in [some(200ms), some(50ms), some(1s), none] {
+        pause(10ms)
+        ring.close(grace)
+      }
+    },
+    () => expect_end_after(ring, 75ms),
+  )
+
+  ring.close(each(none, some(0s), some(1s)))
+  pause(1h)
+  expect ring.status() is :finished and ring.cut_off() == [expired(1, 4)]
+  expect tasks.limit_waits(0s, () => ring.read()) fails :canceled
+  expect hung.commit() fails :expired
+
+  reserve_text(other, "next", 1).commit()
+  expect texts(other.read()) == ["next"] and other.read(timeout: 1s) == []
+  expect other.status() is :open and other.cut_off() == []
+}
+
+test "a read's timeout counts from when it began, however the deadline moves" {
+  ring = new_ring()
+  _hung = ring.reserve(4)
+  start = Clock.monotonic()
+  tasks.all(
+    () => for grace in [1h, 1m, 1s] {
+      pause(10ms)
+      ring.close(grace)
+    },
+    () => expect ring.read(timeout: 50ms) == [] and Clock.monotonic() - start == 50ms,
+  )
+}
+
+test "a writer that's canceled before the deadline isn't listed, and one canceled at it is" {
+  ring = new_ring()
+  reserve_text(ring, "0123456789abcdef", 1).commit()
+  (limit, refusal) = each((50ms, Refusal.canceled), (110ms, Refusal.closed))
+  tasks.all(
+    () => {
+      pause(10ms)
+      ring.close(100ms)
+    },
+    () => expect_refusal(refusal, limit, () => tasks.limit_waits(limit, () => ring.reserve(1, 2))),
+  )
+
+  pause(1s)
+  expect ring.cut_off() == if refusal is :closed { [turned_away(2, 1)] } else { [] }
+}
+
+test "a request that's granted just before the deadline is expired, and not turned away" {
+  ring = new_ring()
+  reserve_text(ring, "0123456789abcdef", 1).commit()
+  tasks.all(
+    () => {
+      pause(10ms)
+      _ = ring.try_read()
+      ring.close(0s)
+    },
+    () => expect_refusal(:expired, 10ms, () => ring.reserve(16, owner: 2)),
+    () => {
+      pause(1ms)
+      expect_refusal(:closed, 9ms, () => ring.reserve(1, owner: 3))
+    },
+  )
+
+  expect ring.cut_off() == [expired(2, 16), turned_away(3, 1)]
 }
