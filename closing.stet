@@ -29,22 +29,18 @@ internal data Times { now: MonotonicTime, deadline: MonotonicTime? }
 // Waits until `look` returns none, the timeout passes or the task is canceled. It looks after each
 // wake, and at the ring's deadline, since nobody else may be there to notice that. A close that
 // sets or moves the deadline wakes `key`, and the sleep is then planned again.
+//
+// This doesn't use `wait_until`, whose test can see the end of a sleep as a cancel.
 fn wait_on<E>(key: tasks.Notify, timeout: Duration, look: nonblocking fn() -> Times? fails E)
     fails E {
-  var began: MonotonicTime? = none, latest: Times? = none, deadline: MonotonicTime? = none
-  var left = timeout, until_deadline = timeout
+  var times = look() else return
+  began = times.now
   loop {
-    was_woken = key.wait_until(min(left, until_deadline), () => {
-      latest = look()
-      times = latest else return true
-      began = began else times.now
-      times.deadline != deadline
-    })
-
-    times = latest else return
-    if tasks.is_canceled() or (not was_woken and left <= until_deadline) { return }
-    deadline = times.deadline
-    left = timeout - (times.now - (began else panic("the first look set it")))
-    until_deadline = (deadline else panic("only the deadline cuts a sleep short")) - times.now
+    left = if timeout >= forever { forever } else { timeout - (times.now - began) }
+    sleep = if times.deadline is some(deadline) { min(left, deadline - times.now) } else { left }
+    end = key.wait(sleep)
+    if end is :canceled { return }
+    times = look() else return
+    if tasks.is_canceled() or left <= 0s or (end is not :woke and sleep == left) { return }
   }
 }

@@ -1,6 +1,6 @@
 // These use the package as a program would, on several cores, in many different orders.
 
-import commitring { Refusal, Reservation, Ring, Rings }
+import commitring { CutOff, Refusal, Reservation, Ring, Rings }
 import cores
 import tasks
 
@@ -155,4 +155,114 @@ test "a consumer that's canceled is given no record, and the ring keeps it" (
 
   expect received + ring.try_read() == [[0]]
   if commit_delay < min(cancel_delay, timeout) { expect received == [[0]] }
+}
+
+// What one core saw of a ring that was closed.
+data Ending { sent: List<Sent> = [], received: List<List<u8>> = [], refusal: Refusal? = none }
+
+// Takes as long over each of its records as it will wait for space, and stops if it's refused.
+fn write_until_refused(ring: Ring, owner: Int, size: Size, patience: Duration) -> Ending {
+  var sent = List<Sent>()
+  for _ in 0..2 {
+    {
+      var reservation = ring.reserve(size, owner, timeout: patience)
+      if patience < forever { _ = tasks.sleep(patience) }
+      number = reservation.ticket.number
+      reservation.bytes().fill(u8(number))
+      reservation.commit()
+      sent.push(Sent { number, record: List.filled(size, u8(number)) })
+    } catch refusal {
+      return Ending { sent, refusal }
+    }
+  }
+
+  Ending { sent }
+}
+
+fn read_to_the_end(ring: Ring) -> Ending {
+  var received = List<List<u8>>()
+  loop {
+    batch = ring.read(max_records: 2) catch :closed { return Ending { received } }
+    expect not batch.is_empty()
+    received.append(batch)
+  }
+}
+
+fn close_after(ring: Ring, delay: Duration, grace: Duration?) -> Ending {
+  if delay > 0s { _ = tasks.sleep(delay) }
+  ring.close(grace)
+  Ending {}
+}
+
+// The delays are few, so closes, deadlines, timeouts and commits often come at the same moment.
+fn race_to_the_end(patience: Delay, close_delay: Delay, grace: Delay?, second_grace: Delay?) {
+  ring = Ring.new(8)
+  sizes = [3, 7, 2]
+  start = Clock.monotonic()
+  endings = simulate(only: [], () => cores.map([0, 1, 2, 3, 4, 5], role => match role {
+    0 | 1 => write_until_refused(ring, role, sizes[role], 1s * patience)
+    2 => write_until_refused(ring, role, sizes[role], forever)
+    3 => close_after(ring, 1s * close_delay, grace.map(n => 1s * n))
+    4 => close_after(ring, 2s, second_grace.map(n => 1s * n))
+    else => read_to_the_end(ring)
+  }))
+
+  sent = endings.flat_map(ending => ending.sent).sorted_by(one => one.number)
+  expect endings[5].received == sent.map(one => one.record)
+  expect ring.status() is :finished and Clock.monotonic() - start < 1m
+  for owner, size in sizes {
+    listed = ring.cut_off().filter(one => one.owner == owner)
+    match endings[owner].refusal {
+      some(:expired) => expect listed == [CutOff { owner, size, fate: :expired }]
+      // A request that's made after the close is refused in the same way, but isn't listed.
+      some(:closed) => expect listed == [] or listed == [CutOff { owner, size, fate: :turned_away }]
+      some(:timed_out) | none => expect listed == []
+      some(other) => panic("a writer was refused as {other.name}")
+    }
+  }
+
+  if grace is none and second_grace is none { expect ring.cut_off() == [] }
+}
+
+test "a close that races the writers loses no commit, and leaves nobody waiting" {
+  race_to_the_end(0, 0, each(none, some(0)), none)
+}
+
+test "a deadline that races timeouts and commits lists just those that it refused" {
+  race_to_the_end(2, 1, 1, 0)
+}
+
+test "any close agrees with the writers and the consumer" (
+  patience: Delay,
+  close_delay: Delay,
+  grace: Delay?,
+  second_grace: Delay?,
+) {
+  race_to_the_end(patience, close_delay, grace, second_grace)
+}
+
+type Leaving = timeout | cancel
+
+test "a writer that leaves the line as the deadline comes is listed exactly if it's told closed" {
+  ring = Ring.new(1)
+  ring.reserve(1).commit()
+  how = each(Leaving.all)
+  refusals = simulate(only: [], () => cores.map([0, 1], role => {
+    if role == 0 { return close_after(ring, 1s, 0s).refusal }
+    _ = match how {
+      :timeout => ring.reserve(1, timeout: 1s)
+      :cancel => tasks.limit_waits(1s, () => ring.reserve(1))
+    } catch refusal {
+      return refusal
+    }
+
+    none
+  }))
+
+  if refusals[1] == :closed {
+    expect ring.cut_off() == [CutOff { owner: 0, size: 1, fate: :turned_away }]
+  } else {
+    expect refusals[1] == if how is :timeout { Refusal.timed_out } else { :canceled }
+    expect ring.cut_off() == []
+  }
 }
