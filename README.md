@@ -6,6 +6,7 @@ that they were reserved. No lock is held while a record is written.
 ```stet
 import cores
 import local/commitring { Ring, Rings }
+import tasks
 
 fn write(ring: Ring, writer: Int) {
   // This waits in line if the ring is full. A reservation that's dropped is abandoned.
@@ -15,13 +16,11 @@ fn write(ring: Ring, writer: Int) {
   reservation.commit_first(message.size)
 }
 
-fn consume(ring: Ring, count: Int) {
-  var left = count
-  while left > 0 {
-    for record in ring.read() {
-      Console.print(record.utf8_lossy())
-      left -= 1
-    }
+fn consume(ring: Ring) {
+  loop {
+    // This only fails as closed once every record has been read.
+    batch = ring.read() catch :closed { return }
+    for record in batch { Console.print(record.utf8_lossy()) }
   }
 }
 
@@ -29,7 +28,14 @@ fn main() {
   // Provide this once, around the threads. It serves any number of rings.
   with Rings = commitring.new_provider() {
     ring = Ring.new(4096)
-    cores.each(4, core => if core == 0 { consume(ring, 3) } else { write(ring, core) })
+    tasks.all(
+      () => {
+        // Core 0 is this thread, which is left to the consumer.
+        cores.each(4, core => if core > 0 { write(ring, core) })
+        ring.close()
+      },
+      () => consume(ring),
+    )
   }
 }
 ```

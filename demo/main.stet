@@ -1,5 +1,6 @@
 // Three sensors build messages in one ring, and a logger prints them. One sensor hangs while it
-// holds a reservation, so the logger finds out which it is and goes on without that message.
+// holds a reservation, so the logger finds out which it is and goes on without that message. Once
+// the sensors are done the ring is closed, and the logger stops when it has read the rest.
 
 import commitring { Ring, Rings }
 import cores
@@ -29,15 +30,13 @@ fn run_sensor(ring: Ring, sensor: Int) {
 }
 
 fn run_logger(ring: Ring) {
-  var left = sensor_count * readings_each
-  while left > 0 {
-    batch = ring.read(timeout: patience)
+  loop {
+    batch = ring.read(timeout: patience) catch :closed { return }
     for record in batch { Console.print(record.utf8_lossy()) }
-    left -= batch.size
 
     if batch.is_empty() and ring.blocker() is some(blocker) and blocker.stuck_for >= patience {
       Log.line("{blocker}")
-      if ring.expire(blocker.ticket) { left -= 1 }
+      _ = ring.expire(blocker.ticket)
     }
   }
 }
@@ -45,8 +44,13 @@ fn run_logger(ring: Ring) {
 fn main() {
   with Rings = commitring.new_provider() {
     ring = Ring.new(4096)
-    cores.each(1 + sensor_count, core => {
-      if core == 0 { run_logger(ring) } else { run_sensor(ring, core) }
-    })
+    tasks.all(
+      () => {
+        // Core 0 is this thread, which is left to the logger.
+        cores.each(1 + sensor_count, core => if core > 0 { run_sensor(ring, core) })
+        ring.close()
+      },
+      () => run_logger(ring),
+    )
   }
 }
