@@ -37,10 +37,11 @@ fn wait_on<E>(key: tasks.Notify, timeout: Duration, look: nonblocking fn() -> Ti
   began = times.now
   loop {
     left = if timeout >= forever { forever } else { timeout - (times.now - began) }
+    if left <= 0s { return }
     sleep = if times.deadline is some(deadline) { min(left, deadline - times.now) } else { left }
     end = key.wait(sleep)
     if end is :canceled { return }
     times = look() else return
-    if tasks.is_canceled() or left <= 0s or (end is not :woke and sleep == left) { return }
+    if tasks.is_canceled() or (end is not :woke and sleep == left) { return }
   }
 }

@@ -256,6 +256,23 @@ test "a request that gives up leaves the line, and the next one goes ahead" {
   expect ring.read_texts() == ["held", "next"]
 }
 
+test "a timeout of zero or less doesn't let another task make room" {
+  ring = Ring.new(4)
+  ring.reserve_text("full").commit()
+  signal = tasks.Notify.new()
+  tasks.all(
+    () => {
+      _ = tasks.sleep(1s)
+      signal.wake_all()
+      expect ring.reserve(4, timeout: each(0s, -1s)) fails :timed_out
+    },
+    () => {
+      _ = signal.wait()
+      expect ring.read_texts() == ["full"]
+    },
+  )
+}
+
 test "a request that could never fit doesn't wait" {
   expect Ring.new(8).reserve(9) fails :too_large
 }
