@@ -592,22 +592,40 @@ pub fn Ledger.cut_off(edit self) -> List<CutOff> {
   claim @has_only_records()
   claim @records().size == 0 or @tail_position() >= (old self).tail_position()
 
-  var ended = List<CutOff>()
-  for entry in @entries {
-    match entry.state {
-      :open => ended.push(CutOff { owner: entry.owner, size: entry.size, fate: :expired })
-      :committed => @ready.push(entry.span())
-      :abandoned => {}
-    }
-  }
-
-  for request in @line {
-    ended.push(CutOff { owner: request.owner, size: request.size, fate: :turned_away })
-  }
-
-  @entries.clear()
+  expired = expire_all(edit @entries)
+  turned_away =
+    @line.map(request => CutOff { owner: request.owner, size: request.size, fate: :turned_away })
   @line.clear()
-  ended
+  advance(edit @entries, edit @ready)
+  expired + turned_away
+}
+
+// Abandons the open reservations, and lists them.
+fn expire_all(edit entries: Deque<Entry>) -> List<CutOff> {
+  spec before = old entries.items()
+  claim result == open_in(before)
+  claim records_in(entries.items()) == records_in(before)
+  claim entries.size == before.size and every i in 0..before.size {
+    entries.items()[i].state is not :open and entries.items()[i].span() == before[i].span()
+  }
+
+  var expired = List<CutOff>()
+  for index in 0..entries.size {
+    invariant expired == open_in(before[..index])
+    invariant records_in(entries.items()) == records_in(before)
+    invariant entries.size == before.size and entries.items()[index..] == before[index..]
+    invariant every i in 0..index {
+      entries.items()[i].state is not :open and entries.items()[i].span() == before[i].span()
+    }
+
+    entry = entries[index]
+    if entry.state is not :open { continue }
+    expired.push(CutOff { owner: entry.owner, size: entry.size, fate: :expired })
+    proof change_keeps_records(entries.items(), index, Entry { ..entry, state: :abandoned })
+    entries[index].state = :abandoned
+  }
+
+  expired
 }
 
 fn reclaim_padding(edit entries: Deque<Entry>) {

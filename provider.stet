@@ -60,6 +60,23 @@ spec fn Stripe.is_open(self, address: Int, ticket: Ticket) -> Bool {
   @find(address, ticket.ring) is some(ring) and ring.ledger.is_open(ticket.number)
 }
 
+spec fn Stripe.stage(self, slot: Int) -> Stage? {
+  if @slots.get(slot) is some(some(ring)) { ring.stage } else { none }
+}
+
+// The call that led here is the one that found that the ring's deadline had passed.
+spec fn Stripe.has_met_deadline(self, before: Stripe, address: Int) -> Bool {
+  slot = address / lock_count
+  before.stage(slot) is some(:closed_until(_)) and @stage(slot) is some(:past_deadline(_))
+}
+
+// Nothing has changed, but for what a deadline does.
+spec fn Stripe.has_refused(self, before: Stripe, address: Int) -> Bool {
+  identical(self, before)
+    or (@has_met_deadline(before, address)
+      and every slot: Int { @unread(slot) == before.unread(slot) })
+}
+
 // The ticket is used up, and its ring has this record to read, in the ticket's turn.
 spec fn Stripe.has_committed(
   self,
@@ -78,7 +95,7 @@ spec fn Stripe.has_committed(
 }
 
 // The batch has the oldest records, as many as were ready up to the limit, and the ring has the
-// rest.
+// rest. A deadline makes them all ready.
 spec fn Stripe.has_given(
   self,
   before: Stripe,
@@ -88,9 +105,15 @@ spec fn Stripe.has_given(
 ) -> Bool {
   slot = address / lock_count
   ring = (before.slots.get(slot) else none) else return false
+  ready = if @has_met_deadline(before, address) {
+    ring.unread().size
+  } else {
+    ring.ledger.ready_count()
+  }
+
   batch.is_whole()
     and batch.records() + @unread(slot) == ring.unread()
-    and batch.records().size == min(max_records, ring.ledger.ready_count())
+    and batch.records().size == min(max_records, ready)
     and @keeps_other_rings(before, address)
 }
 
@@ -118,6 +141,8 @@ type OpenRing {
 }
   // Exactly those who are in line can be woken.
   claim every number: Int { @sleepers.has(number) == @ledger.is_waiting(number) }
+  // After the deadline, no reservation is open and nobody is in line.
+  claim if @stage is :past_deadline(_) { @ledger.has_only_records() }
   // The tape keeps in step with the ledger: it has every unread record, has a place for every
   // reservation, and has no adopted record that a later one could be mistaken for.
   claim every span in @ledger.records() { @tape.has(span) }
@@ -161,9 +186,13 @@ inline fn OpenRing.settle(edit self) {
 
 // It's settled, has the same records, and has the same reservations but for those it has granted.
 spec fn OpenRing.has_settled(self, before: OpenRing) -> Bool {
-  @is_settled() and @key == before.key and @unread() == before.unread() and every number: Int {
-    before.ledger.is_waiting(number) or @ledger.is_open(number) == before.ledger.is_open(number)
-  }
+  @is_settled()
+    and @key == before.key
+    and identical(@stage, before.stage)
+    and @unread() == before.unread()
+    and every number: Int {
+      before.ledger.is_waiting(number) or @ledger.is_open(number) == before.ledger.is_open(number)
+    }
 }
 
 fn OpenRing.wake_sleepers(edit self) {
@@ -197,10 +226,15 @@ inline fn OpenRing.catch_up(edit self) {
 
 // The line goes along with the reservations, so nobody is granted the space that they leave.
 fn OpenRing.pass_deadline(edit self) {
+  claim @stage is :past_deadline(losses) and losses.cut_off == (old @ledger).under_way()
+  claim @ledger.has_only_records() and @is_settled()
+  claim @key == old @key and @unread() == (old self).unread()
+
   for _, turn in @sleepers { turn.wake_all() }
   turned_away = Set.of(@sleepers.keys())
   @sleepers.clear()
   @stage = :past_deadline(Losses { cut_off: @ledger.cut_off(), turned_away })
+  proof ledger.records_follow_the_tail(@ledger)
   @tape.slide_to(@ledger.tail())
   @settle()
 }
@@ -343,11 +377,12 @@ internal fn Stripe.extend(edit self, address: Int, ticket: Ticket, size: Size) f
 // If the writer should now step aside, this returns how many requests the ring has had.
 internal fn Stripe.commit(edit self, address: Int, ticket: Ticket, record: [u8]) -> Int?
     fails Refusal uses tasks, Clock {
-  claim succeeds == (old self).is_open(address, ticket)
+  claim succeeds
+    == ((old self).is_open(address, ticket) and not @has_met_deadline(old self, address))
   claim if succeeds {
     @has_committed(old self, address, ticket, record)
   } else {
-    identical(self, old self)
+    @has_refused(old self, address)
   }
 
   edit ring = @find(address, ticket.ring) else fail :expired
@@ -374,11 +409,12 @@ internal fn Stripe.come_back(edit self, address: Int, key: tasks.Notify, left_at
 
 internal fn Stripe.commit_large(edit self, address: Int, ticket: Ticket, take record: List<u8>)
     fails Refusal uses tasks, Clock {
-  claim succeeds == (old self).is_open(address, ticket)
+  claim succeeds
+    == ((old self).is_open(address, ticket) and not @has_met_deadline(old self, address))
   claim if succeeds {
     @has_committed(old self, address, ticket, record)
   } else {
-    identical(self, old self)
+    @has_refused(old self, address)
   }
 
   edit ring = @find(address, ticket.ring) else fail :expired
@@ -550,7 +586,7 @@ internal fn Stripe.blocker(edit self, address: Int, key: tasks.Notify) -> Blocke
 }
 
 internal fn Stripe.expire(edit self, address: Int, ticket: Ticket) -> Bool uses tasks, Clock {
-  claim result == (old self).is_open(address, ticket)
+  claim result == ((old self).is_open(address, ticket) and not @has_met_deadline(old self, address))
   claim if result { not @is_open(address, ticket) }
 
   edit ring = @ring(address, ticket.ring)
