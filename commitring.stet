@@ -149,7 +149,14 @@ pub fn Ring.read(
     }
   }
 
-  // Nor is any record made up.
+  // The consumer is only told to stop by a ring that's finished.
+  claim if fails :closed {
+    any Rings.take_or_sleep(address, _, _) returned look {
+      address == @address and look is :finished
+    }
+  }
+
+  // No record is made up.
   claim if succeeds and result.size > 0 {
     (any Rings.take_or_linger(address, _, limit) returned look {
       address == @address

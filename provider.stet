@@ -44,6 +44,25 @@ pub port type Stripe {
   ] {
     every slot: Int { @unread(slot) == (old self).unread(slot) }
   }
+  // A ring only goes toward its end, until it's dropped.
+  claim every method except [discard, find, ring] {
+    every slot: Int {
+      if (old @slots).get(slot) is some(some(before)) {
+        @slots.get(slot) is some(some(ring)) and ring.follows(before)
+      }
+    }
+  }
+  // Only a close closes a ring, or sets its deadline or moves it.
+  claim every method except [close, discard, find, ring] {
+    every slot: Int {
+      match (old self).stage(slot) {
+        some(:closed_until(deadline)) =>
+          @stage(slot) == :closed_until(deadline) or @stage(slot) is some(:past_deadline(_))
+        some(stage) => identical(@stage(slot), some(stage))
+        none => true
+      }
+    }
+  }
 
 spec fn Stripe.unread(self, slot: Int) -> [[u8]] {
   if @slots.get(slot) is some(some(ring)) { ring.unread() } else { [] }
@@ -68,6 +87,10 @@ spec fn Stripe.stage(self, slot: Int) -> Stage? {
 spec fn Stripe.has_met_deadline(self, before: Stripe, address: Int) -> Bool {
   slot = address / lock_count
   before.stage(slot) is some(:closed_until(_)) and @stage(slot) is some(:past_deadline(_))
+}
+
+spec fn Stripe.is_drained(self, address: Int) -> Bool {
+  @slots.get(address / lock_count) is some(some(ring)) and ring.is_drained()
 }
 
 // Nothing has changed, but for what a deadline does.
@@ -171,6 +194,23 @@ spec fn OpenRing.is_settled(self) -> Bool {
 
 fn OpenRing.is_finished(self) -> Bool { @stage is not :open and @ledger.is_empty() }
 
+// It's closed, and has no record to read, no ticket that could commit and no request to grant.
+spec fn OpenRing.is_drained(self) -> Bool {
+  @stage is not :open and @unread().size == 0 and @ledger.has_only_records()
+}
+
+// It hasn't reopened, or put its deadline back. A deadline that has just passed has listed all that
+// was under way, and one that passed earlier has the same list.
+spec fn OpenRing.follows(self, before: OpenRing) -> Bool {
+  (if before.is_drained() { @is_drained() }) and match (before.stage, @stage) {
+    (:past_deadline(_), _) => identical(@stage, before.stage)
+    (_, :past_deadline(losses)) => losses.cut_off == before.ledger.under_way()
+    (:closed_until(was), _) => @stage is :closed_until(deadline) and deadline <= was
+    (:closed, _) => @stage is not :open
+    (:open, _) => true
+  }
+}
+
 data Suspect { number: Int, first_reported: MonotonicTime }
 
 // Returns the provider for `Rings`. Provide it once, around the call that starts the threads.
@@ -189,6 +229,7 @@ spec fn OpenRing.has_settled(self, before: OpenRing) -> Bool {
   @is_settled()
     and @key == before.key
     and identical(@stage, before.stage)
+    and (if before.ledger.has_only_records() { @ledger.has_only_records() })
     and @unread() == before.unread()
     and every number: Int {
       before.ledger.is_waiting(number) or @ledger.is_open(number) == before.ledger.is_open(number)
@@ -298,6 +339,12 @@ internal fn Stripe.reserve(
   size: Size,
   owner: Int,
 ) -> Grant? fails Refusal {
+  claim if (old self).stage(address / lock_count) is some(:open) {
+    succeeds
+  } else {
+    fails :closed and identical(self, old self)
+  }
+
   edit ring = @ring(address, key)
   if ring.stage is not :open { fail :closed }
   ring.ledger.reserve(size, owner)
@@ -312,6 +359,12 @@ internal fn Stripe.enqueue(
   owner: Int,
   turn: tasks.Notify,
 ) -> Int fails Refusal uses tasks {
+  claim if (old self).stage(address / lock_count) is some(:open) {
+    succeeds
+  } else {
+    fails :closed and identical(self, old self)
+  }
+
   edit ring = @ring(address, key)
   if ring.stage is not :open { fail :closed }
   number = ring.ledger.enqueue(size, owner)
@@ -379,6 +432,11 @@ internal fn Stripe.commit(edit self, address: Int, ticket: Ticket, record: [u8])
     fails Refusal uses tasks, Clock {
   claim succeeds
     == ((old self).is_open(address, ticket) and not @has_met_deadline(old self, address))
+  claim if (old self).is_open(address, ticket)
+      and (old self).stage(address / lock_count) is some(:closed_until(deadline)) {
+    any Clock.monotonic() returned now { succeeds == (now < deadline) }
+  }
+
   claim if succeeds {
     @has_committed(old self, address, ticket, record)
   } else {
@@ -411,6 +469,11 @@ internal fn Stripe.commit_large(edit self, address: Int, ticket: Ticket, take re
     fails Refusal uses tasks, Clock {
   claim succeeds
     == ((old self).is_open(address, ticket) and not @has_met_deadline(old self, address))
+  claim if (old self).is_open(address, ticket)
+      and (old self).stage(address / lock_count) is some(:closed_until(deadline)) {
+    any Clock.monotonic() returned now { succeeds == (now < deadline) }
+  }
+
   claim if succeeds {
     @has_committed(old self, address, ticket, record)
   } else {
@@ -495,7 +558,8 @@ internal fn Stripe.take_batch(
 fn OpenRing.take_batch(edit self, max_records: Size) -> Batch {
   claim result.is_whole() and result.records() + @unread() == (old self).unread()
   claim result.records().size == min(max_records, (old @ledger).ready_count())
-  claim @is_settled()
+  claim @is_settled() and identical(@stage, old @stage)
+  claim if (old @ledger).has_only_records() { @ledger.has_only_records() }
 
   @linger.end(@ledger.next_number, @ledger.line_size() > 0)
   proof ledger.records_follow_the_tail(@ledger)
@@ -554,6 +618,8 @@ internal fn Stripe.take_or_sleep(
     :finished | :sleep(_) => every slot: Int { @unread(slot) == (old self).unread(slot) }
   }
 
+  claim if result is not :taken(_) { (result is :finished) == @is_drained(address) }
+
   edit ring = @ring(address, key)
   ring.catch_up()
   if ring.ledger.has_ready_record() { return :taken(ring.take_batch(max_records)) }
@@ -598,6 +664,8 @@ internal fn Stripe.expire(edit self, address: Int, ticket: Ticket) -> Bool uses 
 
 internal fn Stripe.close(edit self, address: Int, key: tasks.Notify, grace: Duration?)
     uses tasks, Clock {
+  claim @stage(address / lock_count) is some(stage) and stage is not :open
+
   edit ring = @ring(address, key)
   if ring.stage is :open { ring.stage = :closed }
   if grace is some(period) { ring.bring_deadline_to(Clock.monotonic() + period) }
@@ -616,6 +684,9 @@ fn OpenRing.bring_deadline_to(edit self, deadline: MonotonicTime) {
 }
 
 internal fn Stripe.status(edit self, address: Int, key: tasks.Notify) -> Status uses tasks, Clock {
+  claim (result is :open) == (@stage(address / lock_count) is some(:open))
+  claim (result is :finished) == @is_drained(address)
+
   edit ring = @ring(address, key)
   ring.catch_up()
   if ring.stage is :open { :open } else if ring.is_finished() { :finished } else { :closing }
@@ -623,6 +694,11 @@ internal fn Stripe.status(edit self, address: Int, key: tasks.Notify) -> Status 
 
 internal fn Stripe.cut_off(edit self, address: Int, key: tasks.Notify) -> List<CutOff>
     uses tasks, Clock {
+  claim match @stage(address / lock_count) {
+    some(:past_deadline(losses)) => result == losses.cut_off
+    else => result.size == 0
+  }
+
   edit ring = @ring(address, key)
   ring.catch_up()
   if ring.stage is :past_deadline(losses) { losses.cut_off } else { [] }
