@@ -60,12 +60,31 @@ demo/main.stet shows a consumer that gets past a writer that hangs. Build it wit
 | `ring.read(max_records, timeout)`, `try_read(max_records)` | Takes a batch of up to 1,024 records by default, and frees their space. `read` waits for one, and returns an empty batch at its timeout. |
 | `ring.blocker()` | Reports the open reservation that the consumer is waiting for, and what's behind it. |
 | `ring.expire(ticket)` | Abandons that reservation for its writer, whose commit then fails. |
+| `ring.close(grace)` | Refuses new requests for space, and sets a deadline if there's a grace period. It never waits. |
+| `ring.status()` | Says whether the ring is `:open`, `:closing` or `:finished`. |
+| `ring.cut_off()` | Lists what the deadline ended, each with its `owner`, its `size` and its `fate`. |
 
 A call that's refused fails with a `Refusal`: `:too_large`, `:full`, `:not_at_head`, `:expired`,
-`:timed_out` or `:canceled`. A `read` that's canceled leaves its records in the ring.
+`:timed_out`, `:canceled` or `:closed`. A `read` that's canceled leaves its records in the ring.
 
 A task that waits in `reserve` while it holds another reservation may be waiting for itself, and then
 everyone waits behind it. Use `try_reserve` or a timeout there.
+
+## Closing
+Any thread can close a ring. From then on a new request for space fails with `:closed`, but what's
+under way carries on: open reservations work as before, and writers in line are granted space in
+order. The ring is finished once it has no open reservation, nobody in line and no unread record.
+`read` then fails with `:closed`, and `try_read` returns an empty batch.
+
+So that a writer that hangs, or a consumer that has quit, can't keep the others waiting, give a grace
+period, as in `ring.close(2s)`. Zero or less means now. A later close can bring the deadline forward,
+but can't put it back. At the deadline, whether or not anyone is reading:
+- Everyone in line fails with `:closed`, and is listed as `:turned_away`.
+- Every open reservation expires, and is listed as `:expired`.
+- Committed records stay, and all become ready.
+
+`ring.cut_off()` has that list, in the order that the space was asked for. It's empty before the
+deadline, and never changes after it.
 
 ## Memory and speed
 Stet doesn't let independent threads edit one list, so a writer fills memory that its reservation
@@ -101,19 +120,29 @@ Each of these is proved for every call that returns. None says that a call won't
 - A reservation starts as zeros, a trim keeps its first bytes, and an extension adds zeros. One that's
   refused changes no byte. A commit hands the ring exactly the bytes that it names, and succeeds only
   if the ring accepts them.
-- The ring accepts them exactly when the reservation is open, and puts them among its unread records
-  in the order of the reservations. A batch is the oldest of those, as many as are ready up to the
-  limit, and the rest stay. That holds whether a record is copied, keeps its own memory or is lent in
-  pages. Nothing else changes a ring's unread records, short of dropping it.
+- The ring accepts them exactly when the reservation is open and no deadline has come, and puts them
+  among its unread records in the order of the reservations. A batch is the oldest of those, as many
+  as are ready up to the limit, and the rest stay. That holds whether a record is copied, keeps its
+  own memory or is lent in pages. Nothing else changes a ring's unread records, short of dropping it.
 - `read` and `try_read` return just the records of the batch that they took. A `read` that fails has
   taken none.
 
 **Nobody is left in line who fits.** After every operation, the request at the front is too large for
 the free space. A writer that waited is told the offset of its own open reservation.
 
+**Closing loses no record.** These are proved of the state behind the lock:
+- A ring refuses a request as closed exactly when it has been closed, and it never reopens.
+- It says that it's finished exactly when it's closed and has no unread record, no open reservation
+  and nobody in line. It stays that way, so no commit succeeds again. `read` only fails with `:closed`
+  when the ring has said so.
+- Only a close sets or moves a deadline, and never to a later time.
+- Once a call has found that the deadline has passed, no reservation is open and nobody is in line.
+  The list has each that there was, once and in order, and never changes. It's empty until then.
+
 **The bookkeeping** in ledger.stet keeps these rules:
 - No byte of the ring belongs to two reservations or unread records, even where they wrap.
-- A reservation stays open, in its place and at its size, whatever is done to the others.
+- A reservation stays open, in its place and at its size, whatever is done to the others, until a
+  deadline ends them all.
 - A trim or an extension changes its size and not its place. A trim frees exactly what it gives back
   if it's at the head, and nothing elsewhere. An extension is refused exactly when the reservation
   isn't open, a later one or a record is in the way, or the free space is too little or is waited for.
@@ -131,6 +160,9 @@ the free space. A writer that waited is told the offset of its own open reservat
 - That a reserve, a trim, an extension, an abandon or an expiry passes its size or ticket on to the
   bookkeeping, and gives the right answer.
 - That a writer who's granted space is woken, and that `read` wakes and takes a batch if there is one.
+- That the deadline is the grace period after its close, that calls other than a commit notice it on
+  time, and that those who are asleep are woken for it and for the ring's end.
+- That a writer who was cut off is told what the list says.
 - Timeouts, cancels, abandoning on a drop or a panic, `fill`'s two slices, and a report's figures.
 - Pacing, how much memory a ring takes, and that it stays quick with a long backlog. The figures for
   speed are only measured.
