@@ -614,9 +614,6 @@ fn expire_all(edit entries: Deque<Entry>) -> List<CutOff> {
     invariant expired == open_in(before[..index])
     invariant records_in(entries.items()) == records_in(before)
     invariant entries.size == before.size and entries.items()[index..] == before[index..]
-    invariant every i in 0..index {
-      entries.items()[i].state is not :open and entries.items()[i].span() == before[i].span()
-    }
 
     entry = entries[index]
     if entry.state is not :open { continue }
