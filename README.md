@@ -131,7 +131,7 @@ Each of these is proved for every call that returns. None says that a call won't
 the free space. A writer that waited is told the offset of its own open reservation.
 
 **Closing loses no record.** These are proved of the state behind the lock:
-- A ring refuses a request as closed exactly when it has been closed, and it never reopens.
+- A ring refuses a new request as closed exactly when it has been closed, and it never reopens.
 - It says that it's finished exactly when it's closed and has no unread record, no open reservation
   and nobody in line. It stays that way, so no commit succeeds again. `read` only fails with `:closed`
   when the ring has said so.
