@@ -1,7 +1,10 @@
 # Notes
 
 ## Open questions about the spec
-None.
+- What should a read do when the oldest record is larger than its byte limit? By the ticket's words
+  it takes nothing. But a consumer that keeps its limit would then never get that record or any after
+  it, and would sleep or spin beside them, against rules 1 and 7. So the read takes that record,
+  whole and alone, and that's the only batch that can be over its limit.
 
 ## Rules that must always hold
 1. Each record that I commit is read whole and once, in the order of the reservations.
@@ -17,6 +20,9 @@ None.
 9. After a ring's deadline nobody is left waiting, and each reservation or request that it ended is
    listed exactly once.
 10. A ring that's never closed is no different, and no slower, for the fact that it could be.
+11. A read with a byte limit takes as many of the oldest ready records as its two limits allow, and
+    always at least one if any is ready.
+12. A read with no byte limit is no different, and no slower, for the fact that it could have one.
 
 ## Other rules
 - A ring's capacity counts only the records' bytes, so one record can fill it. An empty record is
@@ -28,13 +34,14 @@ None.
   the waiting writer would later have got.
 - A reservation has no time limit of its own. Only `expire`, a drop of its ring or the ring's deadline
   expires it.
-- A batch is the consumer's once it's taken, and is limited by its count and not its bytes. So a
-  consumer that a memory or CPU limit stops inside `read` loses that batch.
+- A batch is the consumer's once it's taken, and its bytes are only limited if the read asks for that.
+  A consumer that a memory or CPU limit stops inside `read` loses that batch.
+- A record that's over a read's byte limit shares its batch with nothing, not even an empty record.
 - `read` always notices a cancel, and then takes nothing. `reserve` only notices one while it waits,
   and may still succeed if it's granted space at the same moment.
 - While records are pouring in, `read` spins for up to 0.2 ms or so to let a small batch grow. It
-  doesn't if a writer is in line, the ring is closed or its timeout is under 1 ms, and `try_read`
-  never does.
+  doesn't if a writer is in line, the ring is closed, its timeout is under 1 ms or the ready records
+  already meet its byte limit, and `try_read` never does.
 - While writers compete flat out, they take turns of 0.2 ms or so. A commit then holds its thread,
   after its record is in, until that writer's next turn. The turns have no fixed order, and nobody
   steps aside while a writer is in line for space.
