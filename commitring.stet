@@ -16,6 +16,7 @@ part closing, provider, report, reservation
 
 pub type Capacity = ledger.Capacity
 pub type BatchSize = Size where it >= 1
+pub type ByteLimit = Size where it >= 1
 
 // Bounds how long one read keeps the writers from the lock.
 pub const default_batch_size = 1024
@@ -118,14 +119,20 @@ fn Ring.wait_in_line(self, size: Size, owner: Int, timeout: Duration) -> Reserva
 
 // Removes and returns the committed records that come before the oldest open reservation, in the
 // order that they were reserved. Their space is free again at once.
-pub fn Ring.try_read(self, max_records: BatchSize = default_batch_size) -> List<List<u8>>
-    uses Rings {
+//
+// It stops at `max_records`, or before the record that would take the batch past `max_bytes`.
+// Careful: if the oldest record is itself larger than `max_bytes`, it's returned whole and alone.
+pub fn Ring.try_read(
+  self,
+  max_records: BatchSize = default_batch_size,
+  max_bytes: ByteLimit? = none,
+) -> List<List<u8>> uses Rings {
   claim Rings.take_batch.calls.size == 1
-  claim any Rings.take_batch(address, _, limit) returned batch {
+  claim any Rings.take_batch(address, _, limit, _) returned batch {
     address == @address and limit == max_records and batch.is_read_as(result)
   }
 
-  @unpack(Rings.take_batch(@address, @key, max_records))
+  @unpack(Rings.take_batch(@address, @key, max_records, max_bytes))
 }
 
 // Like `try_read`, but waits for at least one record. Returns no records if the timeout passes.
@@ -135,15 +142,16 @@ pub fn Ring.read(
   self,
   max_records: BatchSize = default_batch_size,
   timeout: Duration = forever,
+  max_bytes: ByteLimit? = none,
 ) -> List<List<u8>> fails Refusal uses Rings, tasks {
   // No batch that's taken is lost, or changed on its way to the caller.
-  claim every Rings.take_or_linger(_, _, _) returned look {
+  claim every Rings.take_or_linger(_, _, _, _) returned look {
     if look is :taken(batch) {
       batch.is_read_as([]) or (succeeds and batch.is_read_as(result))
     }
   }
 
-  claim every Rings.take_or_sleep(_, _, _) returned look {
+  claim every Rings.take_or_sleep(_, _, _, _) returned look {
     if look is :taken(batch) {
       batch.is_read_as([]) or (succeeds and batch.is_read_as(result))
     }
@@ -151,20 +159,20 @@ pub fn Ring.read(
 
   // The consumer is only told to stop by a ring that's finished.
   claim if fails :closed {
-    any Rings.take_or_sleep(address, _, _) returned look {
+    any Rings.take_or_sleep(address, _, _, _) returned look {
       address == @address and look is :finished
     }
   }
 
   // No record is made up.
   claim if succeeds and result.size > 0 {
-    (any Rings.take_or_linger(address, _, limit) returned look {
+    (any Rings.take_or_linger(address, _, limit, _) returned look {
       address == @address
         and limit == max_records
         and look is :taken(batch)
         and batch.is_read_as(result)
     })
-      or any Rings.take_or_sleep(address, _, limit) returned look {
+      or any Rings.take_or_sleep(address, _, limit, _) returned look {
         address == @address
           and limit == max_records
           and look is :taken(batch)
@@ -177,7 +185,7 @@ pub fn Ring.read(
   if not tasks.may_wait() or tasks.is_canceled() { fail :canceled }
   var records = List<List<u8>>()
   if timeout >= min_timeout_to_linger {
-    match take Rings.take_or_linger(@address, @key, max_records) {
+    match take Rings.take_or_linger(@address, @key, max_records, max_bytes) {
       :taken(batch) => records = @unpack(batch)
       :linger(beats) => pacing.spin(beats)
     }
@@ -187,7 +195,7 @@ pub fn Ring.read(
   var is_finished = false
   wait_on(@key, timeout, () => {
     if tasks.is_canceled() { return none }
-    match take Rings.take_or_sleep(@address, @key, max_records) {
+    match take Rings.take_or_sleep(@address, @key, max_records, max_bytes) {
       :taken(batch) => records = @unpack(batch)
       :finished => is_finished = true
       :sleep(times) => return times

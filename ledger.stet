@@ -668,6 +668,18 @@ pub fn Ledger.has_ready_record(self) -> Bool {
   @taken < @ready.size
 }
 
+// Counts the oldest ready records that fit both limits together. Only their own bytes count.
+pub fn Ledger.count_within(self, max_records: Size, max_bytes: Size) -> Size {
+  ready = @ready[@taken..].first_items(max_records)
+  var room = max_bytes
+  for count, span in ready {
+    if span.size > room { return count }
+    room -= span.size
+  }
+
+  ready.size
+}
+
 // Removes and returns the records at the tail, up to the first reservation that's still open.
 pub fn Ledger.take_records(edit self, max_records: Size) -> List<Span> {
   claim result + @ready[@taken..] == old @ready[@taken..]

@@ -546,16 +546,17 @@ internal fn Stripe.take_batch(
   edit self,
   address: Int,
   key: tasks.Notify,
-  max_records: Size,
+  max_records: BatchSize,
+  max_bytes: ByteLimit?,
 ) -> Batch uses tasks, Clock {
   claim @has_given(old self, address, result, max_records)
 
   edit ring = @ring(address, key)
   ring.catch_up()
-  ring.take_batch(max_records)
+  ring.take_batch(max_records, max_bytes)
 }
 
-fn OpenRing.take_batch(edit self, max_records: Size) -> Batch {
+fn OpenRing.take_batch(edit self, max_records: BatchSize, max_bytes: ByteLimit?) -> Batch {
   claim result.is_whole() and result.records() + @unread() == (old self).unread()
   claim result.records().size == min(max_records, (old @ledger).ready_count())
   claim @is_settled() and identical(@stage, old @stage)
@@ -563,7 +564,14 @@ fn OpenRing.take_batch(edit self, max_records: Size) -> Batch {
 
   @linger.end(@ledger.next_number, @ledger.line_size() > 0)
   proof ledger.records_follow_the_tail(@ledger)
-  spans = @ledger.take_records(max_records)
+
+  // A record that's over the limit goes alone, or it would hold up the ring for good.
+  count = match max_bytes {
+    some(limit) => max(@ledger.count_within(max_records, limit), 1)
+    none => max_records
+  }
+
+  spans = @ledger.take_records(count)
   proof ledger.records_follow_the_tail(@ledger)
   batch = @tape.take_batch(spans)
   @tape.slide_to(@ledger.tail())
@@ -584,7 +592,8 @@ internal fn Stripe.take_or_linger(
   edit self,
   address: Int,
   key: tasks.Notify,
-  max_records: Size,
+  max_records: BatchSize,
+  max_bytes: ByteLimit?,
 ) -> FirstLook uses tasks, Clock {
   claim match result {
     :taken(batch) => @has_given(old self, address, batch, max_records)
@@ -600,7 +609,7 @@ internal fn Stripe.take_or_linger(
     }
   }
 
-  :taken(ring.take_batch(max_records))
+  :taken(ring.take_batch(max_records, max_bytes))
 }
 
 internal type Look = taken(Batch) | finished | sleep(Times)
@@ -611,7 +620,8 @@ internal fn Stripe.take_or_sleep(
   edit self,
   address: Int,
   key: tasks.Notify,
-  max_records: Size,
+  max_records: BatchSize,
+  max_bytes: ByteLimit?,
 ) -> Look uses tasks, Clock {
   claim match result {
     :taken(batch) => @has_given(old self, address, batch, max_records)
@@ -622,7 +632,7 @@ internal fn Stripe.take_or_sleep(
 
   edit ring = @ring(address, key)
   ring.catch_up()
-  if ring.ledger.has_ready_record() { return :taken(ring.take_batch(max_records)) }
+  if ring.ledger.has_ready_record() { return :taken(ring.take_batch(max_records, max_bytes)) }
   if ring.is_finished() { return :finished }
   ring.linger.end(ring.ledger.next_number, ring.ledger.line_size() > 0)
   ring.reader = key

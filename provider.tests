@@ -88,7 +88,7 @@ type Meanwhile = nothing | records_pour_in | ring_fills
 
 test "a read only lingers again if the last spin grew its batch, and held up no writer" {
   ring = ring_about_to_linger()
-  expect Rings.take_or_linger(ring.address, ring.key, 1024) is :linger(_)
+  expect Rings.take_or_linger(ring.address, ring.key, 1024, none) is :linger(_)
   meanwhile = each(Meanwhile.all)
   if meanwhile is not :nothing { ring.commit_zeros(500, 1) }
   request: Ticket? = if meanwhile is :ring_fills { ring.join_line() } else { none }
