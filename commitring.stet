@@ -137,7 +137,8 @@ pub fn Ring.try_read(
 
 // Like `try_read`, but waits for at least one record. Returns no records if the timeout passes.
 // A task that's canceled takes none, and fails. Otherwise it fails with `:closed` once the ring is
-// finished. While records are pouring in, it lets a small batch grow first, for up to 0.2 ms or so.
+// finished. While records are pouring in, it lets a small batch grow first, for up to 0.2 ms or so,
+// unless the batch has reached `max_bytes`.
 pub fn Ring.read(
   self,
   max_records: BatchSize = default_batch_size,

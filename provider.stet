@@ -604,7 +604,11 @@ internal fn Stripe.take_or_linger(
   ring.catch_up()
   if ring.stage is :open and ring.ledger.line_size() == 0 {
     ready = ring.ledger.ready_count()
-    if ring.linger.begin(ready, max_records, ring.ledger.next_number) is some(beats) {
+
+    // A batch is only worth waiting for if all that's ready fits it with a byte to spare.
+    has_room =
+      max_bytes is not some(limit) or ring.ledger.count_within(max_records, limit - 1) == ready
+    if has_room and ring.linger.begin(ready, max_records, ring.ledger.next_number) is some(beats) {
       return :linger(beats)
     }
   }

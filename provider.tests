@@ -84,6 +84,20 @@ test "a read doesn't linger once the ring is closed" {
   expect ring.read().size == 1 and linger_count() == 0
 }
 
+test "a read only lingers if its byte limit leaves room for more" {
+  ring = ring_about_to_linger()
+  ring.commit_zeros(2, 4)
+  (limit, size, lingers) = each((1, 1, 0), (8, 2, 0), (9, 3, 0), (10, 3, 1))
+  expect ring.read(max_bytes: limit).size == size and linger_count() == lingers
+}
+
+test "a read doesn't linger over a record that's larger than its byte limit" {
+  ring = ring_about_to_linger()
+  _ = ring.try_read()
+  ring.commit_zeros(1, 5)
+  expect ring.read(max_bytes: 4).size == 1 and linger_count() == 0
+}
+
 type Meanwhile = nothing | records_pour_in | ring_fills
 
 test "a read only lingers again if the last spin grew its batch, and held up no writer" {
