@@ -423,6 +423,7 @@ type Step =
   | abandon(Pick)
   | expire(Pick)
   | read(Amount)
+  | read_within(Amount, Amount)
 
 fn Ring.ticket(self, number: Int) -> Ticket { Ticket { ring: @key, number } }
 
@@ -444,6 +445,8 @@ fn Ring.step_beside(self, edit model: Model, step: Step) {
       expect Rings.enqueue(@address, @key, size, owner, tasks.Notify.new()) == model.enqueue(size)
     }
     :read(amount) => expect @try_read(amount + 1) == model.read(amount + 1)
+    :read_within(amount, bytes) =>
+      expect @try_read(amount + 1, bytes + 1) == model.read(amount + 1, bytes + 1)
     :trim(pick, _) | :extend(pick, _) | :commit(pick, _) | :abandon(pick) | :expire(pick) => if pick
         < model.requests.size {
       @step_with_ticket(edit model, step, model.requests.size - 1 - pick)
@@ -478,7 +481,8 @@ fn Ring.step_with_ticket(self, edit model: Model, step: Step, number: Int) {
       expect @expire(ticket) == model.is_open(number)
       if model.is_open(number) { model.abandon(number) }
     }
-    :try_reserve(_) | :enqueue(_) | :read(_) => panic("this step has no ticket")
+    :try_reserve(_) | :enqueue(_) | :read(_) | :read_within(_, _) =>
+      panic("this step has no ticket")
   }
 }
 
@@ -528,7 +532,7 @@ fn busy_steps(edit rng: random.Rng, count: Size) -> List<Step> {
   List.filled_by(count, _ => {
     pick = rng.below(6)
     amount = rng.below(4)
-    match rng.below(12) {
+    match rng.below(13) {
       0 | 1 | 2 => Step.try_reserve(amount + rng.below(3))
       3 => :enqueue(3 * amount)
       4 => :trim(pick, amount)
@@ -536,6 +540,7 @@ fn busy_steps(edit rng: random.Rng, count: Size) -> List<Step> {
       6 | 7 | 8 => :commit(pick, amount / 2)
       9 => :abandon(pick)
       10 => :expire(pick)
+      11 => :read_within(amount, rng.below(8))
       else => :read(amount)
     }
   })

@@ -110,12 +110,14 @@ pub fn Model.abandon(edit self, number: Int) {
   @tidy()
 }
 
-pub fn Model.read(edit self, max_records: Int) -> List<List<u8>> {
+pub fn Model.read(edit self, max_records: Int, max_bytes: Int? = none) -> List<List<u8>> {
   var records = List<List<u8>>()
   for number in 0..@requests.size {
     if @requests[number].stage is :gone { continue }
     if records.size == max_records { break }
     :committed(record) = copy @requests[number].stage else break
+    is_over = max_bytes is some(limit) and records.flatten().size + record.size > limit
+    if is_over and not records.is_empty() { break }
     records.push(record)
     @requests[number].stage = :gone
     @release(number, 0)

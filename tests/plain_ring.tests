@@ -71,9 +71,11 @@ fn PlainRing.skip_padding(edit self) {
   while @entries.first()?.state is some(:abandoned) { @entries.pop_front() }
 }
 
-pub fn PlainRing.read(edit self, max_records: Size) -> List<List<u8>> {
-  var records = List<List<u8>>()
+pub fn PlainRing.read(edit self, max_records: Size, max_bytes: Size?) -> List<List<u8>> {
+  var records = List<List<u8>>(), bytes = 0
   while records.size < max_records and @entries.first()?.state is some(:committed(record)) {
+    bytes += record.size
+    if max_bytes is some(limit) and bytes > limit and not records.is_empty() { break }
     records.push(record)
     @entries.pop_front()
     @skip_padding()

@@ -1,6 +1,6 @@
 // These use the package as a program would, on several cores, in many different orders.
 
-import commitring { CutOff, Refusal, Reservation, Ring, Rings }
+import commitring { ByteLimit, CutOff, Refusal, Reservation, Ring, Rings }
 import cores
 import tasks
 
@@ -36,11 +36,12 @@ fn run_writer(ring: Ring, size: Size, plans: [Plan]) -> Outcome {
 }
 
 // Time only passes once every task is waiting, so a read times out when the writers have finished.
-fn run_consumer(ring: Ring) -> Outcome {
+fn run_consumer(ring: Ring, max_bytes: ByteLimit?) -> Outcome {
   var received = List<List<u8>>()
   loop {
-    batch = ring.read(max_records: 2, timeout: 1h)
+    batch = ring.read(max_records: 2, timeout: 1h, max_bytes: max_bytes)
     if batch.is_empty() { return Outcome { received } }
+    if max_bytes is some(limit) { expect batch.size == 1 or batch.flatten().size <= limit }
     received.append(batch)
   }
 }
@@ -56,7 +57,14 @@ fn run_watchdog(ring: Ring, rounds: Size) -> Outcome {
   Outcome { expired }
 }
 
-fn race(small: Plans, medium: Plans, large: Plans, watchdog_rounds: Size, scale: Size = 1) {
+fn race(
+  small: Plans,
+  medium: Plans,
+  large: Plans,
+  watchdog_rounds: Size,
+  scale: Size = 1,
+  max_bytes: ByteLimit? = none,
+) {
   ring = Ring.new(8 * scale)
   start = Clock.monotonic()
   outcomes = simulate(only: [], () => cores.map([0, 1, 2, 3, 4], role => match role {
@@ -64,7 +72,7 @@ fn race(small: Plans, medium: Plans, large: Plans, watchdog_rounds: Size, scale:
     1 => run_writer(ring, 3 * scale, medium)
     2 => run_writer(ring, 7 * scale, large)
     3 => run_watchdog(ring, watchdog_rounds)
-    else => run_consumer(ring)
+    else => run_consumer(ring, max_bytes)
   }))
 
   sent = outcomes.flat_map(outcome => outcome.sent).sorted_by(one => one.number)
@@ -92,6 +100,12 @@ test "a commit that races an expiry is either read or refused" {
 // Records of these sizes cross pages, so the consumer copies them out while the writers go on.
 test "records are whole when the consumer borrows the ring's pages" {
   race([:commit, :extend, :commit], [:trim, :abandon, :commit], [:commit, :commit], 2, scale: 3000)
+}
+
+// Some pairs of records fit this limit and some don't, and the largest record is over it.
+test "a consumer with a byte limit gets every record, and is never left asleep beside one" {
+  scale = each(1, 3000)
+  race([:commit, :extend, :commit], [:trim, :commit], [:commit, :trim], 2, scale, 4 * scale)
 }
 
 test "any writers agree with the consumer" (small: Plans, medium: Plans, large: Plans, rounds: u8) {

@@ -86,8 +86,12 @@ fn Pair.expire_blocker(edit self) {
   }
 }
 
-fn Pair.read(edit self, max_records: commitring.BatchSize) {
-  expect @ring.try_read(max_records) == @plain.read(max_records)
+fn Pair.read(
+  edit self,
+  max_records: commitring.BatchSize,
+  max_bytes: commitring.ByteLimit? = none,
+) {
+  expect @ring.try_read(max_records, max_bytes) == @plain.read(max_records, max_bytes)
 }
 
 fn Pair.finish(edit self) {
@@ -112,10 +116,11 @@ test "a ring of any size agrees with the plain one" (seed: u64) {
   for _ in 0..200 {
     size = pair.any_size()
     index = pair.rng.below(max(pair.held.size, 1))
-    match pair.rng.below(16) {
+    match pair.rng.below(17) {
       0 => pair.read(1 << pair.rng.below(8))
       1 => pair.expire_blocker()
       2..=6 => _ = pair.reserve(size)
+      16 => pair.read(1 << pair.rng.below(8), max(size, 1))
       _ if pair.held.is_empty() => {}
       7 | 8 => pair.resize(index, size)
       9 => pair.abandon(index)
