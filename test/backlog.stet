@@ -15,6 +15,8 @@ type Job =
   | extend_at_once
   | extend_in_steps
   | read_one_by_one
+  | read_byte_by_byte
+  | read_under_a_loose_limit
 
 fn commit_records(ring: Ring, records: Size) {
   for _ in 0..records { ring.reserve(1).commit() }
@@ -42,11 +44,15 @@ fn run(job: Job, ahead: Size, behind: Size) {
       abandon_all(others)
       for size in 2..=1 + count { first.extend_to(size) }
     }
-    :read_one_by_one => {
+    :read_one_by_one | :read_byte_by_byte | :read_under_a_loose_limit => {
       blocker.commit()
       first.commit()
       for other in take others { other.commit() }
-      while not ring.try_read(max_records: 1).is_empty() {}
+      match job {
+        :read_byte_by_byte => read_all(ring, Size.largest(), 1)
+        :read_under_a_loose_limit => read_all(ring, 1, Size.largest())
+        else => while not ring.try_read(max_records: 1).is_empty() {}
+      }
     }
   }
 
@@ -58,6 +64,10 @@ fn run(job: Job, ahead: Size, behind: Size) {
 
 fn abandon_all(take reservations: List<Reservation>) {
   for reservation in take reservations { reservation.abandon() }
+}
+
+fn read_all(ring: Ring, max_records: commitring.BatchSize, max_bytes: commitring.ByteLimit) {
+  while not ring.read(max_records, 1ms, max_bytes).is_empty() {}
 }
 
 fn main() {
