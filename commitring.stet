@@ -128,8 +128,11 @@ pub fn Ring.try_read(
   max_bytes: ByteLimit? = none,
 ) -> List<List<u8>> uses Rings {
   claim Rings.take_batch.calls.size == 1
-  claim any Rings.take_batch(address, _, limit, _) returned batch {
-    address == @address and limit == max_records and batch.is_read_as(result)
+  claim any Rings.take_batch(address, _, limit, byte_limit) returned batch {
+    address == @address
+      and limit == max_records
+      and byte_limit == max_bytes
+      and batch.is_read_as(result)
   }
 
   @unpack(Rings.take_batch(@address, @key, max_records, max_bytes))
@@ -167,15 +170,17 @@ pub fn Ring.read(
 
   // No record is made up.
   claim if succeeds and result.size > 0 {
-    (any Rings.take_or_linger(address, _, limit, _) returned look {
+    (any Rings.take_or_linger(address, _, limit, byte_limit) returned look {
       address == @address
         and limit == max_records
+        and byte_limit == max_bytes
         and look is :taken(batch)
         and batch.is_read_as(result)
     })
-      or any Rings.take_or_sleep(address, _, limit, _) returned look {
+      or any Rings.take_or_sleep(address, _, limit, byte_limit) returned look {
         address == @address
           and limit == max_records
+          and byte_limit == max_bytes
           and look is :taken(batch)
           and batch.is_read_as(result)
       }

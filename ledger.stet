@@ -3,7 +3,7 @@
 // A *position* counts bytes along an endless tape. The ring is the part of that tape that starts at
 // the *tail* and has the ring's capacity. Records are read at the tail, and reserved at the *head*.
 
-import ./tape { Span, are_in_order }
+import ./tape { Span, are_in_order, total_size }
 
 part proofs/ledger
 
@@ -670,9 +670,15 @@ pub fn Ledger.has_ready_record(self) -> Bool {
 
 // Counts the oldest ready records that fit both limits together. Only their own bytes count.
 pub fn Ledger.count_within(self, max_records: Size, max_bytes: Size) -> Size {
+  spec most = min(max_records, @ready_count())
+  claim result <= most and total_size(@records()[..result]) <= max_bytes
+  claim result == most or total_size(@records()[..result + 1]) > max_bytes
+
   ready = @ready[@taken..].first_items(max_records)
   var room = max_bytes
   for count, span in ready {
+    invariant room == max_bytes - total_size(ready[..count])
+
     if span.size > room { return count }
     room -= span.size
   }

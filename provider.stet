@@ -117,7 +117,23 @@ spec fn Stripe.has_committed(
     and @keeps_other_rings(before, address)
 }
 
-// The batch has the oldest records, as many as were ready up to the limit, and the ring has the
+// This many of the oldest records keep to both limits, and one more wouldn't or isn't ready. Only a
+// record that's alone can be over the byte limit, and no limit stops the first.
+spec fn is_fullest_batch(
+  count: Int,
+  unread: [[u8]],
+  ready: Int,
+  max_records: Int,
+  max_bytes: ByteLimit?,
+) -> Bool {
+  most = min(max_records, ready)
+  limit = max_bytes else return count == most
+  0 <= min(1, most) <= count <= most <= unread.size
+    and (count == 1 or unread[..count].sum(record => record.size) <= limit)
+    and (count == most or unread[..count + 1].sum(record => record.size) > limit)
+}
+
+// The batch has the oldest records, as many as were ready up to the limits, and the ring has the
 // rest. A deadline makes them all ready.
 spec fn Stripe.has_given(
   self,
@@ -125,6 +141,7 @@ spec fn Stripe.has_given(
   address: Int,
   batch: Batch,
   max_records: Int,
+  max_bytes: ByteLimit?,
 ) -> Bool {
   slot = address / lock_count
   ring = (before.slots.get(slot) else none) else return false
@@ -136,7 +153,7 @@ spec fn Stripe.has_given(
 
   batch.is_whole()
     and batch.records() + @unread(slot) == ring.unread()
-    and batch.records().size == min(max_records, ready)
+    and is_fullest_batch(batch.records().size, ring.unread(), ready, max_records, max_bytes)
     and @keeps_other_rings(before, address)
 }
 
@@ -549,7 +566,7 @@ internal fn Stripe.take_batch(
   max_records: BatchSize,
   max_bytes: ByteLimit?,
 ) -> Batch uses tasks, Clock {
-  claim @has_given(old self, address, result, max_records)
+  claim @has_given(old self, address, result, max_records, max_bytes)
 
   edit ring = @ring(address, key)
   ring.catch_up()
@@ -558,7 +575,13 @@ internal fn Stripe.take_batch(
 
 fn OpenRing.take_batch(edit self, max_records: BatchSize, max_bytes: ByteLimit?) -> Batch {
   claim result.is_whole() and result.records() + @unread() == (old self).unread()
-  claim result.records().size == min(max_records, (old @ledger).ready_count())
+  claim is_fullest_batch(
+    result.records().size,
+    (old self).unread(),
+    (old @ledger).ready_count(),
+    max_records,
+    max_bytes,
+  )
   claim @is_settled() and identical(@stage, old @stage)
   claim if (old @ledger).has_only_records() { @ledger.has_only_records() }
 
@@ -596,7 +619,7 @@ internal fn Stripe.take_or_linger(
   max_bytes: ByteLimit?,
 ) -> FirstLook uses tasks, Clock {
   claim match result {
-    :taken(batch) => @has_given(old self, address, batch, max_records)
+    :taken(batch) => @has_given(old self, address, batch, max_records, max_bytes)
     :linger(_) => every slot: Int { @unread(slot) == (old self).unread(slot) }
   }
 
@@ -628,10 +651,12 @@ internal fn Stripe.take_or_sleep(
   max_bytes: ByteLimit?,
 ) -> Look uses tasks, Clock {
   claim match result {
-    :taken(batch) => @has_given(old self, address, batch, max_records)
+    :taken(batch) => @has_given(old self, address, batch, max_records, max_bytes)
     :finished | :sleep(_) => every slot: Int { @unread(slot) == (old self).unread(slot) }
   }
 
+  // Whatever its limits, a consumer that waits isn't sent away with nothing.
+  claim if result is :taken(batch) { batch.records().size > 0 }
   claim if result is not :taken(_) { (result is :finished) == @is_drained(address) }
 
   edit ring = @ring(address, key)

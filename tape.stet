@@ -16,6 +16,8 @@ pub spec fn are_in_order(spans: [Span]) -> Bool {
   }
 }
 
+pub spec fn total_size(spans: [Span]) -> Int { spans.sum(span => span.size) }
+
 // A page that hasn't been written to is empty, and any other has the tape's page size.
 type Page = List<u8>
 
