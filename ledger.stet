@@ -611,6 +611,7 @@ fn expire_all(edit entries: Deque<Entry>) -> List<CutOff> {
 
   var expired = List<CutOff>()
   for index in 0..entries.size {
+    // The list has each open reservation that the loop has passed.
     invariant expired == open_in(before[..index])
     invariant records_in(entries.items()) == records_in(before)
     invariant entries.size == before.size and entries.items()[index..] == before[index..]
@@ -677,8 +678,6 @@ pub fn Ledger.count_within(self, max_records: Size, max_bytes: Size) -> Size {
   ready = @ready[@taken..].first_items(max_records)
   var room = max_bytes
   for count, span in ready {
-    invariant room == max_bytes - total_size(ready[..count])
-
     if span.size > room { return count }
     room -= span.size
   }
