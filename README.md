@@ -57,7 +57,7 @@ demo/main.stet shows a consumer that gets past a writer that hangs. Build it wit
 | `reservation.extend_to(size)` | Grows into free space at the head, or into the padding that follows. It never waits. |
 | `reservation.commit()`, `commit_first(size)` | Finishes the record, or just its first bytes. |
 | `reservation.abandon()` | Gives back all of it. |
-| `ring.read(max_records, timeout)`, `try_read(max_records)` | Takes a batch of up to 1,024 records by default, and frees their space. `read` waits for one, and returns an empty batch at its timeout. |
+| `ring.read(max_records, timeout, max_bytes)`, `try_read(max_records, max_bytes)` | Takes a batch, by default of up to 1,024 records and any number of bytes, and frees their space. `read` waits for one, and returns an empty batch at its timeout. |
 | `ring.blocker()` | Reports the open reservation that the consumer is waiting for, and what's behind it. |
 | `ring.expire(ticket)` | Abandons that reservation for its writer, whose commit then fails. |
 | `ring.close(grace)` | Refuses new requests for space, and sets a deadline if there's a grace period. It never waits. |
@@ -69,6 +69,16 @@ A call that's refused fails with a `Refusal`: `:too_large`, `:full`, `:not_at_he
 
 A task that waits in `reserve` while it holds another reservation may be waiting for itself, and then
 everyone waits behind it. Use `try_reserve` or a timeout there.
+
+## Limiting a batch by its bytes
+Give either read a limit of at least 1, as in `ring.read(max_bytes: 1400)`. It takes ready records
+from the oldest on, until it has `max_records` or the next would take it past the limit. A batch may
+meet the limit exactly. Padding, trimmed bytes and empty records count for nothing. What a read leaves
+keeps its space in the ring, and a read never waits to fill its limit.
+
+**If the oldest record is itself over the limit, it's returned whole and alone,** or it would hold up
+the ring for good. So if a batch must never be over the limit, keep each record within it, or check
+the size of a batch of one.
 
 ## Closing
 Any thread can close a ring. From then on a new request for space fails with `:closed`, but what's
@@ -122,10 +132,12 @@ Each of these is proved for every call that returns. None says that a call won't
   if the ring accepts them.
 - The ring accepts them exactly when the reservation is open and no deadline has come, and puts them
   among its unread records in the order of the reservations. A batch is the oldest of those, as many
-  as are ready up to the limit, and the rest stay. That holds whether a record is copied, keeps its
-  own memory or is lent in pages. Nothing else changes a ring's unread records, short of dropping it.
-- `read` and `try_read` return just the records of the batch that they took. A `read` that fails has
-  taken none.
+  as are ready and fit its count and any byte limit, and the rest stay. It has at least one if any is
+  ready, and is only over its byte limit if it has just one. That holds whether a record is copied,
+  keeps its own memory or is lent in pages. Nothing else changes a ring's unread records, short of
+  dropping it.
+- `read` and `try_read` return just the records of the batch that they took, under the limits that
+  they were given. A `read` that fails has taken none.
 
 **Nobody is left in line who fits.** After every operation, the request at the front is too large for
 the free space. A writer that waited is told the offset of its own open reservation.
@@ -164,6 +176,7 @@ the free space. A writer that waited is told the offset of its own open reservat
   time, and that those who are asleep are woken for it and for the ring's end.
 - That a writer who was cut off is told what the list says.
 - Timeouts, cancels, abandoning on a drop or a panic, `fill`'s two slices, and a report's figures.
+- That a read doesn't pause over a batch that has reached its byte limit.
 - Pacing, how much memory a ring takes, and that it stays quick with a long backlog. The figures for
   speed are only measured.
 
