@@ -124,23 +124,24 @@ Each time is for one record. About half of a small one's goes on taking the lock
 once to commit. bench/unusual.stet times small rings, slow writers and other loads.
 
 ## What's proved
-Each of these is proved for every call that returns. None says that a call won't panic or wait.
+Each of these is proved for every call that returns. None says that a call won't panic, wait or be
+stopped. A consumer that a memory or CPU limit stops inside a read loses that batch. A byte limit
+doesn't rule that out, since the padding between a batch's records counts toward a read's memory.
 
-**A record is read as it was written.** This is proved in three stretches, which meet at the lock:
-- A reservation starts as zeros, a trim keeps its first bytes, and an extension adds zeros. One that's
-  refused changes no byte. A commit hands the ring exactly the bytes that it names, and succeeds only
-  if the ring accepts them.
-- The ring accepts them exactly when the reservation is open and no deadline has come, and puts them
-  among its unread records in the order of the reservations. A batch is the oldest of those, as many
-  as are ready and fit its count and any byte limit, and the rest stay. It has at least one if any is
-  ready, and is only over its byte limit if it has just one. That holds whether a record is copied,
-  keeps its own memory or is lent in pages. Nothing else changes a ring's unread records, short of
-  dropping it.
-- `read` and `try_read` return just the records of the batch that they took, under the limits that
-  they were given. A `read` that fails has taken none.
+**A record is read as it was written.** This is proved in three parts:
+- **Writing.** A reservation starts as zeros, a trim keeps its first bytes, and an extension adds
+  zeros. One that's refused changes no byte. A commit hands the ring exactly the bytes that it names,
+  and succeeds only if the ring accepts them.
+- **In the ring.** The ring accepts a record exactly when its reservation is open and no deadline has
+  come. It keeps unread records in the order of their reservations. Only a commit, a read or dropping
+  the ring changes them.
+- **Reading.** A batch is as many of the oldest ready records as the read's limits allow, and the rest
+  stay. It has at least one if any is ready, even if that one alone is over the byte limit. No other
+  batch is over it. `read` and `try_read` return just the batch that they took, and a `read` that
+  fails has taken none.
 
-**Nobody is left in line who fits.** After every operation, the request at the front is too large for
-the free space. A writer that waited is told the offset of its own open reservation.
+**No request is left at the front of the line if it fits.** Those behind it wait their turn, even if
+they would fit. A writer that waited is told the offset of its own open reservation.
 
 **Closing loses no record.** These are proved of the state behind the lock:
 - A ring refuses a new request as closed exactly when it has been closed, and it never reopens.
@@ -161,21 +162,24 @@ the free space. A writer that waited is told the offset of its own open reservat
 - A record is ready once no open reservation comes before it.
 - A reservation that has been committed, abandoned or expired is never open again.
 - Space is granted in the order that it was asked for. While anyone is waiting, only a grant to the
-  front of the line takes free space. A request whose turn it is isn't refused if it fits.
+  front of the line takes free space, though an extension can still take padding. A request whose
+  turn it is isn't refused if it fits.
 - No abandoned space is kept at the head or the tail.
-- The reservation that's reported is the oldest, and is open. There's one whenever the ring isn't
-  empty and has nothing to read.
+- The reservation that it picks for the report is the oldest, and is open. It picks one whenever the
+  ring isn't empty and has nothing to read.
 
 ## What's only tested
-- That the three stretches join up: a call reaches its own ring, under that ring's lock, and its
-  arguments and answer cross the port unchanged.
+- That the proved parts join up: a call reaches its own ring, under that ring's lock, and its
+  arguments and answer are passed along unchanged.
 - That a reserve, a trim, an extension, an abandon or an expiry passes its size or ticket on to the
   bookkeeping, and gives the right answer.
 - That a writer who's granted space is woken, and that `read` wakes and takes a batch if there is one.
 - That the deadline is the grace period after its close, that calls other than a commit notice it on
   time, and that those who are asleep are woken for it and for the ring's end.
 - That a writer who was cut off is told what the list says.
-- Timeouts, cancels, abandoning on a drop or a panic, `fill`'s two slices, and a report's figures.
+- That `ring.blocker()` names the reservation that the bookkeeping picked, with the right ticket,
+  owner and figures.
+- Timeouts, cancels, abandoning on a drop or a panic, and `fill`'s two slices.
 - That a read doesn't pause over a batch that has reached its byte limit.
 - Pacing, how much memory a ring takes, and that it stays quick with a long backlog. The figures for
   speed are only measured.
