@@ -1,6 +1,7 @@
 // These check how much memory a read needs, by making each one under a limit.
 
 import commitring { BatchSize, ByteLimit, Reservation, Ring, Rings }
+import random
 import tasks
 
 with Rings = commitring.new_provider()
@@ -61,4 +62,47 @@ test "records that were trimmed a lot are all read within 1 MiB" {
 
   expect batches.map(batch => Int(batch.size)) == trimmed.batches
   expect batches.flatten() == records
+}
+
+// What README.md says that a read needs.
+fn memory_to_read(batch: [List<u8>]) -> Size {
+  5 * batch.sum(record => record.size) / 2 + 100 * batch.size + (64 << 10)
+}
+
+type Padding = trimmed | abandoned | expired
+
+// Leaves padding after a record, by a reservation that's made before the record is committed.
+fn commit_before_padding(ring: Ring, record: [u8], padding: Size, how: Padding) -> Reservation {
+  var reservation = ring.reserve(record.size + if how is :trimmed { padding } else { 0 })
+  reservation.bytes()[..record.size].copy_from(record)
+  neighbor = ring.reserve(if how is :trimmed { 0 } else { padding })
+  guard = ring.reserve(0)
+  if how is :expired { expect ring.expire(neighbor.ticket) } else { neighbor.abandon() }
+  reservation.commit_first(record.size)
+  guard
+}
+
+test "a read needs memory for its own records, whatever lies between or behind them" (seed: u64) {
+  set_time_limit(120s)
+  var rng = random.new(seed), records = List<List<u8>>(), guards = List<Reservation>()
+  ring = Ring.new(1 << 30)
+  size_bits = rng.below(18)
+  padding_bits = rng.below(18)
+  for number in 0..min(300, (2 << 20) >> size_bits) {
+    record = numbered_record(number, rng.below(1 << size_bits))
+    how = Padding.all[rng.below(Padding.all.size)]
+    guards.push(commit_before_padding(ring, record, rng.below(1 << padding_bits), how))
+    records.push(record)
+  }
+
+  _ = take guards
+  while not records.is_empty() {
+    count = 1 + rng.below(records.size)
+    batch = records[..count]
+    bytes = batch.sum(record => record.size)
+    max_bytes: ByteLimit? = if rng.below(2) == 0 { none } else { max(bytes, 1) }
+    how = Read.all[rng.below(Read.all.size)]
+    expect read_within(memory_to_read(batch), ring, how, count, max_bytes) == batch
+    records.remove_range(0, count)
+  }
 }
