@@ -1,10 +1,7 @@
 # Notes
 
 ## Open questions about the spec
-- What should a read do when the oldest record is larger than its byte limit? By the ticket's words
-  it takes nothing. But a consumer that keeps its limit would then never get that record or any after
-  it, and would sleep or spin beside them, against rules 1 and 7. So the read takes that record,
-  whole and alone, and that's the only batch that can be over its limit.
+None.
 
 ## Rules that must always hold
 1. Each record that I commit is read whole and once, in the order of the reservations.
@@ -23,6 +20,7 @@
 11. A read with a byte limit takes as many of the oldest ready records as its two limits allow, and
     always at least one if any is ready.
 12. A read with no byte limit is no different, and no slower, for the fact that it could have one.
+13. A read's memory goes by the records that it returns, however much padding lies between them.
 
 ## Other rules
 - A ring's capacity counts only the records' bytes, so one record can fill it. An empty record is

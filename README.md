@@ -99,8 +99,14 @@ deadline, and never changes after it.
 ## Memory and speed
 Stet doesn't let independent threads edit one list, so a writer fills memory that its reservation
 owns, which needs no allocation up to 256 bytes. A commit copies the record into the ring's pages.
-A read borrows those pages, and copies the records out once it has released the lock. A record over
-64 KiB keeps its own memory instead, and so do most of those over 8 KiB if they come often.
+A read borrows those pages, and copies the records out once it has released the lock. If over a fifth
+of a batch's space is padding, it packs the records together first, which can halve the ring's speed.
+A record over 64 KiB keeps its own memory instead, and so do most over 8 KiB if they come often.
+
+**For a read, allow 2.5 times the bytes that it returns, plus 100 bytes for each record, plus 64 KiB.**
+That's enough however much padding there is, with or without a byte limit. So `read(max_bytes: 1400)`
+needs under 170 KiB, unless one record is itself over that limit. A consumer that a memory or CPU limit
+stops inside a read loses that batch.
 
 A ring allocates pages as it first needs them, up to about its capacity and one batch more, and keeps
 them until it's dropped. It also needs 16 to 40 bytes for each record in it, in lists that have room
@@ -125,8 +131,7 @@ once to commit. bench/unusual.stet times small rings, slow writers and other loa
 
 ## What's proved
 Each of these is proved for every call that returns. None says that a call won't panic, wait or be
-stopped. A consumer that a memory or CPU limit stops inside a read loses that batch. A byte limit
-doesn't rule that out, since the padding between a batch's records counts toward a read's memory.
+stopped.
 
 **A record is read as it was written.** This is proved in three parts:
 - **Writing.** A reservation starts as zeros, a trim keeps its first bytes, and an extension adds
@@ -181,7 +186,7 @@ they would fit. A writer that waited is told the offset of its own open reservat
   owner and figures.
 - Timeouts, cancels, abandoning on a drop or a panic, and `fill`'s two slices.
 - That a read doesn't pause over a batch that has reached its byte limit.
-- Pacing, how much memory a ring takes, and that it stays quick with a long backlog. The figures for
+- Pacing, how much memory a ring or a read takes, and that it stays quick with a long backlog. The figures for
   speed are only measured.
 
 The tests compare the ring with a slow model and with a plain version, race it on simulated cores,

@@ -295,7 +295,11 @@ pub spec fn Tape.keeps_from(self, before: Tape, position: Int) -> Bool {
   @reaches_back_to(position) and every span: Span { span.start < position or @keeps(before, span) }
 }
 
-// Removes the oldest records. It copies a page of them at most.
+// A batch is packed unless it has this many bytes of records for each byte of padding.
+const min_bytes_per_padding = 4
+
+// Removes the oldest records. The batch counts toward the consumer's memory, so it's never much
+// larger than they are.
 pub fn Tape.take_batch(edit self, take spans: List<Span>) -> Batch {
   spec taken = old spans
   spec is_whole =
@@ -314,7 +318,20 @@ pub fn Tape.take_batch(edit self, take spans: List<Span>) -> Batch {
 
   last = spans.last() else return :copied([])
   end = last.start + last.size
-  if end - spans[0].start <= @page_size() { return :copied(@take_records(spans)) }
+  size = spans.sum(span => max(span.size, 1))
+  padding = end - spans[0].start - size
+  if size <= @page_size() {
+    records = @take_records(spans)
+    @slide_to(end)
+    return :copied(records)
+  }
+
+  if padding > size / min_bytes_per_padding {
+    batch = @pack(spans)
+    @slide_to(end)
+    return batch
+  }
+
   adopted = @split_adopted(spans)
   var front = @split_front(end)
   front.adopted = adopted
@@ -323,6 +340,48 @@ pub fn Tape.take_batch(edit self, take spans: List<Span>) -> Batch {
   }
 
   :lent(spans, front)
+}
+
+// Moves the records at these spans to other pages, with no padding between them. A list for each
+// could take many times as much memory, and running out of it under the lock ends the program.
+fn Tape.pack(edit self, spans: [Span]) -> Batch {
+  spec is_whole = (old self).has_all(spans)
+  claim if is_whole {
+    result.is_whole() and result.records() == (old self).records_at(spans)
+  }
+
+  claim if is_whole { @has_released(old self, spans) }
+  claim identical(self, Tape { ..old self, spare: @spare, adopted: @adopted })
+
+  var packed = Tape { page_shift: @page_shift, spare: @spare.take() }
+  var places = List<Span>(), end = 0
+  places.reserve_exact(spans.size)
+  for done, span in spans {
+    invariant identical(self, Tape { ..old self, spare: @spare, adopted: @adopted })
+    invariant places.size == done and are_in_order(places)
+    invariant every place in places { place.start + max(place.size, 1) <= end }
+    invariant every start: Int {
+      if packed.has_adopted(start) { start < end }
+    }
+
+    invariant if is_whole { @has_released(old self, spans[..done]) }
+    invariant if is_whole {
+      every i in 0..done {
+        packed.has(places[i]) and packed.record_at(places[i]) == (old self).record_at(spans[i])
+      }
+    }
+
+    match take @take_adopted(span) {
+      some(record) => packed.adopt(end, record)
+      none => packed.write(end, @read(span))
+    }
+
+    places.push(Span { start: end, size: span.size })
+    end += max(span.size, 1)
+  }
+
+  @spare = packed.spare.take()
+  :lent(places, packed)
 }
 
 // Removes and returns the adopted records at these spans.
