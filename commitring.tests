@@ -601,3 +601,36 @@ test "a ring that's closed while it's busy agrees with the model" (seed: u64) {
 
   expect_agreement_to_the_end(23, busy_steps(edit rng, 20), late_steps)
 }
+
+type WaitingCall = reserve(Amount, Milliseconds?) | read(Milliseconds?)
+
+fn Ring.call(self, call: WaitingCall) fails Refusal {
+  match call {
+    :reserve(size, ms) => _ = @reserve(size, timeout: ms.map(n => 1ms * n) else forever)
+    :read(ms) => _ = @read(timeout: ms.map(n => 1ms * n) else forever)
+  }
+}
+
+test "a canceled task is refused by each call that can wait, and by no other, in any ring" (
+  extra_capacity: Amount,
+  steps: List<Step>,
+  call: WaitingCall,
+) {
+  ring = Ring.new(1 + extra_capacity)
+  var model = Model { capacity: ring.capacity }
+  is_past_deadline = each(true, false)
+  tasks.cancel_when(
+    () => tasks.limit_waits(if is_past_deadline { 1s } else { forever }, () => {
+      expect tasks.sleep(1h) is not :woke
+      for step in steps {
+        expect ring.call(call) fails :canceled
+        ring.step_beside(edit model, step)
+        ring.expect_state_of(model)
+      }
+
+      ring.close()
+      expect ring.call(call) fails :canceled
+    }),
+    () => { _ = tasks.sleep(1m) },
+  )
+}

@@ -57,6 +57,31 @@ fn run_consumer(ring: Ring) -> Int {
   }
 }
 
+type Call = granted_reserve | refused_reserve | read
+
+// Time stands still in a simulated test, so only this shows that a loop lets other tasks run.
+fn expect_turns_beside(call: Call, work: Duration) {
+  ring = Ring.new(1)
+  start = Clock.monotonic()
+  tasks.all(
+    () => while ring.status() is :open {
+      match call {
+        :granted_reserve => ring.reserve(1).abandon()
+        :refused_reserve => ring.reserve(2).abandon()
+        :read => _ = ring.read(timeout: 0s)
+      } catch :too_large | :closed {}
+
+      began = Clock.monotonic()
+      while Clock.monotonic() - began < work {}
+      check(began - start < patience, "a loop on a {call.name} lets other tasks run")
+    },
+    () => {
+      for _ in 0..50 { _ = tasks.sleep(1ms) }
+      ring.close()
+    },
+  )
+}
+
 locked port Records = Balance { add, is_zero }
 
 // What was committed, less what was read.
@@ -78,6 +103,10 @@ fn main() {
 
         check(Records.is_zero(), "every record whose commit succeeded is read")
       }
+    }
+
+    for call in Call.all {
+      for work in [0ms, 2ms] { expect_turns_beside(call, work) }
     }
   }
 }
