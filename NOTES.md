@@ -21,6 +21,7 @@ None.
     always at least one if any is ready.
 12. A read with no byte limit is no different, and no slower, for the fact that it could have one.
 13. A read's memory goes by the records that it returns, however much padding lies between them.
+14. A writer that keeps calling `reserve` notices a cancel, whether or not it has to wait.
 
 ## Other rules
 - A ring's capacity counts only the records' bytes, so one record can fill it. An empty record is
@@ -35,8 +36,9 @@ None.
 - A batch is the consumer's once it's taken, and its bytes are only limited if the read asks for that.
   A consumer that a memory or CPU limit stops inside `read` loses that batch.
 - A record that's over a read's byte limit shares its batch with nothing, not even an empty record.
-- `read` always notices a cancel, and then takes nothing. `reserve` only notices one while it waits,
-  and may still succeed if it's granted space at the same moment.
+- A `reserve` that's canceled as it waits may still succeed, if it's granted space at the same moment.
+- `reserve` lets other tasks run before it asks for space. Its place in line and its timeout count from
+  when it asks.
 - While records are pouring in, `read` spins for up to 0.2 ms or so to let a small batch grow. It
   doesn't if a writer is in line, the ring is closed, its timeout is under 1 ms or the ready records
   already meet its byte limit, and `try_read` never does.

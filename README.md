@@ -65,7 +65,13 @@ demo/main.stet shows a consumer that gets past a writer that hangs. Build it wit
 | `ring.cut_off()` | Lists what the deadline ended, each with its `owner`, its `size` and its `fate`. |
 
 A call that's refused fails with a `Refusal`: `:too_large`, `:full`, `:not_at_head`, `:expired`,
-`:timed_out`, `:canceled` or `:closed`. A `read` that's canceled leaves its records in the ring.
+`:timed_out`, `:canceled` or `:closed`.
+
+`reserve` and `read` behave like any other wait, even when they don't have to wait. If the task is
+canceled or past its deadline, they fail with `:canceled` ahead of any other refusal, and take no space
+or records. A loop on either lets the thread's other tasks run every few milliseconds, and one that
+ignores a cancel 1,000 times panics. The other calls take no notice of a cancel, so a canceled task
+can still write a last record with `try_reserve`.
 
 A task that waits in `reserve` while it holds another reservation may be waiting for itself, and then
 everyone waits behind it. Use `try_reserve` or a timeout there.

@@ -72,8 +72,8 @@ pub inline fn Ring.try_reserve(self, size: Size, owner: Int = 0) -> Reservation?
 }
 
 // Reserves `size` bytes, and waits in line for them if it has to. Nobody who asks later gets space
-// first, however little they ask for. It only notices a cancel, or lets the other tasks of its core
-// run, when it has to wait.
+// first, however little they ask for. A task that's canceled takes no space, and fails. Even if
+// this never has to wait, it lets the other tasks of its core run every few milliseconds.
 //
 // Careful: a task that waits here while it holds another reservation may be waiting for itself.
 pub inline fn Ring.reserve(
@@ -84,7 +84,14 @@ pub inline fn Ring.reserve(
 ) -> Reservation fails Refusal uses Rings, tasks {
   claim if succeeds { result.is_new(self, size) }
 
+  give_way()
   @try_reserve(size, owner) else @wait_in_line(size, owner, timeout)
+}
+
+// Each call that can wait begins with this, so that a loop on it behaves like a loop on any wait.
+// `may_wait` is a wait itself, and one that ends just before a cancel doesn't report it.
+inline fn give_way() fails Refusal {
+  if not tasks.may_wait() or tasks.is_canceled() { fail :canceled }
 }
 
 fn Ring.wait_in_line(self, size: Size, owner: Int, timeout: Duration) -> Reservation fails Refusal {
@@ -187,8 +194,8 @@ pub fn Ring.read(
   }
 
   // A canceled task's result is often dropped, so it mustn't take records. A wait that ends just
-  // before a cancel doesn't report it, so this asks after each one, and `may_wait` is one too.
-  if not tasks.may_wait() or tasks.is_canceled() { fail :canceled }
+  // before a cancel doesn't report it, so this asks after each one.
+  give_way()
   var records = List<List<u8>>()
   if timeout >= min_timeout_to_linger {
     match take Rings.take_or_linger(@address, @key, max_records, max_bytes) {
