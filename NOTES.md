@@ -22,6 +22,7 @@ None.
 12. A read with no byte limit is no different, and no slower, for the fact that it could have one.
 13. A read's memory goes by the records that it returns, however much padding lies between them.
 14. A writer that keeps calling `reserve` notices a cancel, whether or not it has to wait.
+15. A call on a ring under the wrong provider stops only its own task, and changes no ring.
 
 ## Other rules
 - A ring's capacity counts only the records' bytes, so one record can fill it. An empty record is
@@ -39,6 +40,7 @@ None.
 - A `reserve` that's canceled as it waits may still succeed, if it's granted space at the same moment.
 - `reserve` lets other tasks run before it asks for space. Its place in line and its timeout count from
   when it asks.
+- A canceled task's `reserve` or `read` fails as canceled even under the wrong provider.
 - While records are pouring in, `read` spins for up to 0.2 ms or so to let a small batch grow. It
   doesn't if a writer is in line, the ring is closed, its timeout is under 1 ms or the ready records
   already meet its byte limit, and `try_read` never does.

@@ -201,5 +201,5 @@ run it under memory limits, and run it on real threads.
 Trimming to a larger size or extending to a smaller one is checked at run time, and panics.
 
 Only use a ring and its reservations under the provider that it was made under. Under another, a call
-on the ring panics with a lock held, which can end the whole program. A reservation's calls fail with
-`:expired`, and it stays open in its ring until someone expires it.
+on the ring panics, which stops only its own task and leaves every ring as it was. A reservation's calls
+fail with `:expired`, and it stays open in its ring until someone expires it.

@@ -51,6 +51,9 @@ pub fn Ring.new(capacity: Capacity) -> Ring uses Rings, tasks {
   Ring { address: Rings.open(Rings.next_stripe(0), key, capacity), key, capacity }
 }
 
+// A call that could be refused without asking the provider still mustn't pass under the wrong one.
+fn Ring.check_provider(self) { _ = @status() }
+
 // Reserves `size` bytes, or returns none if there's no room, or if anyone is waiting for some.
 // `owner` is any number that will tell you, in a report, whose reservation this is.
 pub inline fn Ring.try_reserve(self, size: Size, owner: Int = 0) -> Reservation? fails Refusal
@@ -64,8 +67,13 @@ pub inline fn Ring.try_reserve(self, size: Size, owner: Int = 0) -> Reservation?
       }
   }
 
-  if size > @capacity { fail :too_large }
-  grant = try Rings.reserve(@address, @key, size, owner)
+  if size > @capacity {
+    @check_provider()
+    fail :too_large
+  }
+
+  grant =
+    try (Rings.reserve(@address, @key, size, owner) catch WrongProvider(_) { wrong_provider() })
   var reservation = Reservation.new(self, grant.number)
   reservation.begin(grant.offset, size)
   reservation
@@ -103,7 +111,11 @@ fn Ring.wait_in_line(self, size: Size, owner: Int, timeout: Duration) -> Reserva
   }
 
   turn = tasks.Notify.new()
-  var reservation = Reservation.new(self, Rings.enqueue(@address, @key, size, owner, turn))
+  number = Rings.enqueue(@address, @key, size, owner, turn) catch WrongProvider(_) {
+    wrong_provider()
+  }
+
+  var reservation = Reservation.new(self, number)
   var offset: Size? = none
   wait_on(turn, timeout, () => {
     match Rings.granted_offset(@address, reservation.ticket) {
@@ -142,7 +154,9 @@ pub fn Ring.try_read(
       and batch.is_read_as(result)
   }
 
-  @unpack(Rings.take_batch(@address, @key, max_records, max_bytes))
+  @unpack(Rings.take_batch(@address, @key, max_records, max_bytes)) catch WrongProvider(_) {
+    wrong_provider()
+  }
 }
 
 // Like `try_read`, but waits for at least one record. Returns no records if the timeout passes.
@@ -201,6 +215,8 @@ pub fn Ring.read(
     match take Rings.take_or_linger(@address, @key, max_records, max_bytes) {
       :taken(batch) => records = @unpack(batch)
       :linger(beats) => pacing.spin(beats)
+    } catch WrongProvider(_) {
+      wrong_provider()
     }
   }
 
@@ -212,6 +228,8 @@ pub fn Ring.read(
       :taken(batch) => records = @unpack(batch)
       :finished => is_finished = true
       :sleep(times) => return times
+    } catch WrongProvider(_) {
+      wrong_provider()
     }
 
     none

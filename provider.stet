@@ -75,6 +75,18 @@ spec fn Stripe.keeps_other_rings(self, before: Stripe, address: Int) -> Bool {
   }
 }
 
+// A call is rejected exactly if its ring isn't here, and then nothing has changed.
+spec fn Stripe.has_checked_provider(
+  self,
+  before: Stripe,
+  address: Int,
+  key: tasks.Notify,
+  is_rejected: Bool,
+) -> Bool {
+  is_rejected == (before.find(address, key) is none)
+    and (if is_rejected { identical(self, before) })
+}
+
 spec fn Stripe.is_open(self, address: Int, ticket: Ticket) -> Bool {
   @find(address, ticket.ring) is some(ring) and ring.ledger.is_open(ticket.number)
 }
@@ -344,9 +356,17 @@ inline fn Stripe.find(self, address: Int, key: tasks.Notify) -> edit OpenRing? {
   if ring.key == key { ring } else { none }
 }
 
+// A panic under the lock would end the whole program. So an operation fails with this, and its
+// caller panics.
+internal data WrongProvider {}
+
+fn wrong_provider() -> never {
+  panic("a Ring is only used under the provider that it was made under")
+}
+
 // This is for a Ring's own calls. A reservation can outlive its ring, so its calls use `find`.
-inline fn Stripe.ring(self, address: Int, key: tasks.Notify) -> edit OpenRing {
-  @find(address, key) else panic("a Ring is only used under the provider that it was made under")
+inline fn Stripe.ring(self, address: Int, key: tasks.Notify) -> edit OpenRing fails WrongProvider {
+  @find(address, key) else fail WrongProvider {}
 }
 
 internal fn Stripe.reserve(
@@ -355,12 +375,14 @@ internal fn Stripe.reserve(
   key: tasks.Notify,
   size: Size,
   owner: Int,
-) -> Grant? fails Refusal {
-  claim if (old self).stage(address / lock_count) is some(:open) {
-    succeeds
-  } else {
-    fails :closed and identical(self, old self)
-  }
+) -> Grant? fails Refusal | WrongProvider {
+  claim @has_checked_provider(old self, address, key, fails WrongProvider(_))
+  claim fails WrongProvider(_)
+    or if (old self).stage(address / lock_count) is some(:open) {
+      succeeds
+    } else {
+      fails :closed and identical(self, old self)
+    }
 
   edit ring = @ring(address, key)
   if ring.stage is not :open { fail :closed }
@@ -375,12 +397,14 @@ internal fn Stripe.enqueue(
   size: Size,
   owner: Int,
   turn: tasks.Notify,
-) -> Int fails Refusal uses tasks {
-  claim if (old self).stage(address / lock_count) is some(:open) {
-    succeeds
-  } else {
-    fails :closed and identical(self, old self)
-  }
+) -> Int fails Refusal | WrongProvider uses tasks {
+  claim @has_checked_provider(old self, address, key, fails WrongProvider(_))
+  claim fails WrongProvider(_)
+    or if (old self).stage(address / lock_count) is some(:open) {
+      succeeds
+    } else {
+      fails :closed and identical(self, old self)
+    }
 
   edit ring = @ring(address, key)
   if ring.stage is not :open { fail :closed }
@@ -406,7 +430,7 @@ internal fn Stripe.granted_offset(edit self, address: Int, ticket: Ticket) -> An
     }
   }
 
-  edit ring = @ring(address, ticket.ring)
+  edit ring = @find(address, ticket.ring) else fail :expired
   ring.catch_up()
   if ring.sleepers.has(ticket.number) { return :waiting(ring.times()) }
   :granted(ring.ledger.offset_of(ticket.number) else fail ring.refusal(ticket.number))
@@ -416,7 +440,7 @@ internal fn Stripe.granted_offset(edit self, address: Int, ticket: Ticket) -> An
 // first, so that the writer is told what the list says.
 internal fn Stripe.leave_line(edit self, address: Int, ticket: Ticket) fails Refusal
     uses tasks, Clock {
-  edit ring = @ring(address, ticket.ring)
+  edit ring = @find(address, ticket.ring) else fail :expired
   ring.catch_up()
   if ring.stage is :past_deadline(_) { fail ring.refusal(ticket.number) }
   ring.give_up(ticket.number)
@@ -565,8 +589,11 @@ internal fn Stripe.take_batch(
   key: tasks.Notify,
   max_records: BatchSize,
   max_bytes: ByteLimit?,
-) -> Batch uses tasks, Clock {
-  claim @has_given(old self, address, result, max_records, max_bytes)
+) -> Batch fails WrongProvider uses tasks, Clock {
+  claim @has_checked_provider(old self, address, key, fails)
+  claim if succeeds {
+    @has_given(old self, address, result, max_records, max_bytes)
+  }
 
   edit ring = @ring(address, key)
   ring.catch_up()
@@ -605,7 +632,8 @@ fn OpenRing.take_batch(edit self, max_records: BatchSize, max_bytes: ByteLimit?)
 }
 
 internal fn Stripe.recycle(edit self, address: Int, key: tasks.Notify, take lent: Tape) {
-  @ring(address, key).tape.recycle(lent)
+  edit ring = @find(address, key) else return
+  ring.tape.recycle(lent)
 }
 
 internal type FirstLook = taken(Batch) | linger(pacing.Beats)
@@ -617,8 +645,9 @@ internal fn Stripe.take_or_linger(
   key: tasks.Notify,
   max_records: BatchSize,
   max_bytes: ByteLimit?,
-) -> FirstLook uses tasks, Clock {
-  claim match result {
+) -> FirstLook fails WrongProvider uses tasks, Clock {
+  claim @has_checked_provider(old self, address, key, fails)
+  claim fails or match result {
     :taken(batch) => @has_given(old self, address, batch, max_records, max_bytes)
     :linger(_) => every slot: Int { @unread(slot) == (old self).unread(slot) }
   }
@@ -649,15 +678,16 @@ internal fn Stripe.take_or_sleep(
   key: tasks.Notify,
   max_records: BatchSize,
   max_bytes: ByteLimit?,
-) -> Look uses tasks, Clock {
-  claim match result {
+) -> Look fails WrongProvider uses tasks, Clock {
+  claim @has_checked_provider(old self, address, key, fails)
+  claim fails or match result {
     :taken(batch) => @has_given(old self, address, batch, max_records, max_bytes)
     :finished | :sleep(_) => every slot: Int { @unread(slot) == (old self).unread(slot) }
   }
 
   // Whatever its limits, a consumer that waits isn't sent away with nothing.
-  claim if result is :taken(batch) { batch.records().size > 0 }
-  claim if result is not :taken(_) { (result is :finished) == @is_drained(address) }
+  claim if succeeds and result is :taken(batch) { batch.records().size > 0 }
+  claim if succeeds and result is not :taken(_) { (result is :finished) == @is_drained(address) }
 
   edit ring = @ring(address, key)
   ring.catch_up()
@@ -669,7 +699,9 @@ internal fn Stripe.take_or_sleep(
 }
 
 internal fn Stripe.blocker(edit self, address: Int, key: tasks.Notify) -> Blocker?
-    uses tasks, Clock {
+    fails WrongProvider uses tasks, Clock {
+  claim @has_checked_provider(old self, address, key, fails)
+
   edit ring = @ring(address, key)
   ring.catch_up()
   entry = try ring.ledger.blocker()
@@ -690,9 +722,14 @@ internal fn Stripe.blocker(edit self, address: Int, key: tasks.Notify) -> Blocke
   }
 }
 
-internal fn Stripe.expire(edit self, address: Int, ticket: Ticket) -> Bool uses tasks, Clock {
-  claim result == ((old self).is_open(address, ticket) and not @has_met_deadline(old self, address))
-  claim if result { not @is_open(address, ticket) }
+internal fn Stripe.expire(edit self, address: Int, ticket: Ticket) -> Bool fails WrongProvider
+    uses tasks, Clock {
+  claim @has_checked_provider(old self, address, ticket.ring, fails)
+  claim if succeeds {
+    result == ((old self).is_open(address, ticket) and not @has_met_deadline(old self, address))
+  }
+
+  claim if succeeds and result { not @is_open(address, ticket) }
 
   edit ring = @ring(address, ticket.ring)
   ring.catch_up()
@@ -702,8 +739,11 @@ internal fn Stripe.expire(edit self, address: Int, ticket: Ticket) -> Bool uses 
 }
 
 internal fn Stripe.close(edit self, address: Int, key: tasks.Notify, grace: Duration?)
-    uses tasks, Clock {
-  claim @stage(address / lock_count) is some(stage) and stage is not :open
+    fails WrongProvider uses tasks, Clock {
+  claim @has_checked_provider(old self, address, key, fails)
+  claim if succeeds {
+    @stage(address / lock_count) is some(stage) and stage is not :open
+  }
 
   edit ring = @ring(address, key)
   if ring.stage is :open { ring.stage = :closed }
@@ -722,9 +762,14 @@ fn OpenRing.bring_deadline_to(edit self, deadline: MonotonicTime) {
   @key.wake_all()
 }
 
-internal fn Stripe.status(edit self, address: Int, key: tasks.Notify) -> Status uses tasks, Clock {
-  claim (result is :open) == (@stage(address / lock_count) is some(:open))
-  claim (result is :finished) == @is_drained(address)
+internal fn Stripe.status(edit self, address: Int, key: tasks.Notify) -> Status fails WrongProvider
+    uses tasks, Clock {
+  claim @has_checked_provider(old self, address, key, fails)
+  claim if succeeds {
+    (result is :open) == (@stage(address / lock_count) is some(:open))
+  }
+
+  claim if succeeds { (result is :finished) == @is_drained(address) }
 
   edit ring = @ring(address, key)
   ring.catch_up()
@@ -732,8 +777,9 @@ internal fn Stripe.status(edit self, address: Int, key: tasks.Notify) -> Status 
 }
 
 internal fn Stripe.cut_off(edit self, address: Int, key: tasks.Notify) -> List<CutOff>
-    uses tasks, Clock {
-  claim match @stage(address / lock_count) {
+    fails WrongProvider uses tasks, Clock {
+  claim @has_checked_provider(old self, address, key, fails)
+  claim fails or match @stage(address / lock_count) {
     some(:past_deadline(losses)) => result == losses.cut_off
     else => result.size == 0
   }

@@ -26,7 +26,9 @@ Blocker is Shown {
 
 // Returns the reservation that the consumer is waiting for. Returns none if the ring is empty, or
 // if there's a record to read. In a busy ring there's often one, so go by `stuck_for`.
-pub fn Ring.blocker(self) -> Blocker? uses Rings { Rings.blocker(@address, @key) }
+pub fn Ring.blocker(self) -> Blocker? uses Rings {
+  Rings.blocker(@address, @key) catch WrongProvider(_) { wrong_provider() }
+}
 
 // Abandons a reservation on its writer's behalf. The writer can still edit its own bytes, but
 // nobody will see them, and its trims, extensions and commit fail with `:expired`.
@@ -34,5 +36,10 @@ pub fn Ring.blocker(self) -> Blocker? uses Rings { Rings.blocker(@address, @key)
 // Returns false, and does nothing, if the ticket isn't for an open reservation of this ring, as
 // when its writer has committed since the report.
 pub fn Ring.expire(self, ticket: Ticket) -> Bool uses Rings {
-  ticket.ring == @key and Rings.expire(@address, ticket)
+  if ticket.ring != @key {
+    @check_provider()
+    return false
+  }
+
+  Rings.expire(@address, ticket) catch WrongProvider(_) { wrong_provider() }
 }
