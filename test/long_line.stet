@@ -1,0 +1,49 @@
+// Checks that a long line of writers can leave quickly, and that those who stay keep their order.
+
+import commitring { Ring, Rings }
+import random
+import tasks
+
+const count = 100_000
+const time_limit = 2500ms
+
+// Owners 1, 2 and 3 stay, at these places in the line.
+const places_kept = [0, count / 2 + 1, count + 2]
+
+fn check(holds: Bool, rule: Str) {
+  if not holds { panic("broken: {rule}") }
+}
+
+// Each of the others gives up after 1 to 1.5 s, by its rank.
+fn run(ranks: [Int]) {
+  ring = Ring.new(16)
+  ring.reserve(16).commit()
+  start = Clock.monotonic()
+  tasks.each_index(ranks.size + 1, place => {
+    if place == ranks.size {
+      _ = tasks.sleep(start + time_limit - Clock.monotonic())
+      check(ring.try_read().size == 1, "the record is read")
+    } else if places_kept.find(place) is some(index) {
+      reservation = ring.reserve(4, owner: index + 1)
+      check(reservation.offset == 4 * index, "those who stay are granted space in order")
+      reservation.commit()
+    } else {
+      timeout = 1s + 500ms * ranks[place] / ranks.size
+      _granted = ring.reserve(8, timeout: timeout) catch :timed_out {
+        return check(Clock.monotonic() - start < time_limit, "each writer leaves in time")
+      }
+
+      panic("broken: each writer has left before there's room")
+    }
+  })
+
+  check(ring.try_read().size == places_kept.size, "those who stay are all granted space")
+}
+
+fn main() {
+  with Rings = commitring.new_provider() {
+    var ranks = List.filled_by(count + places_kept.size, place => place), rng = random.new(1)
+    rng.shuffle(edit ranks)
+    run(ranks)
+  }
+}
