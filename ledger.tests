@@ -1,3 +1,5 @@
+import random
+
 const anyone = 0
 
 fn Ledger.must_reserve(edit self, size: Size) -> Grant {
@@ -156,6 +158,27 @@ test "a request that's withdrawn lets the next one through" {
   small = ledger.enqueue(1, anyone)
   expect ledger.withdraw(large) and not ledger.withdraw(large)
   expect ledger.grant_next() == small and ledger.offset_of(large) is none
+}
+
+test "however requests leave a long line, the rest are granted in order" (seed: u64) {
+  var rng = random.new(seed), ledger = Ledger.new(1 << 20), waiting = List<Number>()
+  leavers = 1 + rng.below(8)
+  for _ in 0..3 {
+    for _ in 0..rng.below(500) { waiting.push(ledger.enqueue(1, anyone)) }
+    while not waiting.is_empty() and rng.below(200) > 0 {
+      if rng.below(leavers + 1) == 0 {
+        expect ledger.grant_next() == waiting.remove(0)
+      } else {
+        number = waiting.remove(rng.below(waiting.size))
+        expect ledger.withdraw(number) and not ledger.withdraw(number)
+      }
+
+      expect ledger.line_size() == waiting.size
+    }
+  }
+
+  for number in waiting { expect ledger.grant_next() == number }
+  expect ledger.grant_next() is none
 }
 
 test "an older reservation can grow over its abandoned neighbors" {

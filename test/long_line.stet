@@ -14,8 +14,35 @@ fn check(holds: Bool, rule: Str) {
   if not holds { panic("broken: {rule}") }
 }
 
+type Order = from_the_back | from_the_middle | shuffled
+type Leaving = timed_out | canceled
+
+// Says how early the writer at each place leaves.
+fn ranks_for(order: Order) -> List<Int> {
+  size = count + places_kept.size
+  var ranks = List.filled_by(size, place => match order {
+    :from_the_back | :shuffled => size - place
+    :from_the_middle => (size - 2 * place).abs()
+  })
+
+  var rng = random.new(1)
+  if order is :shuffled { rng.shuffle(edit ranks) }
+  ranks
+}
+
+fn give_up_after(ring: Ring, time: Duration, how: Leaving) {
+  _granted = match how {
+    :timed_out => ring.reserve(8, timeout: time)
+    :canceled => tasks.limit_waits(time, () => ring.reserve(8))
+  } catch refusal {
+    return check(refusal.name == how.name, "a writer is told why it left")
+  }
+
+  panic("broken: each writer has left before there's room")
+}
+
 // Each of the others gives up after 1 to 1.5 s, by its rank.
-fn run(ranks: [Int]) {
+fn run(ranks: [Int], how: Leaving) {
   ring = Ring.new(16)
   ring.reserve(16).commit()
   start = Clock.monotonic()
@@ -28,12 +55,8 @@ fn run(ranks: [Int]) {
       check(reservation.offset == 4 * index, "those who stay are granted space in order")
       reservation.commit()
     } else {
-      timeout = 1s + 500ms * ranks[place] / ranks.size
-      _granted = ring.reserve(8, timeout: timeout) catch :timed_out {
-        return check(Clock.monotonic() - start < time_limit, "each writer leaves in time")
-      }
-
-      panic("broken: each writer has left before there's room")
+      give_up_after(ring, 1s + 500ms * ranks[place] / ranks.size, how)
+      check(Clock.monotonic() - start < time_limit, "each writer leaves in time")
     }
   })
 
@@ -42,8 +65,8 @@ fn run(ranks: [Int]) {
 
 fn main() {
   with Rings = commitring.new_provider() {
-    var ranks = List.filled_by(count + places_kept.size, place => place), rng = random.new(1)
-    rng.shuffle(edit ranks)
-    run(ranks)
+    for order in Order.all {
+      for how in Leaving.all { run(ranks_for(order), how) }
+    }
   }
 }
