@@ -23,6 +23,7 @@ None.
 13. A read's memory goes by the records that it returns, however much padding lies between them.
 14. A writer that keeps calling `reserve` notices a cancel, whether or not it has to wait.
 15. A call on a ring under the wrong provider stops only its own task, and changes no ring.
+16. However writers leave the line, those who stay are granted space in the order that they asked.
 
 ## Other rules
 - A ring's capacity counts only the records' bytes, so one record can fill it. An empty record is
@@ -52,7 +53,8 @@ None.
   `:expired`. If the deadline did that, it's listed as expired and not as turned away.
 - A writer is in line until its task runs and leaves. If the deadline comes first, or at the same
   moment, the writer is listed and is told so, even if it has also timed out or been canceled.
-- Leaving the middle of the line, or extending past an abandoned neighbor, takes time in proportion to
-  the line or the backlog. If 100,000 writers all do either, that adds up to some 7 s.
+- Leaving the line is quick, from anywhere in it.
+- Extending past an abandoned neighbor takes time in proportion to the backlog. If 100,000 writers all
+  do that, it adds up to some 7 s.
 - Dropping a ring discards its unread records, and expires its reservations.
 - Nothing stops a second consumer. Each record would still be read once, by one of them.

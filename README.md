@@ -175,6 +175,7 @@ they would fit. A writer that waited is told the offset of its own open reservat
 - Space is granted in the order that it was asked for. While anyone is waiting, only a grant to the
   front of the line takes free space, though an extension can still take padding. A request whose
   turn it is isn't refused if it fits.
+- A request that leaves the line takes no other with it, and the rest keep their order.
 - No abandoned space is kept at the head or the tail.
 - The reservation that it picks for the report is the oldest, and is open. It picks one whenever the
   ring isn't empty and has nothing to read.
@@ -192,8 +193,8 @@ they would fit. A writer that waited is told the offset of its own open reservat
   owner and figures.
 - Timeouts, cancels, abandoning on a drop or a panic, and `fill`'s two slices.
 - That a read doesn't pause over a batch that has reached its byte limit.
-- Pacing, how much memory a ring or a read takes, and that it stays quick with a long backlog. The figures for
-  speed are only measured.
+- Pacing, how much memory a ring or a read takes, and that it stays quick with a long backlog or a
+  long line. The figures for speed are only measured.
 
 The tests compare the ring with a slow model and with a plain version, race it on simulated cores,
 run it under memory limits, and run it on real threads.

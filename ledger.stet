@@ -3,6 +3,7 @@
 // A *position* counts bytes along an endless tape. The ring is the part of that tape that starts at
 // the *tail* and has the ring's capacity. Records are read at the tail, and reserved at the *head*.
 
+import ./line { Line, Request }
 import ./tape { Span, are_in_order, total_size }
 
 part proofs/ledger
@@ -15,9 +16,6 @@ pub type Number = Int
 pub type State = open | committed | abandoned
 
 pub data Entry { number: Number, owner: Int, start: Int, size: Size, state: State }
-
-// A request that's waiting for space.
-pub data Request { number: Number, owner: Int, size: Size }
 
 // What a writer is told about its reservation. The offset is from the beginning of the ring.
 pub data Grant { number: Number, offset: Size }
@@ -36,7 +34,7 @@ pub type Ledger {
   taken: Size = 0,
   // Everything from the oldest open reservation to the head.
   entries: Deque<Entry> = Deque(),
-  line: Deque<Request> = Deque(),
+  line: Line,
   pub readonly next_number: Number = 0,
 }
   claim @taken < @ready.size or (@taken == 0 and @ready.size == 0)
@@ -47,7 +45,7 @@ pub type Ledger {
   claim is_in_order(@entries.items(), @line.items(), @next_number)
   // While anyone is waiting, only a grant to the front of the line takes free space.
   claim every pub method except [grant_next] {
-    if old @line.size > 0 { @free_space() >= (old self).free_space() }
+    if (old self).line_size() > 0 { @free_space() >= (old self).free_space() }
   }
   // Nobody loses their place in line, until everyone is cut off.
   claim every pub method except [enqueue, grant_next, withdraw, cut_off] {
@@ -140,7 +138,7 @@ spec fn is_in_order(entries: [Entry], line: [Request], next_number: Int) -> Bool
     }
 }
 
-pub fn Ledger.new(capacity: Capacity) -> Ledger { Ledger { capacity } }
+pub fn Ledger.new(capacity: Capacity) -> Ledger { Ledger { capacity, line: Line.new() } }
 
 // An empty record takes one byte, or the ring could hold any number of them.
 fn footprint(size: Size) -> Size { max(size, 1) }
@@ -205,7 +203,7 @@ pub fn Ledger.ready_count(self) -> Int {
   @ready.size - @taken
 }
 
-pub fn Ledger.line_size(self) -> Size { @line.size }
+pub fn Ledger.line_size(self) -> Size { @line.size() }
 
 // Whether it has no reservation, no unread record and nobody in line.
 pub fn Ledger.is_empty(self) -> Bool {
@@ -218,12 +216,13 @@ pub spec fn Ledger.is_waiting(self, number: Int) -> Bool {
 
 // Whether the request at the front of the line fits.
 pub spec fn Ledger.can_grant(self) -> Bool {
-  @line.size > 0 and max(@line.items()[0].size, 1) <= @free_space()
+  @line.size() > 0 and max(@line.items()[0].size, 1) <= @free_space()
 }
 
 // Reserves space at the head. Returns none if there isn't enough, or if anyone is waiting.
 pub inline fn Ledger.reserve(edit self, size: Size, owner: Int) -> Grant? {
-  claim (result is not none) == (old @line.size == 0 and max(size, 1) <= (old self).free_space())
+  claim (result is not none)
+    == ((old self).line_size() == 0 and max(size, 1) <= (old self).free_space())
   claim match result {
     some(grant) => grant.number == old @next_number
       and grant.offset == (old self).head_position() % @capacity
@@ -291,14 +290,7 @@ pub fn Ledger.withdraw(edit self, number: Number) -> Bool {
     none => not result and @line.items() == line
   }
 
-  for index in 0..@line.size {
-    if @line[index].number == number {
-      @line.remove(index)
-      return true
-    }
-  }
-
-  false
+  @line.remove(number)
 }
 
 spec fn Entry.is_open_as(self, number: Int) -> Bool { @number == number and @state is :open }
@@ -416,7 +408,7 @@ pub fn Ledger.extend(edit self, number: Number, size: Size) -> Growth {
   claim every i in 0..before.size {
     if before[i].is_open_as(number) {
       extra = max(size, 1) - max(before[i].size, 1)
-      spare = if old @line.size == 0 { free } else { 0 }
+      spare = if (old self).line_size() == 0 { free } else { 0 }
       (result is :full) == (i == before.size - 1 and extra > spare)
         and (result is :not_at_head) == any j in i + 1..before.size {
           before[j].state is not :abandoned and before[j].start < end_of(before[i].start, size)
@@ -584,7 +576,7 @@ spec fn open_in(entries: [Entry]) -> [CutOff] {
 }
 
 // No reservation is open, nobody is in line, and every record is ready.
-pub spec fn Ledger.has_only_records(self) -> Bool { @entries.size == 0 and @line.size == 0 }
+pub spec fn Ledger.has_only_records(self) -> Bool { @entries.size == 0 and @line.size() == 0 }
 
 // Ends every open reservation and every request in line, and lists them. The records all stay.
 pub fn Ledger.cut_off(edit self) -> List<CutOff> {
@@ -593,9 +585,8 @@ pub fn Ledger.cut_off(edit self) -> List<CutOff> {
   claim @records().size == 0 or @tail_position() >= (old self).tail_position()
 
   expired = expire_all(edit @entries)
-  turned_away =
-    @line.map(request => CutOff { owner: request.owner, size: request.size, fate: :turned_away })
-  @line.clear()
+  turned_away = @line.take_all()
+    .map(request => CutOff { owner: request.owner, size: request.size, fate: :turned_away })
   advance(edit @entries, edit @ready)
   expired + turned_away
 }
