@@ -24,6 +24,8 @@ None.
 14. A writer that keeps calling `reserve` notices a cancel, whether or not it has to wait.
 15. A call on a ring under the wrong provider stops only its own task, and changes no ring.
 16. However writers leave the line, those who stay are granted space in the order that they asked.
+17. Once its backlog has been read, a ring keeps no more than its capacity and about 2 MiB. The list of
+    what a deadline cut off is extra, since rule 9 needs all of it.
 
 ## Other rules
 - A ring's capacity counts only the records' bytes, so one record can fill it. An empty record is

@@ -114,9 +114,22 @@ That's enough however much padding there is, with or without a byte limit. So `r
 needs under 170 KiB, unless one record is itself over that limit. A consumer that a memory or CPU limit
 stops inside a read loses that batch.
 
-A ring allocates pages as it first needs them, up to about its capacity and one batch more, and keeps
-them until it's dropped. It also needs 16 to 40 bytes for each record in it, in lists that have room
-to grow. A record that kept its own memory, and was trimmed or extended, may keep twice its size.
+**For a ring, allow 1.25 times its capacity, plus 2 MiB, plus 20 bytes for each record that fits in it.**
+That many is its capacity divided by the size of its smallest records, where an empty one counts as 1.
+- If an open reservation may hold up a ringful of others, allow 64 bytes for each instead of 20.
+- If records may be over 8 KiB, add twice the capacity. One that kept its own memory, and was trimmed
+  or extended, may keep twice its size.
+- Add what a read needs, and what the writers' open reservations hold.
+
+| Capacity | Smallest record | Allow | If it may be held up |
+|-|-|-|-|
+| 1 MiB | 64 bytes | 3.6 MiB | 4.3 MiB |
+| 16 MiB | 16 bytes | 42 MiB | 86 MiB |
+| 4 MiB | 1 byte | 87 MiB | 263 MiB |
+
+The runtime starts to stop tasks at seven eighths of the process's limit, or three quarters in a server,
+so keep the total under that. Once its backlog has been read, a ring keeps no more than its capacity
+and about 2 MiB, apart from the list of what a deadline cut off.
 
 A ring is fastest when one thread has it at a time. So while it's flat out, the consumer spins for up
 to 0.2 ms or so to let a batch grow, and competing writers take turns, waiting at the end of a

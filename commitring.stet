@@ -6,6 +6,7 @@
 
 pub module
 
+import sorted { SortedMap }
 import tasks
 import ./draft { Draft }
 import ./ledger { Ledger }

@@ -3,6 +3,7 @@
 // A *position* counts bytes along an endless tape. The ring is the part of that tape that starts at
 // the *tail* and has the ring's capacity. Records are read at the tail, and reserved at the *head*.
 
+import ./chunk_queue { ChunkQueue }
 import ./line { Line, Request }
 import ./tape { Span, are_in_order, total_size }
 
@@ -28,18 +29,16 @@ pub data CutOff { owner: Int, size: Size, fate: Fate }
 // Padding is an abandoned entry, or a gap between two records or entries.
 pub type Ledger {
   pub readonly capacity: Capacity,
-  // The records that come before the oldest open reservation. They're kept apart from the entries
-  // so that a read takes them in one copy. The first `taken` of them have been read already.
-  ready: List<Span> = [],
-  taken: Size = 0,
+  // The unread records that come before the oldest open reservation. They're kept apart from the
+  // entries so that a read takes them in a copy or two.
+  ready: ChunkQueue<Span>,
   // Everything from the oldest open reservation to the head.
-  entries: Deque<Entry> = Deque(),
+  entries: ChunkQueue<Entry>,
   line: Line,
   pub readonly next_number: Number = 0,
 }
-  claim @taken < @ready.size or (@taken == 0 and @ready.size == 0)
-  claim is_laid_out(@ready, @entries.items())
-  claim is_within_a_lap(@ready, @taken, @entries.items(), @capacity)
+  claim is_laid_out(@ready.items(), @entries.items())
+  claim is_within_a_lap(@ready.items(), @entries.items(), @capacity)
   claim is_tidy(@entries.items())
   // Nobody has been overtaken: whoever has space asked before all who are still waiting.
   claim is_in_order(@entries.items(), @line.items(), @next_number)
@@ -76,13 +75,11 @@ spec fn records_in(entries: [Entry]) -> [Span] {
 }
 
 // The records that haven't been read, in order.
-pub spec fn Ledger.records(self) -> [Span] { @ready[@taken..] + records_in(@entries.items()) }
+pub spec fn Ledger.records(self) -> [Span] { @ready.items() + records_in(@entries.items()) }
 
 // Counts the unread records that were reserved before this open reservation.
 pub spec fn Ledger.records_ahead_of(self, number: Int) -> Int {
-  @ready.size
-    - @taken
-    + @entries.items().count(entry => entry.state is :committed and entry.number < number)
+  @ready.size + @entries.items().count(entry => entry.state is :committed and entry.number < number)
 }
 
 // No unread record overlaps another, or lies before the tail.
@@ -110,12 +107,10 @@ spec fn is_laid_out(ready: [Span], entries: [Entry]) -> Bool {
     }
 }
 
-// The newest of them ends within one lap of the ring from the oldest that's unread.
-spec fn is_within_a_lap(ready: [Span], taken: Int, entries: [Entry], capacity: Int) -> Bool {
-  require 0 <= taken
-
-  if taken >= ready.size and entries.size == 0 { return true }
-  oldest = if taken < ready.size { ready[taken] } else { entries[0].span() }
+// The newest of them ends within one lap of the ring from the oldest.
+spec fn is_within_a_lap(ready: [Span], entries: [Entry], capacity: Int) -> Bool {
+  if ready.size == 0 and entries.size == 0 { return true }
+  oldest = if ready.size > 0 { ready[0] } else { entries[0].span() }
   newest = if entries.size > 0 { entries[entries.size - 1].span() } else { ready[ready.size - 1] }
   end_of(newest.start, newest.size) <= oldest.start + capacity
 }
@@ -138,7 +133,9 @@ spec fn is_in_order(entries: [Entry], line: [Request], next_number: Int) -> Bool
     }
 }
 
-pub fn Ledger.new(capacity: Capacity) -> Ledger { Ledger { capacity, line: Line.new() } }
+pub fn Ledger.new(capacity: Capacity) -> Ledger {
+  Ledger { capacity, ready: ChunkQueue.new(), entries: ChunkQueue.new(), line: Line.new() }
+}
 
 // An empty record takes one byte, or the ring could hold any number of them.
 fn footprint(size: Size) -> Size { max(size, 1) }
@@ -154,12 +151,12 @@ fn Entry.span(self) -> Span {
 // Where the newest reservation or record ends. An empty ring starts over at position 0.
 spec fn Ledger.head_position(self) -> Int {
   if @entries.items().last() is some(entry) { return end_of(entry.start, entry.size) }
-  if @ready.last() is some(span) { end_of(span.start, span.size) } else { 0 }
+  if @ready.items().last() is some(span) { end_of(span.start, span.size) } else { 0 }
 }
 
 // Where the oldest reservation or unread record starts.
 pub spec fn Ledger.tail_position(self) -> Int {
-  if @taken < @ready.size { return @ready[@taken].start }
+  if @ready.size > 0 { return @ready.items()[0].start }
   if @entries.size > 0 { @entries.items()[0].start } else { 0 }
 }
 
@@ -175,22 +172,22 @@ inline fn Ledger.head(self) -> Int {
 pub inline fn Ledger.tail(self) -> Int {
   claim result == @tail_position()
 
-  if @ready.get(@taken) is some(span) { return span.start }
+  if @ready.first() is some(span) { return span.start }
   if @entries.first() is some(entry) { entry.start } else { 0 }
 }
 
 pub inline fn Ledger.free_bytes(self) -> Int {
   claim result == @free_space()
   claim 0 <= result <= @capacity
-  claim (result == @capacity) == (@entries.size == 0 and @ready.size == @taken)
+  claim (result == @capacity) == (@entries.size == 0 and @ready.size == 0)
   claim if result < @capacity {
     newest = if @entries.size > 0 {
-      @entries[@entries.size - 1].span()
+      @entries.items()[@entries.size - 1].span()
     } else {
-      @ready[@ready.size - 1]
+      @ready.items()[@ready.size - 1]
     }
 
-    oldest = if @ready.size > @taken { @ready[@taken] } else { @entries[0].span() }
+    oldest = if @ready.size > 0 { @ready.items()[0] } else { @entries.items()[0].span() }
     newest.start + max(newest.size, 1) + result == oldest.start + @capacity
   }
 
@@ -198,16 +195,16 @@ pub inline fn Ledger.free_bytes(self) -> Int {
 }
 
 pub fn Ledger.ready_count(self) -> Int {
-  claim result == @ready[@taken..].size
+  claim result == @ready.items().size
 
-  @ready.size - @taken
+  @ready.size
 }
 
 pub fn Ledger.line_size(self) -> Size { @line.size() }
 
 // Whether it has no reservation, no unread record and nobody in line.
 pub fn Ledger.is_empty(self) -> Bool {
-  @entries.is_empty() and @ready.is_empty() and @line.is_empty()
+  @entries.size == 0 and @ready.size == 0 and @line.is_empty()
 }
 
 pub spec fn Ledger.is_waiting(self, number: Int) -> Bool {
@@ -321,15 +318,15 @@ pub fn Ledger.offset_of(self, number: Number) -> Size? {
     none => not @is_open(number)
   }
 
-  @entries[try @find_open(number)].start % @capacity
+  @entries.at(try @find_open(number)).start % @capacity
 }
 
 // Returns the index of a reservation that's still open.
 fn Ledger.find_open(self, number: Number) -> Int? {
   claim match result {
     some(index) => 0 <= index < @entries.size
-      and @entries[index].number == number
-      and @entries[index].state is :open
+      and @entries.items()[index].number == number
+      and @entries.items()[index].state is :open
     none => not @is_open(number)
   }
 
@@ -342,7 +339,7 @@ fn Ledger.find_open(self, number: Number) -> Int? {
       proof numbers_rise(@entries.items(), low - 1, high - 1)
     }
 
-    if @entries[low].number == number { high = low }
+    if @entries.at(low).number == number { high = low }
   }
 
   while low < high {
@@ -350,7 +347,7 @@ fn Ledger.find_open(self, number: Number) -> Int? {
     invariant every i in high..@entries.size { @entries.items()[i].number >= number }
 
     middle = low + (high - low) / 2
-    if @entries[middle].number < number { low = middle + 1 } else { high = middle }
+    if @entries.at(middle).number < number { low = middle + 1 } else { high = middle }
   }
 
   entry = try @entries.get(low)
@@ -360,7 +357,7 @@ fn Ledger.find_open(self, number: Number) -> Int? {
 // Whether a reservation has at least `size` bytes. This is true of one that isn't open.
 fn Ledger.holds_at_least(self, number: Number, size: Size) -> Bool {
   index = @find_open(number) else return true
-  size <= @entries[index].size
+  size <= @entries.at(index).size
 }
 
 // Shrinks a reservation to `size` bytes. Returns false if it isn't open.
@@ -381,7 +378,7 @@ pub fn Ledger.trim(edit self, number: Number, size: Size) -> Bool {
   }
 
   index = @find_open(number) else return false
-  @entries[index].size = size
+  @entries.set(index, Entry { ..@entries.at(index), size })
   true
 }
 
@@ -417,8 +414,8 @@ pub fn Ledger.extend(edit self, number: Number, size: Size) -> Growth {
   }
 
   index = @find_open(number) else return :not_open
-  if size < @entries[index].size { panic("an extension doesn't shrink a reservation") }
-  end = @entries[index].start + footprint(size)
+  if size < @entries.at(index).size { panic("an extension doesn't shrink a reservation") }
+  end = @entries.at(index).start + footprint(size)
   next = index + 1
   if next == @entries.size {
     extra = end - @head()
@@ -426,23 +423,23 @@ pub fn Ledger.extend(edit self, number: Number, size: Size) -> Growth {
   }
 
   var following = next
-  while following < @entries.size and @entries[following].state is :abandoned {
+  while following < @entries.size and @entries.at(following).state is :abandoned {
     invariant every i in next..following { @entries.items()[i].state is :abandoned }
 
     following += 1
   }
 
-  if following < @entries.size and @entries[following].start < end { return :not_at_head }
+  if following < @entries.size and @entries.at(following).start < end { return :not_at_head }
 
   // A gap is padding too. All of them go at once, so the next extension has none to move.
   remove_abandoned(edit @entries, next, following)
   spec cleared = @entries.items()
-  @entries[index].size = size
+  @entries.set(index, Entry { ..@entries.at(index), size })
   proof change_keeps_records(cleared, index, @entries.items()[index])
   :grown
 }
 
-fn remove_abandoned(edit entries: Deque<Entry>, from: Int, to: Int) {
+fn remove_abandoned(edit entries: ChunkQueue<Entry>, from: Int, to: Int) {
   require 0 <= from <= to <= entries.size
   proved require every i in from..to { entries.items()[i].state is :abandoned }
   claim records_in(entries.items()) == records_in(old entries.items())
@@ -453,7 +450,7 @@ fn remove_abandoned(edit entries: Deque<Entry>, from: Int, to: Int) {
 }
 
 // Closes the gap from the nearer end, and moves each entry once at most.
-fn remove_range(edit entries: Deque<Entry>, from: Int, to: Int) {
+fn remove_range(edit entries: ChunkQueue<Entry>, from: Int, to: Int) {
   spec before = old entries.items()
   require 0 <= from <= to <= entries.size
   claim entries.items() == before[..from] + before[to..]
@@ -464,7 +461,7 @@ fn remove_range(edit entries: Deque<Entry>, from: Int, to: Int) {
     for i in reverse 0..from {
       invariant entries.items() == before[..i + count] + before[i..from] + before[to..]
 
-      entries[i + count] = entries[i]
+      entries.set(i + count, entries.at(i))
     }
 
     spec shifted = entries.items()
@@ -477,7 +474,7 @@ fn remove_range(edit entries: Deque<Entry>, from: Int, to: Int) {
     for i in to..entries.size {
       invariant entries.items() == before[..from] + before[to..i] + before[i - count..]
 
-      entries[i - count] = entries[i]
+      entries.set(i - count, entries.at(i))
     }
 
     spec shifted = entries.items()
@@ -506,27 +503,25 @@ pub inline fn Ledger.commit(edit self, number: Number, size: Size) -> Int? {
   claim if result is some(start) { @has_inserted(old self, number, Span { start, size }) }
 
   // A writer that has the ring to itself always holds the only entry.
-  if @entries.size != 1 or @entries[0].number != number {
+  if @entries.size != 1 or @entries.at(0).number != number {
     return @commit_among_others(number, size)
   }
 
-  start = @entries[0].start
-  if size > @entries[0].size { panic("a commit doesn't extend a reservation") }
+  start = @entries.at(0).start
+  if size > @entries.at(0).size { panic("a commit doesn't extend a reservation") }
   @entries.pop_front()
-  @ready.push(Span { start, size })
+  @ready.push_back(Span { start, size })
   start
 }
 
 fn Ledger.commit_among_others(edit self, number: Number, size: Size) -> Int? {
   index = try @find_open(number)
-  edit entry = @entries[index]
+  entry = @entries.at(index)
   if size > entry.size { panic("a commit doesn't extend a reservation") }
-  start = entry.start
-  entry.size = size
-  entry.state = :committed
+  @entries.set(index, Entry { ..entry, size, state: :committed })
   advance(edit @entries, edit @ready)
   proof commit_inserts_record(old self, self, index, size)
-  start
+  entry.start
 }
 
 // The records are those that there were before, with this one in its reservation's turn.
@@ -542,8 +537,7 @@ spec fn Ledger.has_advanced(self, before: Ledger, entries: [Entry]) -> Bool {
   0 <= passed
     and @entries.items() == entries[passed..]
     and (every i in 0..passed { entries[i].state is not :open })
-    and @taken == before.taken
-    and @ready == before.ready + records_in(entries[..passed])
+    and @ready.items() == before.ready.items() + records_in(entries[..passed])
 }
 
 // Gives up a reservation. Returns false if it isn't open.
@@ -554,7 +548,7 @@ pub fn Ledger.abandon(edit self, number: Number) -> Bool {
   claim @keeps_others(old self, number)
 
   index = @find_open(number) else return false
-  @entries[index].state = :abandoned
+  @entries.set(index, Entry { ..@entries.at(index), state: :abandoned })
   proof change_keeps_records(old @entries.items(), index, @entries.items()[index])
   reclaim_padding(edit @entries)
   spec before = @entries.items()
@@ -592,7 +586,7 @@ pub fn Ledger.cut_off(edit self) -> List<CutOff> {
 }
 
 // Abandons the open reservations, and lists them.
-fn expire_all(edit entries: Deque<Entry>) -> List<CutOff> {
+fn expire_all(edit entries: ChunkQueue<Entry>) -> List<CutOff> {
   spec before = old entries.items()
   claim result == open_in(before)
   claim records_in(entries.items()) == records_in(before)
@@ -607,17 +601,17 @@ fn expire_all(edit entries: Deque<Entry>) -> List<CutOff> {
     invariant records_in(entries.items()) == records_in(before)
     invariant entries.size == before.size and entries.items()[index..] == before[index..]
 
-    entry = entries[index]
+    entry = entries.at(index)
     if entry.state is not :open { continue }
     expired.push(CutOff { owner: entry.owner, size: entry.size, fate: :expired })
     proof change_keeps_records(entries.items(), index, Entry { ..entry, state: :abandoned })
-    entries[index].state = :abandoned
+    entries.set(index, Entry { ..entry, state: :abandoned })
   }
 
   expired
 }
 
-fn reclaim_padding(edit entries: Deque<Entry>) {
+fn reclaim_padding(edit entries: ChunkQueue<Entry>) {
   spec before = old entries.items()
   claim entries.size <= before.size and entries.items() == before[..entries.size]
   claim every i in entries.size..before.size { before[i].state is :abandoned }
@@ -635,29 +629,29 @@ spec fn lies_among(span: Span, entries: [Entry]) -> Bool {
 }
 
 // Makes the records before the oldest open reservation ready, and skips the padding among them.
-fn advance(edit entries: Deque<Entry>, edit ready: List<Span>) {
+fn advance(edit entries: ChunkQueue<Entry>, edit ready: ChunkQueue<Span>) {
   spec before = old entries.items()
-  proved require is_laid_out(ready, entries.items())
-  claim is_laid_out(ready, entries.items())
-  claim every i in old ready.size..ready.size { lies_among(ready[i], before) }
+  proved require is_laid_out(ready.items(), entries.items())
+  claim is_laid_out(ready.items(), entries.items())
+  claim every i in old ready.size..ready.size { lies_among(ready.items()[i], before) }
   claim entries.size <= before.size and entries.items() == before[before.size - entries.size..]
   claim every i in 0..before.size - entries.size { before[i].state is not :open }
   claim entries.size == 0 or entries.items()[0].state is :open
-  claim ready == old ready + records_in(before[..before.size - entries.size])
+  claim ready.items() == old ready.items() + records_in(before[..before.size - entries.size])
 
   while entries.first() is some(entry) and entry.state is not :open {
     invariant entries.size <= before.size
       and entries.items() == before[before.size - entries.size..]
 
-    if entry.state is :committed { ready.push(entry.span()) }
+    if entry.state is :committed { ready.push_back(entry.span()) }
     entries.pop_front()
   }
 }
 
 pub fn Ledger.has_ready_record(self) -> Bool {
-  claim result == (@ready[@taken..].size > 0)
+  claim result == (@ready.items().size > 0)
 
-  @taken < @ready.size
+  @ready.size > 0
 }
 
 // Counts the oldest ready records that fit both limits together. Only their own bytes count.
@@ -666,19 +660,22 @@ pub fn Ledger.count_within(self, max_records: Size, max_bytes: Size) -> Size {
   claim result <= most and total_size(@records()[..result]) <= max_bytes
   claim result == most or total_size(@records()[..result + 1]) > max_bytes
 
-  ready = @ready[@taken..].first_items(max_records)
+  limit = min(max_records, @ready.size)
   var room = max_bytes
-  for count, span in ready {
-    if span.size > room { return count }
-    room -= span.size
+  for count in 0..limit {
+    invariant room == max_bytes - total_size(@ready.items()[..count])
+
+    size = @ready.at(count).size
+    if size > room { return count }
+    room -= size
   }
 
-  ready.size
+  limit
 }
 
 // Removes and returns the records at the tail, up to the first reservation that's still open.
 pub fn Ledger.take_records(edit self, max_records: Size) -> List<Span> {
-  claim result + @ready[@taken..] == old @ready[@taken..]
+  claim result + @ready.items() == old @ready.items()
   claim result + @records() == (old self).records()
   claim @entries.items() == old @entries.items()
   claim @records().size == 0 or match result.last() {
@@ -688,22 +685,11 @@ pub fn Ledger.take_records(edit self, max_records: Size) -> List<Span> {
 
   claim result.size == max_records or (result.size < max_records and not @has_ready_record())
 
-  end = @taken + min(max_records, @ready_count())
-  records = copy @ready[@taken..end]
-
-  // The gap is only closed when that moves no more records than have been read.
-  if end < @ready.size - end {
-    @taken = end
-  } else {
-    @ready.remove_range(0, end)
-    @taken = 0
-  }
-
-  records
+  @ready.take_first(min(max_records, @ready.size))
 }
 
 // Returns the open reservation at the tail, which has to be finished before anything can be read.
-pub fn Ledger.blocker(self) -> read Entry? {
+pub fn Ledger.blocker(self) -> Entry? {
   claim (result is not none) == (@entries.size > 0 and not @has_ready_record())
   claim if result is some(entry) { entry == @entries.items()[0] and entry.state is :open }
 
@@ -715,10 +701,10 @@ pub fn Ledger.bytes_after(self, entry: Entry) -> Int { @head() - entry.end() }
 
 // Returns a ready record or an entry, counting from the tail.
 spec fn Ledger.holder(self, index: Int) -> Span {
-  require 0 <= index < @ready_count() + @entries.size, @taken <= @ready.size
+  require 0 <= index < @ready_count() + @entries.size
 
   count = @ready_count()
-  if index < count { @ready[@taken + index] } else { @entries.items()[index - count].span() }
+  if index < count { @ready.items()[index] } else { @entries.items()[index - count].span() }
 }
 
 // No byte of the ring belongs to two reservations or unread records, even where they wrap.

@@ -183,7 +183,8 @@ type OpenRing {
   linger: Linger,
   turns: Turns = Turns.new(),
   // Each request in the ledger's line has a key here, so that a grant wakes only its own writer.
-  sleepers: Map<Int, tasks.Notify> = Map(),
+  // Unlike a Map, this gives its memory back as they leave.
+  sleepers: SortedMap<Int, tasks.Notify>,
   // This is set while the consumer sleeps, so that a busy consumer costs the writers no wakes.
   reader: tasks.Notify? = none,
   // The reservation that the last report named. Its time is taken here, and not when it's reserved,
@@ -191,6 +192,7 @@ type OpenRing {
   suspect: Suspect? = none,
   large_copies: CopyBudget = CopyBudget.new(),
 }
+  claim @sleepers.is_valid()
   // Exactly those who are in line can be woken.
   claim every number: Int { @sleepers.has(number) == @ledger.is_waiting(number) }
   // After the deadline, no reservation is open and nobody is in line.
@@ -277,7 +279,7 @@ fn OpenRing.wake_sleepers(edit self) {
           and @ledger.is_open(other) == (old @ledger).is_open(other))
     }
 
-    turn = @sleepers.swap_remove(number) else panic("each waiting request has a sleeper")
+    turn = @sleepers.remove(number) else panic("each waiting request has a sleeper")
     turn.wake_all()
   }
 
@@ -300,7 +302,7 @@ fn OpenRing.pass_deadline(edit self) {
   claim @ledger.has_only_records() and @is_settled()
   claim @key == old @key and @unread() == (old self).unread()
 
-  for _, turn in @sleepers { turn.wake_all() }
+  for turn in @sleepers.values() { turn.wake_all() }
   turned_away = Set.of(@sleepers.keys())
   @sleepers.clear()
   @stage = :past_deadline(Losses { cut_off: @ledger.cut_off(), turned_away })
@@ -337,6 +339,7 @@ internal fn Stripe.open(edit self, stripe: Int, key: tasks.Notify, capacity: Cap
     ledger: Ledger.new(capacity),
     tape: Tape.new(capacity),
     linger: Linger.new(capacity),
+    sleepers: SortedMap.new(),
   }
 
   stripe + lock_count * slot
@@ -409,7 +412,7 @@ internal fn Stripe.enqueue(
   edit ring = @ring(address, key)
   if ring.stage is not :open { fail :closed }
   number = ring.ledger.enqueue(size, owner)
-  ring.sleepers[number] = turn
+  _ = ring.sleepers.put(number, turn)
   ring.settle()
   number
 }
@@ -574,7 +577,7 @@ internal fn Stripe.abandon(edit self, address: Int, ticket: Ticket) uses tasks, 
 }
 
 inline fn OpenRing.give_up(edit self, number: Int) {
-  if @sleepers.swap_remove(number) is not none {
+  if @sleepers.remove(number) is not none {
     _ = @ledger.withdraw(number)
   } else {
     _ = @abandon(number)
@@ -621,10 +624,13 @@ fn OpenRing.take_batch(edit self, max_records: BatchSize, max_bytes: ByteLimit?)
     none => max_records
   }
 
+  proof tape.sizes_agree(@tape, @ledger.records(), count)
+  proof tape.sizes_agree(@tape, @ledger.records(), count + 1)
   spans = @ledger.take_records(count)
   proof ledger.records_follow_the_tail(@ledger)
   batch = @tape.take_batch(spans)
   @tape.slide_to(@ledger.tail())
+  if batch is :copied(_) { @end_read() }
   prove every span in @ledger.records() { @tape.keeps(old @tape, span) }
   prove batch.records() + @unread() == (old self).unread()
   @settle()
@@ -634,6 +640,12 @@ fn OpenRing.take_batch(edit self, max_records: BatchSize, max_bytes: ByteLimit?)
 internal fn Stripe.recycle(edit self, address: Int, key: tasks.Notify, take lent: Tape) {
   edit ring = @find(address, key) else return
   ring.tape.recycle(lent)
+  ring.end_read()
+}
+
+// Follows each read, once its pages are back.
+fn OpenRing.end_read(edit self) {
+  if not @ledger.has_ready_record() { @tape.shed_spares(@ledger.capacity) }
 }
 
 internal type FirstLook = taken(Batch) | linger(pacing.Beats)
@@ -758,7 +770,7 @@ fn OpenRing.bring_deadline_to(edit self, deadline: MonotonicTime) {
   if @stage is :past_deadline(_) { return }
   if @stage is :closed_until(current) and current <= deadline { return }
   @stage = :closed_until(deadline)
-  for _, turn in @sleepers { turn.wake_all() }
+  for turn in @sleepers.values() { turn.wake_all() }
   @key.wake_all()
 }
 

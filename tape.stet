@@ -83,6 +83,14 @@ pub spec fn Tape.has_all(self, spans: [Span]) -> Bool {
 
 pub spec fn Tape.records_at(self, spans: [Span]) -> [[u8]] { spans.map(span => @record_at(span)) }
 
+// The first records have as many bytes as their spans say.
+pub proof fn sizes_agree(tape: Tape, spans: [Span], count: Int) {
+  require every span in spans { tape.has(span) }
+  claim if 0 <= count <= spans.size {
+    tape.records_at(spans)[..count].sum(record => record.size) == total_size(spans[..count])
+  }
+}
+
 // Whether a record can be written here, or else the tape has slid past.
 pub spec fn Tape.reaches_back_to(self, position: Int) -> Bool {
   @first_page <= page_of(position, @page_shift)
@@ -126,6 +134,18 @@ fn Tape.unused_page(edit self) -> Page { @spare.pop() else List.filled(@page_siz
 
 fn Tape.keep_spare(edit self, take page: Page) {
   if page.size == @page_size() { @spare.push(page) }
+}
+
+// A ring may keep half its capacity in spare pages, and this much more. The other half covers what
+// the allocator adds to each page, and the room that's left in the tape's lists.
+const spare_allowance = 5 << 18
+
+// Frees the spare pages if a burst has left too many. It frees them all, since a few that were
+// scattered among the rest would keep the allocator from giving up that memory.
+pub fn Tape.shed_spares(edit self, capacity: Size) {
+  claim identical(self, Tape { ..old self, spare: @spare })
+
+  if @spare.size * @page_size() > capacity / 2 + spare_allowance { @spare = [] }
 }
 
 // Stores a copy of a record. It mustn't start before the tail that `slide_to` was last given.

@@ -66,5 +66,5 @@ proof fn commit_inserts_record(before: Ledger, after: Ledger, index: Int, size: 
   prove records_in(entries) == records_in(entries[..index]) + records_in(entries[index + 1..])
   prove records_in(changed)
     == records_in(entries[..index]) + [span] + records_in(entries[index + 1..])
-  prove after.records() == before.ready[before.taken..] + records_in(changed)
+  prove after.records() == before.ready.items() + records_in(changed)
 }

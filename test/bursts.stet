@@ -83,17 +83,22 @@ fn run(ring: Ring, burst: Burst) {
   }
 }
 
-// What a ring keeps is what's freed when it's dropped.
+// What a ring keeps is what's freed when it's dropped. The runtime's figure can jump by 2 MiB for
+// one small block, so a small ring's is the average of several.
 fn expect_little_kept(capacity: Capacity, burst: Burst, is_last_open: Bool) {
-  ring = Ring.new(capacity)
-  run(ring, burst)
-  var last: Reservation? = ring.reserve(1)
-  if not is_last_open { last.take()?.commit() }
-  drain(ring)
+  count = if capacity < 16 << 20 { 4 } else { 1 }
+  var open = List<Reservation>()
+  rings = List.filled_by(count, _ => Ring.new(capacity))
+  for ring in rings {
+    run(ring, burst)
+    last = ring.reserve(1)
+    if is_last_open { open.push(last) } else { last.commit() }
+    drain(ring)
+  }
 
   before = memory_in_use()
-  _ = take ring
-  kept = before - memory_in_use()
+  _ = take rings
+  kept = (before - memory_in_use()) / count
   if kept > capacity + allowance {
     Log.line("after {burst.name}, a ring of {capacity} bytes kept {kept}")
     panic("broken: a ring keeps no more than its capacity and 2 MiB")
@@ -102,7 +107,7 @@ fn expect_little_kept(capacity: Capacity, burst: Burst, is_last_open: Bool) {
 
 fn main() {
   with Rings = commitring.new_provider() {
-    for capacity in [64 << 10, 4 << 20, 64 << 20] {
+    for capacity in [64 << 10, 1 << 20, 4 << 20, 64 << 20] {
       for burst in Burst.all {
         for is_last_open in [false, true] { expect_little_kept(capacity, burst, is_last_open) }
       }

@@ -1,6 +1,6 @@
-// Uses a ring in a process that has 32 MB, with each call in an isolated task, as a server would.
+// Uses rings under the process's memory limit, with each call in an isolated task, as in a server.
 
-import commitring { Ring, Rings }
+import commitring { Capacity, Reservation, Ring, Rings }
 import tasks
 
 fn check(holds: Bool, rule: Str) {
@@ -30,9 +30,19 @@ fn drain(ring: Ring) -> Int {
   panic("broken: the ring can be read until it's empty")
 }
 
-fn recover_from_a_burst(size: Size) {
+// Makes the first record, or else returns a reservation that holds the later ones up.
+fn begin_burst(ring: Ring, size: Size, is_held_up: Bool) -> Reservation? {
+  first = ring.reserve(size)
+  if is_held_up { return first }
+  first.commit()
+  none
+}
+
+fn recover_from_a_burst(size: Size, is_held_up: Bool) {
   ring = Ring.new(16 << 20)
+  var blocker = begin_burst(ring, size, is_held_up)
   while write(ring, size) {}
+  blocker.take()?.commit()
   _ = drain(ring)
   for _ in 0..400 {
     check(write(ring, size), "a ring that has been drained can be written to")
@@ -41,9 +51,33 @@ fn recover_from_a_burst(size: Size) {
   check(drain(ring) == 400, "what's written then is read")
 }
 
+// What README.md says to allow for a ring, and for a read of 1,024 records.
+fn memory_to_allow(capacity: Size, size: Size, is_held_up: Bool) -> Size {
+  for_each_record = if is_held_up { 64 } else { 20 }
+  for_ring = 5 * capacity / 4 + for_each_record * capacity / size + (2 << 20)
+  for_ring + 1024 * (5 * size / 2 + 100) + (64 << 10)
+}
+
+// Tasks are stopped at seven eighths of the limit. It can only be lowered, and not below 16 MiB.
+fn fill_within_the_allowance(capacity: Capacity, size: Size, is_held_up: Bool) {
+  tasks.set_process_memory_limit(8 * memory_to_allow(capacity, size, is_held_up) / 7)
+  ring = Ring.new(capacity)
+  for _ in 0..2 {
+    var blocker = begin_burst(ring, size, is_held_up)
+    for _ in 1..capacity / size { check(write(ring, size), "no writer is stopped") }
+    blocker.take()?.commit()
+    check(drain(ring) == capacity / size, "no read is stopped")
+  }
+}
+
 fn main() {
-  tasks.set_process_memory_limit(32 << 20)
   with Rings = commitring.new_provider() {
-    for size in [16, 32] { recover_from_a_burst(size) }
+    fill_within_the_allowance(128 << 20, 1000, false)
+    fill_within_the_allowance(8 << 20, 8, true)
+    fill_within_the_allowance(16 << 20, 16, false)
+    tasks.set_process_memory_limit(32 << 20)
+    for size in [1, 8, 16, 32] {
+      for is_held_up in [false, true] { recover_from_a_burst(size, is_held_up) }
+    }
   }
 }

@@ -1,0 +1,135 @@
+// A queue whose memory follows its size, in small steps.
+//
+// One long list would keep the room that a burst had needed. It could also jump past the process's
+// memory limit as it grew, and the runtime would then stop each task that came to shorten it.
+
+const chunk_size = 1024
+
+// These let a busy queue go without allocating. Chunks that one thread allocates and another frees
+// are slow, and pile up in each writer's heap.
+const max_spare_chunks = 8
+
+pub type ChunkQueue<T: Plain> {
+  full_chunks: Deque<List<T>> = Deque(),
+  last_chunk: List<T> = [],
+  spare: List<List<T>> = [],
+  // This many items of the first chunk have been removed already.
+  taken: Size = 0,
+  pub readonly size: Size = 0,
+}
+  claim every chunk in @full_chunks.items() { chunk.size == chunk_size }
+  claim @taken + @size == chunk_size * @full_chunks.size + @last_chunk.size
+  claim @taken < chunk_size and @last_chunk.size <= chunk_size
+  claim @spare.size <= max_spare_chunks
+
+pub spec fn ChunkQueue.items(self) -> [T] {
+  opaque
+
+  claim result.size == @size
+
+  range_list(0, @size).map(index => @stored_at(index))
+}
+
+inline fn ChunkQueue.stored_at(self, index: Int) -> edit T {
+  place = @taken + index
+  (@full_chunks.get(place / chunk_size) else @last_chunk)[place % chunk_size]
+}
+
+pub fn ChunkQueue.new() -> ChunkQueue<T> { ChunkQueue {} }
+
+pub inline fn ChunkQueue.at(self, index: Int) -> T {
+  require 0 <= index < @size
+  claim identical(result, @items()[index])
+
+  @stored_at(index)
+}
+
+pub inline fn ChunkQueue.get(self, index: Int) -> T? {
+  if 0 <= index < @size { @at(index) } else { none }
+}
+
+pub inline fn ChunkQueue.first(self) -> T? { @get(0) }
+
+pub inline fn ChunkQueue.last(self) -> T? { @get(@size - 1) }
+
+pub inline fn ChunkQueue.set(edit self, index: Int, item: T) {
+  require 0 <= index < @size
+  claim identical(@items(), (old @items()).with_item_at(index, item))
+
+  @stored_at(index) = item
+}
+
+pub inline fn ChunkQueue.push_back(edit self, item: T) {
+  claim identical(@items(), old @items() + [item])
+
+  if @last_chunk.size == chunk_size {
+    @full_chunks.push_back(replace(edit @last_chunk, unused_chunk(edit @spare)))
+  }
+
+  @last_chunk.push(item)
+  @size += 1
+}
+
+fn unused_chunk<T: Plain>(edit spare: List<List<T>>) -> List<T> {
+  var chunk = spare.pop() else []
+  chunk.clear()
+  chunk.reserve_exact(chunk_size)
+  chunk
+}
+
+pub fn ChunkQueue.pop_back(edit self) {
+  require @size > 0
+  claim identical(@items(), (old @items())[..old @size - 1])
+
+  if @last_chunk.is_empty() {
+    @last_chunk = @full_chunks.pop_back() else panic("some chunk has the item")
+  }
+
+  _ = @last_chunk.pop()
+  @size -= 1
+}
+
+pub inline fn ChunkQueue.pop_front(edit self) {
+  require @size > 0
+  claim identical(@items(), (old @items())[1..])
+
+  @skip(1)
+}
+
+// Removes and returns the oldest items.
+pub fn ChunkQueue.take_first(edit self, count: Size) -> List<T> {
+  spec before = old @items()
+  require count <= @size
+  claim identical(result, before[..count]) and identical(@items(), before[count..])
+
+  var items = List<T>()
+  items.reserve_exact(count)
+  while items.size < count {
+    invariant items.size <= count
+    invariant identical(items, before[..items.size]) and identical(@items(), before[items.size..])
+
+    piece = (@full_chunks.first() else @last_chunk)[@taken..].first_items(count - items.size)
+    items.extend(piece)
+    @skip(piece.size)
+  }
+
+  items
+}
+
+// Removes items from the first chunk.
+inline fn ChunkQueue.skip(edit self, count: Size) {
+  proved require count <= @size and @taken + count <= chunk_size
+  claim identical(@items(), (old @items())[count..])
+
+  @taken += count
+  @size -= count
+  if @taken == chunk_size and take @full_chunks.pop_front() is some(chunk) {
+    if @spare.size < max_spare_chunks { @spare.push(chunk) }
+    @taken = 0
+  }
+
+  if @taken == @last_chunk.size and @full_chunks.is_empty() {
+    @last_chunk.clear()
+    @taken = 0
+  }
+}
