@@ -30,6 +30,12 @@ pub spec fn ChunkQueue.items(self) -> [T] {
   range_list(0, @size).map(index => @stored_at(index))
 }
 
+inline fn ChunkQueue.chunk_of(self, index: Int) -> edit List<T> {
+  @full_chunks.get((@taken + index) / chunk_size) else @last_chunk
+}
+
+inline fn ChunkQueue.place_in_chunk(self, index: Int) -> Int { (@taken + index) % chunk_size }
+
 inline fn ChunkQueue.stored_at(self, index: Int) -> edit T {
   place = @taken + index
   (@full_chunks.get(place / chunk_size) else @last_chunk)[place % chunk_size]
@@ -114,6 +120,64 @@ pub fn ChunkQueue.take_first(edit self, count: Size) -> List<T> {
   }
 
   items
+}
+
+// Closes the gap from the nearer end, and moves each item once at most.
+pub fn ChunkQueue.remove_range(edit self, from: Int, to: Int) {
+  spec before = old @items()
+  require 0 <= from <= to <= @size
+  claim identical(@items(), before[..from] + before[to..])
+
+  count = to - from
+  if count == 0 { return }
+  if from < @size - to {
+    var end = from
+    while end > 0 {
+      invariant 0 <= end <= from
+      invariant identical(@items(), before[..end + count] + before[end..from] + before[to..])
+
+      run = min(end, 1 + min(@place_in_chunk(end - 1), @place_in_chunk(end + count - 1)))
+      end -= run
+      @copy_run(end, end + count, run)
+    }
+
+    spec shifted = @items()
+    for done in 0..count {
+      invariant identical(@items(), shifted[done..])
+
+      @pop_front()
+    }
+  } else {
+    var start = to
+    while start < @size {
+      invariant to <= start <= before.size
+      invariant identical(@items(), before[..from] + before[to..start] + before[start - count..])
+
+      room = chunk_size - max(@place_in_chunk(start), @place_in_chunk(start - count))
+      run = min(@size - start, room)
+      @copy_run(start, start - count, run)
+      start += run
+    }
+
+    spec shifted = @items()
+    for done in 0..count {
+      invariant identical(@items(), shifted[..shifted.size - done])
+
+      @pop_back()
+    }
+  }
+}
+
+// Copies items from within one chunk to within one chunk, which is far quicker than one at a time.
+fn ChunkQueue.copy_run(edit self, from: Int, to: Int, count: Int) {
+  spec before = old @items()
+  proved require 0 < count and 0 <= min(from, to) and max(from, to) + count <= @size
+  proved require max(@place_in_chunk(from), @place_in_chunk(to)) + count <= chunk_size
+  claim identical(@items(), before[..to] + before[from..from + count] + before[to + count..])
+
+  run = copy @chunk_of(from)[@place_in_chunk(from)..][..count]
+  place = @place_in_chunk(to)
+  @chunk_of(to)[place..place + count].copy_from(run)
 }
 
 // Removes items from the first chunk.

@@ -5,18 +5,23 @@ test "a queue has the items that a list would, across the ends of its chunks" (s
   for step in 0..12 {
     count = max(chunk_size * rng.below(3) + rng.below(3) - 1, 0)
     removed = min(count, plain.size)
-    match rng.below(5) {
-      0 | 1 => for index in 0..count {
+    match rng.below(7) {
+      0..=2 => for index in 0..count {
         queue.push_back(step * 10_000 + index)
         plain.push(step * 10_000 + index)
       }
-      2 => {
+      3 => {
         for _ in 0..removed { queue.pop_back() }
         plain.truncate(plain.size - removed)
       }
-      3 => {
+      4 => {
         for _ in 0..removed { queue.pop_front() }
         plain.remove_range(0, removed)
+      }
+      5 => {
+        from = rng.below(plain.size - removed + 1)
+        queue.remove_range(from, from + removed)
+        plain.remove_range(from, from + removed)
       }
       else => {
         expect queue.take_first(removed) == plain[..removed]

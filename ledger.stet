@@ -446,44 +446,7 @@ fn remove_abandoned(edit entries: ChunkQueue<Entry>, from: Int, to: Int) {
   claim entries.items() == (old entries.items())[..from] + (old entries.items())[to..]
 
   proof removal_keeps_records(entries.items(), from, to)
-  remove_range(edit entries, from, to)
-}
-
-// Closes the gap from the nearer end, and moves each entry once at most.
-fn remove_range(edit entries: ChunkQueue<Entry>, from: Int, to: Int) {
-  spec before = old entries.items()
-  require 0 <= from <= to <= entries.size
-  claim entries.items() == before[..from] + before[to..]
-
-  count = to - from
-  if count == 0 { return }
-  if from < entries.size - to {
-    for i in reverse 0..from {
-      invariant entries.items() == before[..i + count] + before[i..from] + before[to..]
-
-      entries.set(i + count, entries.at(i))
-    }
-
-    spec shifted = entries.items()
-    for done in 0..count {
-      invariant entries.items() == shifted[done..]
-
-      entries.pop_front()
-    }
-  } else {
-    for i in to..entries.size {
-      invariant entries.items() == before[..from] + before[to..i] + before[i - count..]
-
-      entries.set(i - count, entries.at(i))
-    }
-
-    spec shifted = entries.items()
-    for done in 0..count {
-      invariant entries.items() == shifted[..shifted.size - done]
-
-      entries.pop_back()
-    }
-  }
+  entries.remove_range(from, to)
 }
 
 // Makes a record of a reservation's first `size` bytes, and returns where it starts. Returns none
