@@ -119,11 +119,11 @@ fn Turns.note_overlap(edit self, requests: Int) -> Bool {
 }
 
 // Judges the spin of a writer that stepped aside at `left_at`. Writers spin one at a time, so it
-// may have begun later. Competing writers need two or three beats for a record, so it has helped
+// may have begun later. Competing writers need some three beats for a record, so it has helped
 // if the others did as well as that.
 pub fn Turns.come_back(edit self, left_at: Int, requests: Int) {
   gain = requests - max(left_at, @last_return)
-  has_helped = 5 * gain >= 2 * turn_beats
+  has_helped = 3 * gain >= turn_beats
   @last_return = requests
   @is_handover_due = has_helped
   @score = min(@score + if has_helped { 1 } else { -2 }, max_score)
