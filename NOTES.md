@@ -57,6 +57,6 @@ None.
   moment, the writer is listed and is told so, even if it has also timed out or been canceled.
 - Leaving the line is quick, from anywhere in it.
 - Extending past an abandoned neighbor takes time in proportion to the backlog. If 100,000 writers all
-  do that, it adds up to some 7 s.
+  do that, it adds up to some 10 s.
 - Dropping a ring discards its unread records, and expires its reservations.
 - Nothing stops a second consumer. Each record would still be read once, by one of them.

@@ -141,12 +141,18 @@ busy program's log, and bench/main.stet has records of one size.
 
 | Writers | The log | Its peak memory | 64 bytes | 4 KiB | 64 KiB |
 |-|-|-|-|-|-|
-| 1 | 0.23 µs | 4.4 MB | 0.18 µs | 0.9 µs | 10 µs |
-| 3 | 0.21 µs | 5.5 MB | 0.17 µs | 1.1 µs | 6 µs |
-| 8 | 0.25 µs | 8.2 MB | 0.20 µs | 1.8 µs | 9 µs |
+| 1 | 0.27 µs | 4.2 MB | 0.24 µs | 0.9 µs | 10 µs |
+| 3 | 0.30 µs | 5.4 MB | 0.25 µs | 1.1 µs | 8 µs |
+| 8 | 0.33 µs | 7.9 MB | 0.28 µs | 1.8 µs | 10 µs |
 
 Each time is for one record. About half of a small one's goes on taking the lock, once to reserve and
-once to commit. bench/unusual.stet times small rings, slow writers and other loads.
+once to commit. `reserve` spends some 30 ns of it on noticing cancels and letting other tasks run, and
+25 ns more in a task that has a deadline, which `try_reserve` doesn't. bench/unusual.stet times small
+rings, slow writers and other loads.
+
+**Far more writing threads than cores are slow.** On four cores, a 64-byte record took 0.8 µs with 64
+writing threads and 4.6 µs with 250, where one write can take a second. Use a thread for each core, and
+tasks within them.
 
 ## What's proved
 Each of these is proved for every call that returns. None says that a call won't panic, wait or be
@@ -176,6 +182,9 @@ they would fit. A writer that waited is told the offset of its own open reservat
 - Once a call has found that the deadline has passed, no reservation is open and nobody is in line.
   The list has each that there was, once and in order, and never changes. It's empty until then.
 
+**The wrong provider changes no ring.** Behind the lock, a call on a ring is rejected exactly when the
+provider doesn't have that ring, and nothing there has changed.
+
 **The bookkeeping** in ledger.stet keeps these rules:
 - No byte of the ring belongs to two reservations or unread records, even where they wrap.
 - A reservation stays open, in its place and at its size, whatever is done to the others, until a
@@ -204,7 +213,8 @@ they would fit. A writer that waited is told the offset of its own open reservat
 - That a writer who was cut off is told what the list says.
 - That `ring.blocker()` names the reservation that the bookkeeping picked, with the right ticket,
   owner and figures.
-- Timeouts, cancels, abandoning on a drop or a panic, and `fill`'s two slices.
+- Timeouts, cancels, letting other tasks run, abandoning on a drop or a panic, and `fill`'s two slices.
+- That a call under the wrong provider stops its task, and no other.
 - That a read doesn't pause over a batch that has reached its byte limit.
 - Pacing, how much memory a ring or a read takes, and that it stays quick with a long backlog or a
   long line. The figures for speed are only measured.
