@@ -111,7 +111,6 @@ pub fn ChunkQueue.take_first(edit self, count: Size) -> List<T> {
   var items = List<T>()
   items.reserve_exact(count)
   while items.size < count {
-    invariant items.size <= count
     invariant identical(items, before[..items.size]) and identical(@items(), before[items.size..])
 
     piece = (@full_chunks.first() else @last_chunk)[@taken..].first_items(count - items.size)
