@@ -1,0 +1,118 @@
+// Asks for more than the process has memory for, from rings that have what README.md says to allow.
+
+import commitring { BatchSize, ByteLimit, Capacity, Reservation, Ring, Rings }
+import tasks
+
+fn check(holds: Bool, rule: Str) {
+  if not holds { panic("broken: {rule}") }
+}
+
+// Each record is trimmed from `reserved` bytes to `kept`.
+data Backlog { capacity: Capacity, count: BatchSize, reserved: Size, kept: Size }
+
+fn byte_of(number: Int, at: Int) -> u8 { u8.wrap((number >> (8 * (at % 3))) + at / 3) }
+
+// Each record is committed once the next has been reserved, so the rest of its space is padding.
+fn Backlog.commit_to(self, ring: Ring) {
+  var held: Reservation? = none
+  for number in 0..@count {
+    var reservation = ring.try_reserve(@reserved) else panic("the backlog fits its ring")
+    edit bytes = reservation.bytes()
+    for at in 0..@kept { bytes[at] = byte_of(number, at) }
+    replace(edit held, reservation)?.commit_first(@kept)
+  }
+
+  held.take()?.commit_first(@kept)
+}
+
+fn Backlog.new_ring(self) -> Ring {
+  ring = Ring.new(@capacity)
+  @commit_to(ring)
+  ring
+}
+
+// A `read` takes its batch by another operation if it has no time to linger.
+type Call = read | read_at_once | try_read
+
+data Read {
+  call: Call = :try_read,
+  max_records: BatchSize,
+  max_bytes: ByteLimit? = none,
+  limits: tasks.Limits = tasks.Limits {},
+}
+
+// Reads in an isolated task, and checks that it gets the backlog's records from `first` on. Returns
+// how many there were, or none if the task ran out of memory.
+fn Read.run(self, ring: Ring, backlog: Backlog, first: Int) -> Int? {
+  tasks.isolated(limits: @limits, () => {
+    batch = match @call {
+      :read => ring.read(@max_records, 1ms, @max_bytes)
+      :read_at_once => ring.read(@max_records, 0s, @max_bytes)
+      :try_read => ring.try_read(@max_records, @max_bytes)
+    }
+
+    for index, record in batch {
+      check(record.size == backlog.kept, "a record is read whole")
+      for at, byte in record {
+        check(byte == byte_of(first + index, at), "records are read as written, and in order")
+      }
+    }
+
+    Int(batch.size)
+  }) catch tasks.StopReport(report) {
+    check(report.reason is :memory, "a read is only stopped for memory")
+    return none
+  }
+}
+
+// Reads the records from `first` on, 64 at a time.
+fn expect_rest(ring: Ring, backlog: Backlog, first: Int) {
+  var next = first
+  loop {
+    count = Read { max_records: 64 }.run(ring, backlog, next)
+    check(count == min(64, backlog.count - next), "a small read gets the next records")
+    if next == backlog.count { return }
+    next = min(next + 64, backlog.count)
+  }
+}
+
+// The first `taken` records have been read or lost.
+fn expect_recovery(ring: Ring, backlog: Backlog, taken: Int) {
+  expect_rest(ring, backlog, taken)
+  later = Backlog { ..backlog, count: 400, reserved: 16, kept: 16 }
+  tasks.isolated(() => later.commit_to(ring))
+  expect_rest(ring, later, 0)
+}
+
+fn expect_stop(backlog: Backlog, call: Call, limits: tasks.Limits) {
+  ring = backlog.new_ring()
+  read = Read { call, max_records: backlog.count, limits }
+  check(read.run(ring, backlog, 0) is none, "a read that needs more than there is is stopped")
+  expect_recovery(ring, backlog, backlog.count)
+}
+
+const large_records = Backlog { capacity: 176 << 20, count: 23_000, reserved: 8000, kept: 6300 }
+
+const smaller_records: List<Backlog> = [
+  Backlog { capacity: 160 << 20, count: 650_000, reserved: 256, kept: 200 },
+  Backlog { capacity: 88 << 20, count: 5_767_168, reserved: 16, kept: 12 },
+  Backlog { capacity: 10 << 20, count: 10_485_760, reserved: 1, kept: 1 },
+]
+
+// The process's limit can only be lowered.
+fn main() {
+  with Rings = commitring.new_provider() {
+    tasks.set_process_memory_limit(1024 << 20)
+    count = Read { max_records: 23_000 }.run(large_records.new_ring(), large_records, 0)
+    check(count == 23_000, "a read that has enough memory gets its whole batch")
+
+    tasks.set_process_memory_limit(256 << 20)
+    expect_rest(large_records.new_ring(), large_records, 0)
+    one_mib = tasks.Limits { memory: 1 << 20 }
+    for call in Call.all {
+      for limits in [one_mib, tasks.Limits {}] { expect_stop(large_records, call, limits) }
+    }
+
+    for backlog in smaller_records { expect_stop(backlog, :try_read, one_mib) }
+  }
+}
