@@ -1,4 +1,7 @@
-// These look at the state behind the lock, for what only shows in a ring's speed.
+// These look at the state behind the lock, for what only shows in a ring's speed or memory.
+
+import random
+import runtime
 
 with Rings = Stripe {}
 
@@ -143,4 +146,64 @@ test "nobody steps aside while a writer is in line" {
   _ = ring.join_line()
   for reservation in take held { reservation.commit() }
   expect Rings.sit_out never called
+}
+
+// Commits up to 16 MiB of records, with sizes and padding on a scale that's drawn, behind a
+// reservation that's left open. Returns its ticket.
+fn Stripe.draw_backlog(edit self, address: Int, key: tasks.Notify, edit rng: random.Rng) -> Ticket {
+  size_bits = rng.below(18)
+  padding_bits = rng.below(size_bits + 3)
+  zeros = List.filled(1 << size_bits, u8(0))
+  var held = List<(Ticket, Size)>()
+  while held.size < 100_000 {
+    size = rng.below(1 << size_bits)
+    grant = @reserve(address, key, size + rng.below(1 << padding_bits), 0) else break
+    held.push((Ticket { ring: key, number: grant.number }, size))
+  }
+
+  for (ticket, size) in held[1..] {
+    if size <= tape.max_small_size {
+      _ = @commit(address, ticket, zeros[..size])
+    } else {
+      @commit_large(address, ticket, zeros[..size])
+    }
+  }
+
+  held[0].0
+}
+
+type Taking = take_batch | take_or_linger | take_or_sleep
+
+// Running out of memory under the lock would end the program. This calls a plain Stripe, with no
+// lock, so that a task's limit can stop it.
+test "under the lock, a read of any size needs at most 1 MiB more than its ring had" (seed: u64) {
+  set_time_limit(120s)
+  tasks.isolated(limits: tasks.Limits { memory: 64 << 20 }, () => {
+    var rng = random.new(seed), stripe = Stripe {}
+    key = tasks.Notify.new()
+    address = stripe.open(0, key, 16 << 20)
+    blocker = stripe.draw_backlog(address, key, edit rng)
+    if rng.below(2) == 0 {
+      stripe.abandon(address, blocker)
+    } else {
+      // The read is the first to notice this deadline.
+      stripe.close(address, key, 1s)
+      _ = tasks.sleep(1s)
+    }
+
+    max_records: BatchSize = if rng.below(2) == 0 { Size.largest() } else { 1 + rng.below(100_000) }
+    max_bytes: ByteLimit? = if rng.below(2) == 0 { none } else { 1 + rng.below(16 << 20) }
+    left = runtime.read(:memory_left) else panic("the task has a limit")
+    ballast = List.filled(left - (1 << 20), u8(0))
+    match Taking.all[rng.below(Taking.all.size)] {
+      :take_batch => _ = stripe.take_batch(address, key, max_records, max_bytes)
+      :take_or_linger =>
+        expect stripe.take_or_linger(address, key, max_records, max_bytes) is :taken(_)
+      :take_or_sleep =>
+        expect stripe.take_or_sleep(address, key, max_records, max_bytes) is :taken(_)
+    }
+
+    // This keeps the ballast until now.
+    expect ballast[rng.below(ballast.size)] == 0
+  })
 }

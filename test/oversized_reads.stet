@@ -1,6 +1,7 @@
 // Asks for more than the process has memory for, from rings that have what README.md says to allow.
 
 import commitring { BatchSize, ByteLimit, Capacity, Reservation, Ring, Rings }
+import random
 import tasks
 
 fn check(holds: Bool, rule: Str) {
@@ -91,6 +92,52 @@ fn expect_stop(backlog: Backlog, call: Call, limits: tasks.Limits) {
   expect_recovery(ring, backlog, backlog.count)
 }
 
+// What README.md says to allow for a ring of such records, and for a read of some of them.
+fn Backlog.memory_to_allow(self) -> Int {
+  for_large_records = if @kept > 8 << 10 { 2 * @capacity } else { 0 }
+  5 * @capacity / 4 + (2 << 20) + 20 * @capacity / max(@kept, 1) + for_large_records
+}
+
+fn Backlog.memory_to_read(self, count: Int) -> Int { count * (5 * @kept / 2 + 100) + (64 << 10) }
+
+// Fills the largest ring that this much memory allows for.
+fn draw_backlog(edit rng: random.Rng, memory: Int) -> Backlog {
+  size_bits = 1 + rng.below(if rng.below(2) == 0 { 4 } else { 17 })
+  kept = rng.below(1 << size_bits)
+  reserved = max(kept, 1) + [0, kept / 4, kept / 4 + 1, rng.below(4 * kept + 4)][rng.below(4)]
+  var backlog = Backlog { capacity: memory, count: 1, reserved, kept }
+  while backlog.memory_to_allow() > memory { backlog.capacity -= backlog.capacity / 100 }
+  Backlog { ..backlog, count: backlog.capacity / reserved }
+}
+
+// The smaller rings leave a read enough memory to get part of the way, or all of it.
+fn expect_batch_or_stop(edit rng: random.Rng, memory: Int) {
+  backlog = draw_backlog(
+    edit rng,
+    if rng.below(2) == 0 { memory } else { memory / 4 + rng.below(memory / 2) },
+  )
+
+  count = if rng.below(2) == 0 { backlog.count } else { 1 + rng.below(backlog.count) }
+  needed = backlog.memory_to_read(count)
+  var read = Read { call: Call.all[rng.below(Call.all.size)], max_records: count }
+  read.limits.memory = [1 << 20, needed, read.limits.memory][rng.below(3)]
+  if backlog.kept > 0 and rng.below(2) == 0 {
+    read.max_records = Size.largest()
+    read.max_bytes = count * backlog.kept
+  }
+
+  ring = backlog.new_ring()
+  match read.run(ring, backlog, 0) {
+    some(received) => check(received == count, "a read that isn't stopped gets its whole batch")
+    none => {
+      left = min(memory - backlog.memory_to_allow(), read.limits.memory)
+      check(needed > left, "a read that has what it needs isn't stopped")
+    }
+  }
+
+  expect_recovery(ring, backlog, count)
+}
+
 const large_records = Backlog { capacity: 176 << 20, count: 23_000, reserved: 8000, kept: 6300 }
 
 const smaller_records: List<Backlog> = [
@@ -114,5 +161,10 @@ fn main() {
     }
 
     for backlog in smaller_records { expect_stop(backlog, :try_read, one_mib) }
+
+    // Tasks are stopped at seven eighths of the limit.
+    tasks.set_process_memory_limit(32 << 20)
+    var rng = random.new(1)
+    for _ in 0..60 { expect_batch_or_stop(edit rng, 28 << 20) }
   }
 }
