@@ -102,8 +102,35 @@ pub inline fn ChunkQueue.pop_front(edit self) {
   @skip(1)
 }
 
-// Removes and returns the oldest items.
-pub fn ChunkQueue.take_first(edit self, count: Size) -> List<T> {
+// Removes and returns the oldest items. However many there are, it only allocates a few chunks.
+pub fn ChunkQueue.take_first(edit self, count: Size) -> ChunkQueue<T> {
+  spec before = old @items()
+  require count <= @size
+  claim identical(result.items(), before[..count]) and identical(@items(), before[count..])
+
+  if count <= chunk_size {
+    return ChunkQueue { last_chunk: @take_copies(count), size: count }
+  }
+
+  taken = @taken
+  var full_chunks = Deque<List<T>>(), left = count
+  while @taken + left >= chunk_size and take @full_chunks.pop_front() is some(chunk) {
+    left -= chunk_size - @taken
+    @size -= chunk_size - @taken
+    @taken = 0
+    if @spare.size < max_spare_chunks {
+      full_chunks.push_back(copy chunk)
+      @spare.push(chunk)
+    } else {
+      full_chunks.push_back(chunk)
+    }
+  }
+
+  ChunkQueue { full_chunks, last_chunk: @take_copies(left), taken, size: count }
+}
+
+// Removes the oldest items, and returns them in a new list.
+fn ChunkQueue.take_copies(edit self, count: Size) -> List<T> {
   spec before = old @items()
   require count <= @size
   claim identical(result, before[..count]) and identical(@items(), before[count..])

@@ -1,5 +1,7 @@
 import random
 
+fn ChunkQueue.list(self) -> List<T> { List.filled_by(@size, index => @at(index)) }
+
 test "a queue has the items that a list would, across the ends of its chunks" (seed: u64) {
   var rng = random.new(seed), queue = ChunkQueue<Int>.new(), plain = List<Int>()
   for step in 0..12 {
@@ -24,7 +26,7 @@ test "a queue has the items that a list would, across the ends of its chunks" (s
         plain.remove_range(from, from + removed)
       }
       else => {
-        expect queue.take_first(removed) == plain[..removed]
+        expect queue.take_first(removed).list() == plain[..removed]
         plain.remove_range(0, removed)
       }
     }
@@ -33,7 +35,7 @@ test "a queue has the items that a list would, across the ends of its chunks" (s
     expect queue.last() == plain.last()
   }
 
-  expect queue.take_first(queue.size) == plain
+  expect queue.take_first(queue.size).list() == plain
 }
 
 test "a queue that has been emptied keeps only a few chunks, and uses them again" {

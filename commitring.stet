@@ -8,6 +8,7 @@ pub module
 
 import sorted { SortedMap }
 import tasks
+import ./chunk_queue
 import ./draft { Draft }
 import ./ledger { Ledger }
 import ./pacing { CopyBudget, Linger, Turns }

@@ -30,7 +30,7 @@ pub data CutOff { owner: Int, size: Size, fate: Fate }
 pub type Ledger {
   pub readonly capacity: Capacity,
   // The unread records that come before the oldest open reservation. They're kept apart from the
-  // entries so that a read takes them in a copy or two.
+  // entries so that a read takes them a chunk at a time.
   ready: ChunkQueue<Span>,
   // Everything from the oldest open reservation to the head.
   entries: ChunkQueue<Entry>,
@@ -637,11 +637,11 @@ pub fn Ledger.count_within(self, max_records: Size, max_bytes: Size) -> Size {
 }
 
 // Removes and returns the records at the tail, up to the first reservation that's still open.
-pub fn Ledger.take_records(edit self, max_records: Size) -> List<Span> {
-  claim result + @ready.items() == old @ready.items()
-  claim result + @records() == (old self).records()
+pub fn Ledger.take_records(edit self, max_records: Size) -> ChunkQueue<Span> {
+  claim result.items() + @ready.items() == old @ready.items()
+  claim result.items() + @records() == (old self).records()
   claim @entries.items() == old @entries.items()
-  claim @records().size == 0 or match result.last() {
+  claim @records().size == 0 or match result.items().last() {
     some(last) => @tail_position() >= end_of(last.start, last.size)
     none => @tail_position() == (old self).tail_position()
   }

@@ -12,7 +12,8 @@ fn Ledger.commits(edit self, grant: Grant, size: Size) -> Bool {
 
 // Returns each record's start and size.
 fn Ledger.take_spans(edit self, max_records: Size = 100) -> List<(Int, Int)> {
-  @take_records(max_records).map(span => (span.start, span.size))
+  spans = @take_records(max_records)
+  List.filled_by(spans.size, index => (spans.at(index).start, spans.at(index).size))
 }
 
 test "records are read in the order of their reservations, and once" {

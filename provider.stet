@@ -15,6 +15,7 @@ pub locked port Rings = Stripe
 // These are only public because the port's operations mention them.
 pub type Grant = ledger.Grant
 pub type Batch = tape.Batch
+pub type ChunkQueue<T> = chunk_queue.ChunkQueue<T>
 pub type Span = tape.Span
 pub type Tape = tape.Tape
 

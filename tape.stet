@@ -4,6 +4,8 @@
 // allocates nothing, and no thread frees what another allocated. That would be slow, and would
 // leave each writer's heap holding as much as the whole ring.
 
+import ./chunk_queue { ChunkQueue }
+
 part proofs/tape
 
 // Where a record lies on the tape.
@@ -236,23 +238,25 @@ pub fn Tape.slide_to(edit self, tail: Int) {
 fn Tape.pop_page(edit self) -> Page { @pages.pop_front() else panic("the caller counted them") }
 
 // Returns the records that were stored at these spans. Each can only be taken once.
-pub fn Tape.take_records(edit self, spans: [Span]) -> List<List<u8>> {
-  spec is_whole = (old self).has_all(spans)
+pub fn Tape.take_records(edit self, spans: ChunkQueue<Span>) -> List<List<u8>> {
+  spec taken = spans.items()
+  spec is_whole = (old self).has_all(taken)
   claim if is_whole {
-    result == (old self).records_at(spans) and @has_released(old self, spans)
+    result == (old self).records_at(taken) and @has_released(old self, taken)
   }
 
   claim identical(self, Tape { ..old self, adopted: @adopted })
 
   var records = List<List<u8>>()
   records.reserve_exact(spans.size)
-  for done, span in spans {
+  for done in 0..spans.size {
     invariant records.size == done
-    invariant if is_whole { @has_released(old self, spans[..done]) }
+    invariant if is_whole { @has_released(old self, taken[..done]) }
     invariant if is_whole {
-      every i in 0..done { records[i] == (old self).record_at(spans[i]) }
+      every i in 0..done { records[i] == (old self).record_at(taken[i]) }
     }
 
+    span = spans.at(done)
     records.push(@take_adopted(span) else @read(span))
   }
 
@@ -289,19 +293,19 @@ fn Tape.read_pieces(self, span: Span) -> List<u8> {
 }
 
 // Some records, or else the part of the tape to take them from once the lock has been released.
-pub type Batch = copied(List<List<u8>>) | lent(List<Span>, Tape)
+pub type Batch = copied(List<List<u8>>) | lent(ChunkQueue<Span>, Tape)
 
 pub spec fn Batch.is_whole(self) -> Bool {
   match self {
     :copied(_) => true
-    :lent(spans, front) => front.has_all(spans)
+    :lent(spans, front) => front.has_all(spans.items())
   }
 }
 
 pub spec fn Batch.records(self) -> [[u8]] {
   match self {
     :copied(records) => records
-    :lent(spans, front) => front.records_at(spans)
+    :lent(spans, front) => front.records_at(spans.items())
   }
 }
 
@@ -315,15 +319,28 @@ pub spec fn Tape.keeps_from(self, before: Tape, position: Int) -> Bool {
   @reaches_back_to(position) and every span: Span { span.start < position or @keeps(before, span) }
 }
 
+// Whether these spans all have records, which the tape hasn't slid past.
+spec fn Tape.can_give(self, spans: [Span]) -> Bool {
+  @has_all(spans) and (spans.size == 0 or @reaches_back_to(spans[0].start))
+}
+
+// Whatever comes after these spans is as it was.
+spec fn Tape.keeps_after(self, before: Tape, spans: [Span]) -> Bool {
+  last = spans.last() else return identical(self, Tape { ..before, spare: @spare })
+  every position: Int {
+    if position >= last.start + max(last.size, 1) { @keeps_from(before, position) }
+  }
+}
+
 // A batch is packed unless it has this many bytes of records for each byte of padding.
 const min_bytes_per_padding = 4
 
 // Removes the oldest records. The batch counts toward the consumer's memory, so it's never much
-// larger than they are.
-pub fn Tape.take_batch(edit self, take spans: List<Span>) -> Batch {
-  spec taken = old spans
-  spec is_whole =
-    (old self).has_all(taken) and (taken.size == 0 or (old self).reaches_back_to(taken[0].start))
+// larger than they are. Running out of memory here would end the program, so all but a small batch
+// is made from memory that the ring already had.
+pub fn Tape.take_batch(edit self, take spans: ChunkQueue<Span>) -> Batch {
+  spec taken = old spans.items()
+  spec is_whole = (old self).can_give(taken)
   claim if is_whole {
     result.is_whole() and result.records() == (old self).records_at(taken)
   }
@@ -338,8 +355,9 @@ pub fn Tape.take_batch(edit self, take spans: List<Span>) -> Batch {
 
   last = spans.last() else return :copied([])
   end = last.start + last.size
-  size = spans.sum(span => max(span.size, 1))
-  padding = end - spans[0].start - size
+  var size = 0
+  for index in 0..spans.size { size += max(spans.at(index).size, 1) }
+  padding = end - spans.at(0).start - size
   if size <= @page_size() {
     records = @take_records(spans)
     @slide_to(end)
@@ -356,39 +374,52 @@ pub fn Tape.take_batch(edit self, take spans: List<Span>) -> Batch {
   var front = @split_front(end)
   front.adopted = adopted
   prove if is_whole {
-    every span in spans { front.keeps(old self, span) }
+    every span in taken { front.keeps(old self, span) }
   }
 
   :lent(spans, front)
 }
 
-// Moves the records at these spans to other pages, with no padding between them. A list for each
-// could take many times as much memory, and running out of it under the lock ends the program.
-fn Tape.pack(edit self, spans: [Span]) -> Batch {
-  spec is_whole = (old self).has_all(spans)
+// Moves the records at these spans to other pages, with no padding between them. Each page that it
+// has passed can then be one of those, and each span is overwritten with its record's new place.
+fn Tape.pack(edit self, take spans: ChunkQueue<Span>) -> Batch {
+  spec taken = old spans.items()
+  spec is_whole = (old self).can_give(taken)
   claim if is_whole {
-    result.is_whole() and result.records() == (old self).records_at(spans)
+    result.is_whole() and result.records() == (old self).records_at(taken)
   }
 
-  claim if is_whole { @has_released(old self, spans) }
-  claim identical(self, Tape { ..old self, spare: @spare, adopted: @adopted })
+  claim if is_whole {
+    @has_released(old self, taken) and @keeps_after(old self, taken)
+  }
 
-  var packed = Tape { page_shift: @page_shift, spare: @spare.take() }
-  var places = List<Span>(), end = 0
-  places.reserve_exact(spans.size)
-  for done, span in spans {
-    invariant identical(self, Tape { ..old self, spare: @spare, adopted: @adopted })
-    invariant places.size == done and are_in_order(places)
-    invariant every place in places { place.start + max(place.size, 1) <= end }
+  var packed = Tape { page_shift: @page_shift, spare: @spare.take() }, end = 0
+  for done in 0..spans.size {
+    invariant spans.size == taken.size and spans.items()[done..] == taken[done..]
+    invariant are_in_order(spans.items()[..done])
+    invariant every i in 0..done {
+      spans.items()[i].start + max(spans.items()[i].size, 1) <= end
+    }
+
+    invariant packed.page_shift == @page_shift
     invariant every start: Int {
       if packed.has_adopted(start) { start < end }
     }
 
-    invariant if is_whole { @has_released(old self, spans[..done]) }
+    invariant if is_whole { @has_released(old self, taken[..done]) }
+    invariant if is_whole { @keeps_after(old self, taken[..done]) }
     invariant if is_whole {
       every i in 0..done {
-        packed.has(places[i]) and packed.record_at(places[i]) == (old self).record_at(spans[i])
+        packed.has(spans.items()[i])
+          and packed.record_at(spans.items()[i]) == (old self).record_at(taken[i])
       }
+    }
+
+    span = spans.at(done)
+    if @locate(span.start).0 > 0 {
+      @spare = packed.spare.take()
+      @slide_to(span.start)
+      packed.spare = @spare.take()
     }
 
     match take @take_adopted(span) {
@@ -396,20 +427,21 @@ fn Tape.pack(edit self, spans: [Span]) -> Batch {
       none => packed.write(end, @read(span))
     }
 
-    places.push(Span { start: end, size: span.size })
+    spans.set(done, Span { start: end, size: span.size })
     end += max(span.size, 1)
   }
 
   @spare = packed.spare.take()
-  :lent(places, packed)
+  :lent(spans, packed)
 }
 
 // Removes and returns the adopted records at these spans.
-fn Tape.split_adopted(edit self, spans: [Span]) -> Map<Int, List<u8>> {
-  spec is_whole = (old self).has_all(spans)
-  claim if is_whole { @has_released(old self, spans) }
+fn Tape.split_adopted(edit self, spans: ChunkQueue<Span>) -> Map<Int, List<u8>> {
+  spec taken = spans.items()
+  spec is_whole = (old self).has_all(taken)
+  claim if is_whole { @has_released(old self, taken) }
   claim if is_whole {
-    every span in spans { result.get(span.start) == (old @adopted).get(span.start) }
+    every span in taken { result.get(span.start) == (old @adopted).get(span.start) }
   }
 
   claim every _, record in result { record.size > max_small_size }
@@ -417,17 +449,18 @@ fn Tape.split_adopted(edit self, spans: [Span]) -> Map<Int, List<u8>> {
 
   var records = Map<Int, List<u8>>()
   if @adopted.is_empty() { return records }
-  for done, span in spans {
+  for done in 0..spans.size {
     invariant identical(self, Tape { ..old self, adopted: @adopted })
     invariant every _, record in records { record.size > max_small_size }
-    invariant if is_whole { @has_released(old self, spans[..done]) }
+    invariant if is_whole { @has_released(old self, taken[..done]) }
     invariant if is_whole {
-      every i in 0..spans.size {
-        records.get(spans[i].start)
-          == if i < done { (old @adopted).get(spans[i].start) } else { none }
+      every i in 0..taken.size {
+        records.get(taken[i].start)
+          == if i < done { (old @adopted).get(taken[i].start) } else { none }
       }
     }
 
+    span = spans.at(done)
     if @take_adopted(span) is some(record) { records[span.start] = record }
   }
 

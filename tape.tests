@@ -1,5 +1,11 @@
-fn Tape.take_all(edit self, take spans: List<Span>) -> List<List<u8>> {
-  match take @take_batch(spans) {
+fn queue_of(spans: [Span]) -> ChunkQueue<Span> {
+  var queue = ChunkQueue<Span>.new()
+  for span in spans { queue.push_back(span) }
+  queue
+}
+
+fn Tape.take_all(edit self, spans: [Span]) -> List<List<u8>> {
+  match take @take_batch(queue_of(spans)) {
     :copied(records) => records
     :lent(lent_spans, lent) => {
       var front = lent
@@ -47,7 +53,8 @@ test "records are read as they were written, in whatever order, and however page
 test "pages that are lent don't see what's written after them, even if the ring starts over" {
   var tape = Tape { page_shift: 2 }
   tape.write(0, "abcdef")
-  :lent(spans, lent) = tape.take_batch([Span { start: 0, size: 6 }]) else panic("it's over a page")
+  batch = tape.take_batch(queue_of([Span { start: 0, size: 6 }]))
+  :lent(spans, lent) = take batch else panic("it's over a page")
   tape.slide_to(0)
   tape.write(0, "12345678")
   var front = lent
