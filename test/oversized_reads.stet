@@ -1,6 +1,7 @@
 // Asks for more than the process has memory for, from rings that have what README.md says to allow.
 
-import commitring { BatchSize, ByteLimit, Capacity, Reservation, Ring, Rings }
+import commitring { BatchSize, ByteLimit, Capacity, Refusal, Reservation, Ring, Rings }
+import cores
 import random
 import tasks
 
@@ -85,10 +86,36 @@ fn expect_recovery(ring: Ring, backlog: Backlog, taken: Int) {
   expect_rest(ring, later, 0)
 }
 
+// Makes the read while another thread uses another ring, in isolated tasks that mustn't be stopped.
+fn Read.run_beside_a_neighbor(self, ring: Ring, backlog: Backlog) -> Int? {
+  small = Backlog { capacity: 64 << 10, count: 400, reserved: 100, kept: 100 }
+  other = Ring.new(small.capacity)
+  counts = cores.map([true, false], is_reader => {
+    if is_reader {
+      count = @run(ring, backlog, 0)
+      other.close()
+      return count
+    }
+
+    loop {
+      tasks.isolated(() => {
+        small.commit_to(other)
+        _ = other.try_read()
+      }) catch e {
+        check(e is Refusal(:closed), "a read that runs out of memory stops no other task")
+        return none
+      }
+    }
+  })
+
+  counts[0]
+}
+
 fn expect_stop(backlog: Backlog, call: Call, limits: tasks.Limits) {
   ring = backlog.new_ring()
   read = Read { call, max_records: backlog.count, limits }
-  check(read.run(ring, backlog, 0) is none, "a read that needs more than there is is stopped")
+  count = read.run_beside_a_neighbor(ring, backlog)
+  check(count is none, "a read is stopped if it needs more than there is")
   expect_recovery(ring, backlog, backlog.count)
 }
 
@@ -127,7 +154,7 @@ fn expect_batch_or_stop(edit rng: random.Rng, memory: Int) {
   }
 
   ring = backlog.new_ring()
-  match read.run(ring, backlog, 0) {
+  match read.run_beside_a_neighbor(ring, backlog) {
     some(received) => check(received == count, "a read that isn't stopped gets its whole batch")
     none => {
       left = min(memory - backlog.memory_to_allow(), read.limits.memory)
@@ -160,7 +187,9 @@ fn main() {
       for limits in [one_mib, tasks.Limits {}] { expect_stop(large_records, call, limits) }
     }
 
-    for backlog in smaller_records { expect_stop(backlog, :try_read, one_mib) }
+    for backlog in smaller_records {
+      for limits in [one_mib, tasks.Limits {}] { expect_stop(backlog, :try_read, limits) }
+    }
 
     // Tasks are stopped at seven eighths of the limit.
     tasks.set_process_memory_limit(32 << 20)
