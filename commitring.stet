@@ -245,13 +245,14 @@ pub fn Ring.read(
 fn Ring.unpack(self, take batch: Batch) -> List<List<u8>> {
   claim batch.is_read_as(result)
 
-  match take batch {
-    :copied(records) => records
-    :lent(spans, lent) => {
-      var front = lent
-      records = front.take_records(spans)
-      Rings.recycle(@address, @key, front)
-      records
-    }
+  (spans, lent) = match take batch {
+    :copied(records) => return records
+    :lent(spans, lent) => (spans, lent)
+    :frozen(loan) => loan.into_owned()
   }
+
+  var front = lent
+  records = front.take_records(spans)
+  Rings.recycle(@address, @key, front)
+  records
 }

@@ -601,7 +601,7 @@ internal fn Stripe.take_batch(
 
   edit ring = @ring(address, key)
   ring.catch_up()
-  ring.take_batch(max_records, max_bytes)
+  ring.take_batch(max_records, max_bytes).frozen_if_large()
 }
 
 fn OpenRing.take_batch(edit self, max_records: BatchSize, max_bytes: ByteLimit?) -> Batch {
@@ -678,7 +678,7 @@ internal fn Stripe.take_or_linger(
     }
   }
 
-  :taken(ring.take_batch(max_records, max_bytes))
+  :taken(ring.take_batch(max_records, max_bytes).frozen_if_large())
 }
 
 internal type Look = taken(Batch) | finished | sleep(Times)
@@ -704,7 +704,10 @@ internal fn Stripe.take_or_sleep(
 
   edit ring = @ring(address, key)
   ring.catch_up()
-  if ring.ledger.has_ready_record() { return :taken(ring.take_batch(max_records, max_bytes)) }
+  if ring.ledger.has_ready_record() {
+    return :taken(ring.take_batch(max_records, max_bytes).frozen_if_large())
+  }
+
   if ring.is_finished() { return :finished }
   ring.linger.end(ring.ledger.next_number, ring.ledger.line_size() > 0)
   ring.reader = key

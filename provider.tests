@@ -172,10 +172,9 @@ fn Stripe.draw_backlog(edit self, address: Int, key: tasks.Notify, edit rng: ran
   held[0].0
 }
 
-type Taking = take_batch | take_or_linger | take_or_sleep
-
 // Running out of memory under the lock would end the program. This calls a plain Stripe, with no
-// lock, so that a task's limit can stop it.
+// lock, so that a task's limit can stop it. It leaves out freezing the batch, which would copy it
+// here.
 test "under the lock, a read of any size needs at most 1 MiB more than its ring had" (seed: u64) {
   set_time_limit(120s)
   tasks.isolated(limits: tasks.Limits { memory: 64 << 20 }, () => {
@@ -195,13 +194,10 @@ test "under the lock, a read of any size needs at most 1 MiB more than its ring 
     max_bytes: ByteLimit? = if rng.below(2) == 0 { none } else { 1 + rng.below(16 << 20) }
     left = runtime.read(:memory_left) else panic("the task has a limit")
     ballast = List.filled(left - (1 << 20), u8(0))
-    match Taking.all[rng.below(Taking.all.size)] {
-      :take_batch => _ = stripe.take_batch(address, key, max_records, max_bytes)
-      :take_or_linger =>
-        expect stripe.take_or_linger(address, key, max_records, max_bytes) is :taken(_)
-      :take_or_sleep =>
-        expect stripe.take_or_sleep(address, key, max_records, max_bytes) is :taken(_)
-    }
+    edit ring = stripe.ring(address, key)
+    ring.catch_up()
+    expect ring.ledger.has_ready_record()
+    _ = ring.take_batch(max_records, max_bytes)
 
     // This keeps the ballast until now.
     expect ballast[rng.below(ballast.size)] == 0

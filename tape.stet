@@ -293,25 +293,51 @@ fn Tape.read_pieces(self, span: Span) -> List<u8> {
 }
 
 // Some records, or else the part of the tape to take them from once the lock has been released.
-pub type Batch = copied(List<List<u8>>) | lent(ChunkQueue<Span>, Tape)
+pub type Batch =
+  | copied(List<List<u8>>)
+  | lent(ChunkQueue<Span>, Tape)
+  | frozen(Frozen<(ChunkQueue<Span>, Tape)>)
 
 pub spec fn Batch.is_whole(self) -> Bool {
   match self {
     :copied(_) => true
-    :lent(spans, front) => front.has_all(spans.items())
+    :lent(spans, front) | :frozen((spans, front)) => front.has_all(spans.items())
   }
 }
 
 pub spec fn Batch.records(self) -> [[u8]] {
   match self {
     :copied(records) => records
-    :lent(spans, front) => front.records_at(spans.items())
+    :lent(spans, front) | :frozen((spans, front)) => front.records_at(spans.items())
   }
 }
 
 // A ring only gives out batches that are whole, but its port can't claim that.
 pub spec fn Batch.is_read_as(self, records: [[u8]]) -> Bool {
   if @is_whole() { records == @records() }
+}
+
+// Smaller batches aren't frozen, since that copies them if an isolated task holds the provider.
+const max_unfrozen_size = 4 << 20
+const bytes_per_span = 16
+
+// The runtime copies an operation's whole answer into an isolated task before it looks at any
+// limit, and other tasks are stopped if that fills the process. A Frozen is passed as it is, so the
+// task makes the copy itself, and can be stopped partway.
+pub inline fn Batch.frozen_if_large(take self) -> Batch {
+  claim result.is_whole() == (old self).is_whole() and result.records() == (old self).records()
+
+  match take self {
+    :lent(spans, front) if memory_for(spans) > max_unfrozen_size =>
+      :frozen(Frozen.of((spans, front)))
+    other => other
+  }
+}
+
+// About how much memory these spans take, with the part of the tape that they lie in.
+fn memory_for(spans: ChunkQueue<Span>) -> Int {
+  last = spans.last() else return 0
+  last.start + last.size - spans.at(0).start + spans.size * bytes_per_span
 }
 
 // Whatever starts here or later is as it was.

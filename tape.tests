@@ -13,6 +13,7 @@ fn Tape.take_all(edit self, spans: [Span]) -> List<List<u8>> {
       @recycle(front)
       records
     }
+    :frozen(_) => panic("only the provider freezes a batch")
   }
 }
 

@@ -6,7 +6,9 @@ import random
 import tasks
 
 fn check(holds: Bool, rule: Str) {
-  if not holds { panic("broken: {rule}") }
+  if holds { return }
+  Log.line("broken: {rule}")
+  panic("a rule is broken")
 }
 
 // Each record is trimmed from `reserved` bytes to `kept`.
@@ -191,9 +193,9 @@ fn main() {
       for limits in [one_mib, tasks.Limits {}] { expect_stop(backlog, :try_read, limits) }
     }
 
-    // Tasks are stopped at seven eighths of the limit.
-    tasks.set_process_memory_limit(32 << 20)
+    // Tasks are stopped at 56 MiB, and the runtime may itself be keeping 8 MiB by now.
+    tasks.set_process_memory_limit(64 << 20)
     var rng = random.new(1)
-    for _ in 0..60 { expect_batch_or_stop(edit rng, 28 << 20) }
+    for _ in 0..60 { expect_batch_or_stop(edit rng, 44 << 20) }
   }
 }

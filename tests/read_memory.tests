@@ -69,6 +69,17 @@ fn memory_to_read(batch: [List<u8>]) -> Size {
   5 * batch.sum(record => record.size) / 2 + 100 * batch.size + (64 << 10)
 }
 
+test "a batch of many megabytes is read whole, within what it's allowed" {
+  (count, size, padding) = each((900, 6000, 0), (900, 6000, 2000), (60, 90_000, 0), (300_000, 1, 0))
+  set_time_limit(120s)
+  ring = Ring.new(8 << 20)
+  records = List.filled_by(count, number => numbered_record(number, size))
+  commit_padded(ring, records, padding)
+  batch = records[..count - 1]
+  expect read_within(memory_to_read(batch), ring, each(Read.all), count - 1, none) == batch
+  expect ring.try_read() == records[count - 1..]
+}
+
 type Padding = trimmed | abandoned | expired
 
 // Leaves padding after a record, by a reservation that's made before the record is committed.
