@@ -58,6 +58,17 @@ pub inline fn ChunkQueue.first(self) -> T? { @get(0) }
 
 pub inline fn ChunkQueue.last(self) -> T? { @get(@size - 1) }
 
+// This goes a chunk at a time, which is quicker than calling `at` for each item.
+pub inline fn ChunkQueue.sum(self, value_of: pure fn(T) -> Int) -> Int {
+  var total = 0, from = @taken
+  for chunk in @full_chunks {
+    total += chunk[from..].sum(value_of)
+    from = 0
+  }
+
+  total + @last_chunk[from..].sum(value_of)
+}
+
 pub inline fn ChunkQueue.set(edit self, index: Int, item: T) {
   require 0 <= index < @size
   claim identical(@items(), (old @items()).with_item_at(index, item))
@@ -103,21 +114,29 @@ pub inline fn ChunkQueue.pop_front(edit self) {
 }
 
 // Removes and returns the oldest items. However many there are, it only allocates a few chunks.
-pub fn ChunkQueue.take_first(edit self, count: Size) -> ChunkQueue<T> {
+pub inline fn ChunkQueue.take_first(edit self, count: Size) -> ChunkQueue<T> {
   spec before = old @items()
   require count <= @size
   claim identical(result.items(), before[..count]) and identical(@items(), before[count..])
 
-  if count <= chunk_size {
-    return ChunkQueue { last_chunk: @take_copies(count), size: count }
-  }
+  if count > chunk_size { return @take_chunks(count) }
+  ChunkQueue { last_chunk: @take_copies(count), size: count }
+}
+
+// Hands over the chunks themselves, apart from those that it keeps as spares.
+fn ChunkQueue.take_chunks(edit self, count: Size) -> ChunkQueue<T> {
+  spec before = old @items()
+  proved require chunk_size < count <= @size
+  claim identical(result.items(), before[..count]) and identical(@items(), before[count..])
 
   taken = @taken
-  var full_chunks = Deque<List<T>>(), left = count
-  while @taken + left >= chunk_size and take @full_chunks.pop_front() is some(chunk) {
-    left -= chunk_size - @taken
-    @size -= chunk_size - @taken
-    @taken = 0
+  whole = min((taken + count) / chunk_size, @full_chunks.size)
+  var full_chunks = Deque<List<T>>()
+  for moved in 0..whole {
+    invariant identical(full_chunks.items(), (old @full_chunks.items())[..moved])
+    invariant identical(@full_chunks.items(), (old @full_chunks.items())[moved..])
+
+    chunk = @full_chunks.pop_front() else panic("they were counted")
     if @spare.size < max_spare_chunks {
       full_chunks.push_back(copy chunk)
       @spare.push(chunk)
@@ -126,7 +145,11 @@ pub fn ChunkQueue.take_first(edit self, count: Size) -> ChunkQueue<T> {
     }
   }
 
-  ChunkQueue { full_chunks, last_chunk: @take_copies(left), taken, size: count }
+  given = whole * chunk_size - taken
+  @size -= given
+  @taken = 0
+  prove identical(@items(), before[given..])
+  ChunkQueue { full_chunks, last_chunk: @take_copies(count - given), taken, size: count }
 }
 
 // Removes the oldest items, and returns them in a new list.

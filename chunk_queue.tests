@@ -32,7 +32,7 @@ test "a queue has the items that a list would, across the ends of its chunks" (s
     }
 
     expect queue.size == plain.size and queue.first() == plain.first()
-    expect queue.last() == plain.last()
+    expect queue.last() == plain.last() and queue.sum(item => item) == plain.sum()
   }
 
   expect queue.take_first(queue.size).list() == plain

@@ -217,7 +217,7 @@ pub fn Tape.adopt(edit self, start: Int, take record: List<u8>) {
 }
 
 // Follows the ring's tail, which only goes back when the ring is empty and starts over.
-pub fn Tape.slide_to(edit self, tail: Int) {
+pub inline fn Tape.slide_to(edit self, tail: Int) {
   claim @reaches_back_to(tail)
   claim if (old self).reaches_back_to(tail) {
     every span: Span { span.start < tail or @keeps(old self, span) }
@@ -226,6 +226,7 @@ pub fn Tape.slide_to(edit self, tail: Int) {
   claim identical(@adopted, old @adopted)
 
   (index, _) = @locate(tail)
+  if index == 0 { return }
   for dropped in 0..if index < 0 { @pages.size } else { min(index, @pages.size) } {
     invariant @pages.items() == (old @pages.items())[dropped..]
 
@@ -350,11 +351,11 @@ spec fn Tape.can_give(self, spans: [Span]) -> Bool {
   @has_all(spans) and (spans.size == 0 or @reaches_back_to(spans[0].start))
 }
 
-// Whatever comes after these spans is as it was.
+// It hasn't slid past the last of these spans, and whatever comes after them is as it was.
 spec fn Tape.keeps_after(self, before: Tape, spans: [Span]) -> Bool {
   last = spans.last() else return identical(self, Tape { ..before, spare: @spare })
-  every position: Int {
-    if position >= last.start + max(last.size, 1) { @keeps_from(before, position) }
+  @reaches_back_to(last.start) and every span: Span {
+    span.start < last.start + max(last.size, 1) or @keeps(before, span)
   }
 }
 
@@ -381,8 +382,7 @@ pub fn Tape.take_batch(edit self, take spans: ChunkQueue<Span>) -> Batch {
 
   last = spans.last() else return :copied([])
   end = last.start + last.size
-  var size = 0
-  for index in 0..spans.size { size += max(spans.at(index).size, 1) }
+  size = spans.sum(span => max(span.size, 1))
   padding = end - spans.at(0).start - size
   if size <= @page_size() {
     records = @take_records(spans)
