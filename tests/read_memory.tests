@@ -80,6 +80,18 @@ test "a batch of many megabytes is read whole, within what it's allowed" {
   expect ring.try_read() == records[count - 1..]
 }
 
+test "a batch of many megabytes isn't charged for the room that its records were trimmed from" {
+  ring = Ring.new(32 << 20)
+  records = List.filled_by(2000, number => numbered_record(number, [1, 8200][number % 2]))
+  for record in records {
+    var reservation = ring.reserve(2 * record.size)
+    reservation.bytes()[..record.size].copy_from(record)
+    reservation.commit_first(record.size)
+  }
+
+  expect read_within(memory_to_read(records), ring, each(Read.all), 2000, none) == records
+}
+
 type Padding = trimmed | abandoned | expired
 
 // Leaves padding after a record, by a reservation that's made before the record is committed.
