@@ -26,6 +26,10 @@ None.
 16. However writers leave the line, those who stay are granted space in the order that they asked.
 17. Once its backlog has been read, a ring keeps no more than its capacity and about 2 MiB. The list of
     what a deadline cut off is extra, since rule 9 needs all of it.
+18. However much a read asks for, lack of memory stops at most its own task, if the ring has the memory
+    that README.md says to allow.
+19. After a read has been stopped, the records that are left are read whole, once and in order, and the
+    ring takes new ones.
 
 ## Other rules
 - A ring's capacity counts only the records' bytes, so one record can fill it. An empty record is
@@ -38,7 +42,7 @@ None.
 - A reservation has no time limit of its own. Only `expire`, a drop of its ring or the ring's deadline
   expires it.
 - A batch is the consumer's once it's taken, and its bytes are only limited if the read asks for that.
-  A consumer that a memory or CPU limit stops inside `read` loses that batch.
+  A consumer that a memory or CPU limit stops inside either read loses all of that batch.
 - A record that's over a read's byte limit shares its batch with nothing, not even an empty record.
 - A `reserve` that's canceled as it waits may still succeed, if it's granted space at the same moment.
 - `reserve` lets other tasks run before it asks for space. Its place in line and its timeout count from

@@ -111,8 +111,15 @@ A record over 64 KiB keeps its own memory instead, and so do most over 8 KiB if 
 
 **For a read, allow 2.5 times the bytes that it returns, plus 100 bytes for each record, plus 64 KiB.**
 That's enough however much padding there is, with or without a byte limit. So `read(max_bytes: 1400)`
-needs under 170 KiB, unless one record is itself over that limit. A consumer that a memory or CPU limit
-stops inside a read loses that batch.
+needs under 170 KiB, unless one record is itself over that limit.
+
+**A read that needs more memory than there is stops only its own task, and loses its whole batch.** That
+holds however much it asks for, so long as the ring has what's allowed below. The later records stay, and
+the ring carries on. A read that a CPU limit stops loses its batch too.
+- Make the read in `tasks.isolated`, with or without a limit of its own, or in a server's request. The
+  runtime doesn't stop `main` or its plain tasks, so a read there just goes over the process's limit.
+- Provide `Rings` outside any isolated task. Inside one, a batch of over 4 MiB is copied under the lock,
+  which is slower, and can take so much memory that other threads' tasks are stopped.
 
 **For a ring, allow 1.25 times its capacity, plus 2 MiB, plus 20 bytes for each record that fits in it.**
 That many is its capacity divided by the size of its smallest records, where an empty one counts as 1.
@@ -215,6 +222,7 @@ provider doesn't have that ring, and nothing there has changed.
   owner and figures.
 - Timeouts, cancels, letting other tasks run, abandoning on a drop or a panic, and `fill`'s two slices.
 - That a call under the wrong provider stops its task, and no other.
+- That a read that runs out of memory stops only its own task, and that the ring then carries on.
 - That a read doesn't pause over a batch that has reached its byte limit.
 - Pacing, how much memory a ring or a read takes, and that it stays quick with a long backlog or a
   long line. The figures for speed are only measured.
