@@ -14,15 +14,22 @@ fn check(holds: Bool, rule: Str) {
 // Each record is trimmed from `reserved` bytes to `kept`.
 data Backlog { capacity: Capacity, count: BatchSize, reserved: Size, kept: Size }
 
-fn byte_of(number: Int, at: Int) -> u8 { u8.wrap((number >> (8 * (at % 3))) + at / 3) }
+const noise: List<u8> = make_noise()
+
+fn make_noise() -> List<u8> {
+  var rng = random.new(0)
+  List.filled_by(256 << 10, _ => u8(rng.below(256)))
+}
+
+// The period is a prime, so that it's no multiple of a page or a batch.
+fn Backlog.record(self, number: Int) -> [u8] { noise[number % 131_071..][..@kept] }
 
 // Each record is committed once the next has been reserved, so the rest of its space is padding.
 fn Backlog.commit_to(self, ring: Ring) {
   var held: Reservation? = none
   for number in 0..@count {
     var reservation = ring.try_reserve(@reserved) else panic("the backlog fits its ring")
-    edit bytes = reservation.bytes()
-    for at in 0..@kept { bytes[at] = byte_of(number, at) }
+    reservation.bytes()[..@kept].copy_from(@record(number))
     replace(edit held, reservation)?.commit_first(@kept)
   }
 
@@ -56,10 +63,7 @@ fn Read.run(self, ring: Ring, backlog: Backlog, first: Int) -> Int? {
     }
 
     for index, record in batch {
-      check(record.size == backlog.kept, "a record is read whole")
-      for at, byte in record {
-        check(byte == byte_of(first + index, at), "records are read as written, and in order")
-      }
+      check(record == backlog.record(first + index), "records are read whole, and in order")
     }
 
     Int(batch.size)
