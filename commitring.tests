@@ -2,6 +2,7 @@ import random
 import sim
 import tasks
 import ./model { Model }
+import ./tests/helpers { filled_with, reserve_text, slice_sizes, texts }
 
 with Rings = new_provider()
 
@@ -9,22 +10,17 @@ fn Ring.must_reserve(self, size: Size) -> Reservation {
   @try_reserve(size) else panic("the test leaves room for this")
 }
 
-fn Ring.reserve_text(self, text: Str) -> Reservation {
-  var reservation = @must_reserve(text.size)
-  reservation.bytes().copy_from(text)
-  reservation
+// Unlike `reserve_text`, this never waits or lets another task run.
+fn Ring.must_reserve_text(self, text: Str) -> Reservation {
+  filled_with(@must_reserve(text.size), text)
 }
 
-fn Ring.read_texts(self) -> List<Text> { @try_read().map(record => record.utf8_lossy()) }
-
-fn Reservation.slice_sizes(edit self) -> (Size, Size) {
-  @fill((edit first, edit second) => (first.size, second.size))
-}
+fn Ring.read_texts(self) -> List<Text> { texts(@try_read()) }
 
 test "records that are committed out of order are read in order" {
   ring = Ring.new(16)
-  first = ring.reserve_text("one")
-  ring.reserve_text("two").commit()
+  first = ring.must_reserve_text("one")
+  ring.must_reserve_text("two").commit()
   expect ring.read_texts() == []
   first.commit()
   expect ring.read_texts() == ["one", "two"]
@@ -32,9 +28,9 @@ test "records that are committed out of order are read in order" {
 
 test "a reservation that wraps is filled as two slices, and read as one record" {
   ring = Ring.new(8)
-  var first = ring.reserve_text("12345")
-  expect first.slice_sizes() == (5, 0)
-  second = ring.reserve_text("6")
+  var first = ring.must_reserve_text("12345")
+  expect slice_sizes(edit first) == (5, 0)
+  second = ring.must_reserve_text("6")
   first.commit()
   expect ring.read_texts() == ["12345"]
 
@@ -52,7 +48,7 @@ test "a reservation that wraps is filled as two slices, and read as one record" 
 
 test "bytes that weren't written are zeros, and not an earlier record's" {
   ring = Ring.new(3)
-  ring.reserve_text("key").commit()
+  ring.must_reserve_text("key").commit()
   _ = ring.try_read()
   ring.must_reserve(3).commit()
   expect ring.read_texts() == ["\0\0\0"]
@@ -61,19 +57,19 @@ test "bytes that weren't written are zeros, and not an earlier record's" {
 test "a record may fill the ring, but can't be larger" {
   ring = Ring.new(4)
   expect ring.try_reserve(5) fails :too_large
-  ring.reserve_text("full").commit()
+  ring.must_reserve_text("full").commit()
   expect ring.try_reserve(1) is none
 }
 
 test "rings that share a lock keep their records apart" {
   rings = List.filled_by(2 * stripe_count, _ => Ring.new(3))
-  for index, ring in rings { ring.reserve_text("{index}").commit() }
+  for index, ring in rings { ring.must_reserve_text("{index}").commit() }
   for index, ring in rings { expect ring.read_texts() == ["{index}"] }
 }
 
 test "a reservation expires with its ring" {
   ring = Ring.new(4)
-  var reservation = ring.reserve_text("late")
+  var reservation = ring.must_reserve_text("late")
   _ = take ring
   expect reservation.trim_to(1) fails :expired
   expect reservation.extend_to(4) fails :expired
@@ -108,11 +104,11 @@ test "resizing a reservation the wrong way stops only its own task, and abandons
 test "a reservation that outlives its ring can't touch the one that took its slot" {
   ring = Ring.new(4)
   address = ring.address
-  late = ring.reserve_text("late")
+  late = ring.must_reserve_text("late")
   _ = take ring
   rings = List.filled_by(stripe_count, _ => Ring.new(4))
   successor = try rings.first_where(other => other.address == address)
-  next = successor.reserve_text("next")
+  next = successor.must_reserve_text("next")
   if each(true, false) { expect late.commit() fails :expired } else { late.abandon() }
   next.commit()
   expect successor.read_texts() == ["next"]
@@ -120,8 +116,8 @@ test "a reservation that outlives its ring can't touch the one that took its slo
 
 test "an abandoned record is skipped" {
   ring = Ring.new(8)
-  unwanted = ring.reserve_text("no")
-  ring.reserve_text("yes").commit()
+  unwanted = ring.must_reserve_text("no")
+  ring.must_reserve_text("yes").commit()
   unwanted.abandon()
   expect ring.read_texts() == ["yes"]
 }
@@ -133,40 +129,40 @@ test "a writer that fails or panics abandons its reservation" {
   sim.allow_panics(1)
   should_panic = each(false, true)
   tasks.isolated(() => {
-    reservation = ring.reserve_text("half")
+    reservation = ring.must_reserve_text("half")
     if should_panic { panic("a bug in the writer") }
     if reservation.size() > 0 { fail WriteFailed {} }
     reservation.commit()
   }) catch _ {}
 
-  ring.reserve_text("next").commit()
+  ring.must_reserve_text("next").commit()
   expect ring.read_texts() == ["next"]
 }
 
 test "a record is read at the size that it was trimmed or extended to" {
   ring = Ring.new(12)
-  var reservation = ring.reserve_text("draft text")
+  var reservation = ring.must_reserve_text("draft text")
   reservation.trim_to(2)
   reservation.extend_to(4)
   reservation.bytes()[3] = '!'
   reservation.commit()
-  ring.reserve_text("too long").commit_first(3)
-  ring.reserve_text("12345").commit()
+  ring.must_reserve_text("too long").commit_first(3)
+  ring.must_reserve_text("12345").commit()
   expect ring.read_texts() == ["dr\0!", "too", "12345"]
 }
 
 test "an extension may wrap" {
   ring = Ring.new(8)
-  first = ring.reserve_text("12345")
-  var second = ring.reserve_text("ab")
+  first = ring.must_reserve_text("12345")
+  var second = ring.must_reserve_text("ab")
   first.abandon()
   second.extend_to(8)
-  expect second.slice_sizes() == (3, 5)
+  expect slice_sizes(edit second) == (3, 5)
 }
 
 test "an extension that's refused says why, and changes nothing" {
   ring = Ring.new(8)
-  var older = ring.reserve_text("old"), newer = ring.reserve_text("new")
+  var older = ring.must_reserve_text("old"), newer = ring.must_reserve_text("new")
   expect older.extend_to(4) fails :not_at_head
   expect newer.extend_to(6) fails :full
   expect newer.extend_to(9) fails :too_large
@@ -178,16 +174,14 @@ test "an extension that's refused says why, and changes nothing" {
 // Commits a record after a delay, and waits for room if it has to.
 fn Ring.send_after(self, delay: Duration, text: Str) {
   _ = tasks.sleep(delay)
-  var reservation = @reserve(text.size)
-  reservation.bytes().copy_from(text)
-  reservation.commit()
+  reserve_text(self, text).commit()
 }
 
 test "a large request isn't overtaken by small ones that would fit" {
   ring = Ring.new(8)
-  (texts, _, _) = tasks.all(
+  (received, _, _) = tasks.all(
     () => {
-      held = ring.reserve_text("held")
+      held = ring.must_reserve_text("held")
       _ = tasks.sleep(3s)
       expect ring.try_reserve(1) is none
       held.commit()
@@ -197,7 +191,7 @@ test "a large request isn't overtaken by small ones that would fit" {
     () => ring.send_after(2s, "s"),
   )
 
-  expect texts == ["held", "largest!", "s"]
+  expect received == ["held", "largest!", "s"]
 }
 
 fn Ring.read_after(self, delay: Duration) -> List<Text> {
@@ -236,7 +230,7 @@ type GivingUp = timeout | deadline | stop
 
 test "a request that gives up leaves the line, and the next one goes ahead" {
   ring = Ring.new(8)
-  ring.reserve_text("held").commit()
+  ring.must_reserve_text("held").commit()
   how = each(GivingUp.all)
   sim.allow_panics(1)
   tasks.all(
@@ -258,7 +252,7 @@ test "a request that gives up leaves the line, and the next one goes ahead" {
 
 test "a timeout of zero or less doesn't let another task make room" {
   ring = Ring.new(4)
-  ring.reserve_text("full").commit()
+  ring.must_reserve_text("full").commit()
   signal = tasks.Notify.new()
   tasks.all(
     () => {
@@ -282,8 +276,8 @@ test "a consumer that's waiting wakes when the oldest reservation is finished" {
   should_commit = each(true, false)
   tasks.all(
     () => {
-      oldest = ring.reserve_text("a")
-      ring.reserve_text("b").commit()
+      oldest = ring.must_reserve_text("a")
+      ring.must_reserve_text("b").commit()
       _ = tasks.sleep(2s)
       if should_commit { oldest.commit() } else { oldest.abandon() }
     },
@@ -297,15 +291,18 @@ test "a consumer that's waiting wakes when the oldest reservation is finished" {
 test "a consumer that lingers gets the same records" {
   ring = Ring.new(1 << 20)
   for index in 0..300 {
-    ring.reserve_text("{index}").commit()
-    expect ring.read().map(record => record.utf8_lossy()) == ["{index}"]
+    ring.must_reserve_text("{index}").commit()
+    expect texts(ring.read()) == ["{index}"]
   }
 }
 
 test "a writer that steps aside for its own reservations loses no records" {
   ring = Ring.new(1 << 20)
-  var older = ring.reserve_text("0")
-  for index in 1..=1000 { replace(edit older, ring.reserve_text("{index}")).commit() }
+  var older = ring.must_reserve_text("0")
+  for index in 1..=1000 {
+    replace(edit older, ring.must_reserve_text("{index}")).commit()
+  }
+
   expect ring.read_texts() == List.filled_by(1000, index => "{index}")
 }
 
@@ -313,7 +310,7 @@ test "a read that times out is empty, and one that's canceled fails and takes no
   ring = Ring.new(8)
   expect ring.read(timeout: 1s) == []
   expect tasks.limit_waits(1s, () => ring.read()) fails :canceled
-  ring.reserve_text("kept").commit()
+  ring.must_reserve_text("kept").commit()
   expect tasks.limit_waits(0s, () => ring.read()) fails :canceled
   expect ring.read_texts() == ["kept"]
 }
@@ -335,7 +332,7 @@ test "the report names the oldest open reservation, and what it holds up" {
   sim.set_max_delay(0ms)
   ring = Ring.new(16)
   expect ring.blocker() is none
-  ring.reserve_text("ok").commit()
+  ring.must_reserve_text("ok").commit()
   slow = ring.reserve(4, owner: 7)
   later = ring.reserve(5, owner: 8)
   expect ring.blocker() is none  // The consumer has a record to get on with.
@@ -365,9 +362,9 @@ type Ending = commit | commit_first | abandon
 
 test "an expired ticket can't commit, or touch the record that took its space" {
   ring = Ring.new(4)
-  var stalled = ring.reserve_text("late")
+  var stalled = ring.must_reserve_text("late")
   expect ring.expire((try ring.blocker()).ticket)
-  successor = ring.reserve_text("next")
+  successor = ring.must_reserve_text("next")
   stalled.bytes().fill('x')
   expect stalled.trim_to(1) fails :expired
   expect stalled.extend_to(4) fails :expired
@@ -385,9 +382,9 @@ test "an expired ticket can't commit, or touch the record that took its space" {
 test "a report that's out of date, or is from another ring, expires nothing" {
   ring = Ring.new(4)
   other = Ring.new(4)
-  first = ring.reserve_text("a")
+  first = ring.must_reserve_text("a")
   report = try ring.blocker()
-  twin = other.reserve_text("b")
+  twin = other.must_reserve_text("b")
   expect not other.expire(report.ticket)
   twin.commit()
   first.commit()
@@ -397,7 +394,7 @@ test "a report that's out of date, or is from another ring, expires nothing" {
 
 test "a request that's expired before its writer wakes fails" {
   ring = Ring.new(4)
-  ring.reserve_text("full").commit()
+  ring.must_reserve_text("full").commit()
   tasks.all(
     () => expect ring.reserve(4, owner: 9) fails :expired,
     () => {

@@ -1,32 +1,10 @@
 // These limit batches by their bytes, as a program would.
 
-import commitring { BatchSize, ByteLimit, Reservation, Ring, Rings }
-import sim
+import commitring { BatchSize, ByteLimit, Ring, Rings }
 import tasks
+import ./helpers { commit_texts, pause, reserve_text, small_ring, texts }
 
 with Rings = commitring.new_provider()
-
-fn reserve_text(ring: Ring, text: Str, owner: Int = 0) -> Reservation {
-  var reservation = ring.reserve(text.size, owner)
-  reservation.bytes().copy_from(text)
-  reservation
-}
-
-fn commit_texts(ring: Ring, records: [Str]) {
-  for text in records { reserve_text(ring, text).commit() }
-}
-
-// Returns a ring of 16 bytes, in a test where only waits take time.
-fn ring_of(records: [Str]) -> Ring {
-  sim.set_max_delay(0ms)
-  ring = Ring.new(16)
-  commit_texts(ring, records)
-  ring
-}
-
-fn texts(batch: [List<u8>]) -> List<Text> { batch.map(record => record.utf8_lossy()) }
-
-fn pause(time: Duration) { expect tasks.sleep(time) is :woke }
 
 type Call = read | try_read
 
@@ -49,32 +27,32 @@ fn Call.batch(
 
 test "a batch may meet its byte limit exactly" {
   call = each(Call.all)
-  ring = ring_of(["aaaa", "bbbb", "cccc"])
+  ring = small_ring(["aaaa", "bbbb", "cccc"])
   expect call.batch(ring, 8) == ["aaaa", "bbbb"]
   expect call.batch(ring, 8) == ["cccc"]
 }
 
 test "a batch doesn't pass its byte limit by even one byte" {
   call = each(Call.all)
-  ring = ring_of(["aaaa", "bbbb", "cccc"])
+  ring = small_ring(["aaaa", "bbbb", "cccc"])
   for text in ["aaaa", "bbbb", "cccc"] { expect call.batch(ring, 7) == [text] }
 }
 
 test "a read doesn't hold out for the bytes that its limit would allow" {
-  ring = ring_of(["aaaa", "bbbb", "cccc"])
+  ring = small_ring(["aaaa", "bbbb", "cccc"])
   expect each(Call.all).batch(ring, each(100, Size.largest())) == ["aaaa", "bbbb", "cccc"]
 }
 
 test "a read stops at the first record that doesn't fit, even if a later one would" {
   call = each(Call.all)
-  ring = ring_of(["aaa", "bbbbb", "c"])
+  ring = small_ring(["aaa", "bbbbb", "c"])
   expect call.batch(ring, 6) == ["aaa"]
   expect call.batch(ring, 6) == ["bbbbb", "c"]
 }
 
 test "a read stops at whichever limit comes first, and neither lasts beyond it" {
   call = each(Call.all)
-  ring = ring_of(["aa", "bb", "cc", "dd", "ee", "ff"])
+  ring = small_ring(["aa", "bb", "cc", "dd", "ee", "ff"])
   expect call.batch(ring, 10, max_records: 2) == ["aa", "bb"]
   expect call.batch(ring, 5, max_records: 10) == ["cc", "dd"]
   expect texts(if call is :read { ring.read() } else { ring.try_read() }) == ["ee", "ff"]
@@ -82,7 +60,7 @@ test "a read stops at whichever limit comes first, and neither lasts beyond it" 
 
 test "padding, trimmed bytes and empty records count for nothing" {
   call = each(Call.all)
-  ring = ring_of([])
+  ring = small_ring()
   first = reserve_text(ring, "aa......", 1)
   second = reserve_text(ring, "....", 2)
   third = reserve_text(ring, "cc..", 3)
@@ -98,7 +76,7 @@ test "padding, trimmed bytes and empty records count for nothing" {
 
 test "what a read leaves keeps its space until it's read" {
   call = each(Call.all)
-  ring = ring_of(["aaaa", "bbbb", "cccc", "dddd"])
+  ring = small_ring(["aaaa", "bbbb", "cccc", "dddd"])
   start = Clock.monotonic()
   tasks.all(
     () => {
@@ -116,7 +94,7 @@ test "what a read leaves keeps its space until it's read" {
 }
 
 test "a read with a byte limit wakes for one small record, and drains a closed ring" {
-  ring = ring_of([])
+  ring = small_ring()
   start = Clock.monotonic()
   tasks.all(
     () => {
@@ -159,7 +137,7 @@ test "large records count in full, however they're kept" {
 
 test "a record that's over the limit is read whole and alone, so the ring still drains" {
   call = each(Call.all)
-  ring = ring_of(["", "large", "", "a", "larger"])
+  ring = small_ring(["", "large", "", "a", "larger"])
   ring.close()
   expect call.batch(ring, 4) == [""]
   expect call.batch(ring, 4) == ["large"]
@@ -169,7 +147,7 @@ test "a record that's over the limit is read whole and alone, so the ring still 
 }
 
 test "a sleeping read keeps to its limit when several records become ready, or a large one" {
-  ring = ring_of([])
+  ring = small_ring()
   limit = each(1, 6)
   (batch, _) = tasks.all(
     () => ring.read(max_bytes: limit),
@@ -185,7 +163,7 @@ test "a sleeping read keeps to its limit when several records become ready, or a
 }
 
 test "a read with a byte limit times out and is canceled like any other" {
-  ring = ring_of([])
+  ring = small_ring()
   expect ring.try_read(max_bytes: 4) == [] and ring.read(timeout: 1s, max_bytes: 4) == []
   expect tasks.limit_waits(1s, () => ring.read(max_bytes: 4)) fails :canceled
   commit_texts(ring, ["kept", "next"])

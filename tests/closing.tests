@@ -3,28 +3,13 @@
 import commitring { CutOff, Refusal, Reservation, Ring, Rings }
 import sim
 import tasks
+import ./helpers { pause, reserve_text, small_ring, texts }
 
 with Rings = commitring.new_provider()
-
-// Returns a ring of 16 bytes, in a test where only waits take time.
-fn new_ring() -> Ring {
-  sim.set_max_delay(0ms)
-  Ring.new(16)
-}
-
-fn reserve_text(ring: Ring, text: Str, owner: Int) -> Reservation {
-  var reservation = ring.reserve(text.size, owner)
-  reservation.bytes().copy_from(text)
-  reservation
-}
-
-fn texts(batch: [List<u8>]) -> List<Text> { batch.map(record => record.utf8_lossy()) }
 
 fn expired(owner: Int, size: Size) -> CutOff { CutOff { owner, size, fate: :expired } }
 
 fn turned_away(owner: Int, size: Size) -> CutOff { CutOff { owner, size, fate: :turned_away } }
-
-fn pause(time: Duration) { expect tasks.sleep(time) is :woke }
 
 // Expects a read with no timeout to fail as closed, this long after it began.
 fn expect_end_after(ring: Ring, time: Duration) {
@@ -45,7 +30,7 @@ fn expect_refusal(refusal: Refusal, time: Duration, request: fn() -> Reservation
 }
 
 test "a closed ring refuses new requests, and is finished once it has been drained" {
-  ring = new_ring()
+  ring = small_ring()
   var first = reserve_text(ring, "aaaa", 1)
   reserve_text(ring, "bbbb", 2).commit()
   expect ring.status() is :open
@@ -67,7 +52,7 @@ test "a closed ring refuses new requests, and is finished once it has been drain
 }
 
 test "writers that were in line when the ring was closed are granted space in order" {
-  ring = new_ring()
+  ring = small_ring()
   reserve_text(ring, "0123456789abcdef", 1).commit()
   tasks.all(
     () => {
@@ -93,7 +78,7 @@ test "writers that were in line when the ring was closed are granted space in or
 }
 
 test "closing an empty ring wakes its consumer" {
-  ring = new_ring()
+  ring = small_ring()
   tasks.all(
     () => expect_end_after(ring, 1s),
     () => {
@@ -108,7 +93,7 @@ test "closing an empty ring wakes its consumer" {
 type Ending = abandon | drop | expire
 
 test "the consumer sleeps on after a close, until the last reservation ends" {
-  ring = new_ring()
+  ring = small_ring()
   tasks.all(
     () => {
       reservation = ring.reserve(4)
@@ -130,13 +115,13 @@ test "the consumer sleeps on after a close, until the last reservation ends" {
 }
 
 test "a canceled read fails as canceled, even on a finished ring" {
-  ring = new_ring()
+  ring = small_ring()
   ring.close()
   expect tasks.limit_waits(0s, () => ring.read()) fails :canceled
 }
 
 test "the deadline holds though nobody touches the ring until later" {
-  ring = new_ring()
+  ring = small_ring()
   first = reserve_text(ring, "aaaa", 1)
   second = reserve_text(ring, "bbbb", 2)
   third = reserve_text(ring, "cccc", 3)
@@ -197,7 +182,7 @@ test "whichever call comes first at the deadline finds that it has passed" {
 }
 
 test "a grace period of zero or less means now, and a huge one never ends" {
-  ring = new_ring()
+  ring = small_ring()
   reservation = ring.reserve(0, owner: 1)
   huge = Duration.from_seconds(Int.max_value())
   ring.close(huge)
@@ -209,7 +194,7 @@ test "a grace period of zero or less means now, and a huge one never ends" {
 }
 
 test "at the deadline the line is turned away, and the consumer gets what was held up" {
-  ring = new_ring()
+  ring = small_ring()
   first = ring.reserve(6, owner: 1)
   reserve_text(ring, "bbbb", 2).commit()
   var third = ring.reserve(4, owner: 3)
@@ -241,7 +226,7 @@ test "at the deadline the line is turned away, and the consumer gets what was he
 }
 
 test "writers in line keep their timeouts, and meet the deadline with nobody reading" {
-  ring = new_ring()
+  ring = small_ring()
   reserve_text(ring, "0123456789abcdef", 1).commit()
   grace = each(100ms, 0ms)
   tasks.all(
@@ -268,8 +253,8 @@ test "writers in line keep their timeouts, and meet the deadline with nobody rea
 }
 
 test "a later close can bring the deadline forward, but not put it back" {
-  ring = new_ring()
-  other = new_ring()
+  ring = small_ring()
+  other = small_ring()
   hung = ring.reserve(4, owner: 1)
   tasks.all(
     () => {
@@ -295,7 +280,7 @@ test "a later close can bring the deadline forward, but not put it back" {
 }
 
 test "a read's timeout counts from when it began, however the deadline moves" {
-  ring = new_ring()
+  ring = small_ring()
   _hung = ring.reserve(4)
   start = Clock.monotonic()
   tasks.all(
@@ -308,7 +293,7 @@ test "a read's timeout counts from when it began, however the deadline moves" {
 }
 
 test "a writer that's canceled before the deadline isn't listed, and one canceled at it is" {
-  ring = new_ring()
+  ring = small_ring()
   reserve_text(ring, "0123456789abcdef", 1).commit()
   (limit, refusal) = each((50ms, Refusal.canceled), (110ms, Refusal.closed))
   tasks.all(
@@ -324,7 +309,7 @@ test "a writer that's canceled before the deadline isn't listed, and one cancele
 }
 
 test "a request that's granted just before the deadline is expired, and not turned away" {
-  ring = new_ring()
+  ring = small_ring()
   reserve_text(ring, "0123456789abcdef", 1).commit()
   tasks.all(
     () => {

@@ -3,18 +3,11 @@
 import commitring { Ring, Rings, Ticket }
 import sim
 import tasks
+import ./helpers { reserve_text, texts }
 
 with Rings = commitring.new_provider()
 
 type Call = reserve | try_reserve | read | try_read | blocker | expire | close | status | cut_off
-
-fn commit_text(ring: Ring, text: Str) {
-  var reservation = ring.reserve(text.size)
-  reservation.bytes().copy_from(text)
-  reservation.commit()
-}
-
-fn read_texts(ring: Ring) -> List<Text> { ring.read().map(record => record.utf8_lossy()) }
 
 fn expect_stop(ring: Ring, call: Call, size: Size, ticket: Ticket, time: Duration) {
   expect tasks.isolated(() => match call {
@@ -33,16 +26,16 @@ fn expect_stop(ring: Ring, call: Call, size: Size, ticket: Ticket, time: Duratio
 test "each call under the wrong provider stops only its own task" {
   sim.allow_panics(Call.all.size)
   ring = Ring.new(16)
-  commit_text(ring, "aa")
+  reserve_text(ring, "aa").commit()
   held = ring.reserve(2)
   with Rings = commitring.new_provider() {
     for call in Call.all { expect_stop(ring, call, 1, held.ticket, 1s) }
     other = Ring.new(16)
-    commit_text(other, "bb")
-    expect read_texts(other) == ["bb"]
+    reserve_text(other, "bb").commit()
+    expect texts(other.read()) == ["bb"]
   }
 
-  expect ring.status() is :open and read_texts(ring) == ["aa"]
+  expect ring.status() is :open and texts(ring.read()) == ["aa"]
   expect held.commit() succeeds
 }
 
@@ -57,11 +50,11 @@ test "any call under the wrong provider is stopped, and changes no ring of eithe
 ) {
   sim.allow_panics(1)
   ring = Ring.new(16)
-  commit_text(ring, "aa")
+  reserve_text(ring, "aa").commit()
   held = ring.reserve(2)
   with Rings = commitring.new_provider() {
     twin = Ring.new(16)
-    commit_text(twin, "bb")
+    reserve_text(twin, "bb").commit()
     twin_held = twin.reserve(2)
     ticket = if has_foreign_ticket { twin_held.ticket } else { held.ticket }
     expect_stop(ring, call, size, ticket, 1ms * timeout)
@@ -72,7 +65,7 @@ test "any call under the wrong provider is stopped, and changes no ring of eithe
 }
 
 fn expect_untouched(ring: Ring, record: Str, open: Ticket) {
-  expect ring.status() is :open and read_texts(ring) == [record]
+  expect ring.status() is :open and texts(ring.read()) == [record]
   expect ring.blocker()?.ticket == open and ring.blocker()?.bytes_behind == 0
 }
 
