@@ -3,6 +3,7 @@
 import commitring { Refusal, Ring, Rings }
 import cores
 import tasks
+import ./support/rules { check }
 
 const delay = 100ms
 const time_limit = 200ms
@@ -11,10 +12,6 @@ const time_limit = 200ms
 const patience = 3s
 
 type Stop = deadline | cancel | close
-
-fn check(holds: Bool, rule: Str) {
-  if not holds { panic("broken: {rule}") }
-}
 
 // Returns how many records it committed, and why it stopped.
 fn write_until_refused(ring: Ring) -> (Int, Refusal?) {

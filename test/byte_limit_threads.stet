@@ -4,25 +4,18 @@ import commitring { Ring, Rings }
 import cores
 import random
 import tasks
+import ./support/rules { check }
+import ./support/stamps
 
 const writer_count = 8
 const records_each = 10_000
 const max_bytes = 1400
 
-// A record begins with its writer, and how many of that writer's records came before it.
-const header_size = 5
-
-fn check(holds: Bool, rule: Str) {
-  if not holds { panic("broken: {rule}") }
-}
-
 fn run_writer(ring: Ring, writer: Int) {
   var rng = random.new(u64(writer))
   for sent in 0..records_each {
     var reservation = ring.reserve(8 + rng.below(293), owner: writer)
-    edit bytes = reservation.bytes()
-    bytes.fill(u8(writer))
-    bytes.store_le32(1, u32(sent))
+    stamps.stamp(edit reservation.bytes(), writer, sent)
     reservation.commit()
   }
 }
@@ -33,11 +26,7 @@ fn run_consumer(ring: Ring) {
     batch = ring.read(timeout: 30s, max_bytes: max_bytes) catch :closed { break }
     check(not batch.is_empty(), "the consumer is woken")
     check(batch.sum(record => record.size) <= max_bytes, "no batch is over the limit")
-    for record in batch {
-      check(record[header_size..].all(byte => byte == record[0]), "records are whole")
-      check(record.load_le32(1) == received[record[0]], "each writer's records come in order")
-      received[record[0]] += 1
-    }
+    for record in batch { stamps.receive(record, edit received) }
   }
 
   check(received.all(count => count == records_each), "every record is read")

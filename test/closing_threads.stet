@@ -4,16 +4,11 @@ import commitring { Refusal, Ring, Rings }
 import cores
 import random
 import tasks
+import ./support/rules { check }
+import ./support/stamps
 
 const writer_count = 8
 const rounds = 900
-
-// A record begins with its writer, and how many of that writer's records came before it.
-const header_size = 5
-
-fn check(holds: Bool, rule: Str) {
-  if not holds { panic("broken: {rule}") }
-}
 
 locked port Results = Tally { note_writer, note_consumer, verify }
 
@@ -44,11 +39,9 @@ fn Tally.verify(self, cut_off: [commitring.CutOff]) {
 }
 
 fn send(ring: Ring, edit rng: random.Rng, writer: Int, sent: Int) fails Refusal {
-  var reservation = ring.reserve(header_size + rng.below(1000), owner: writer)
+  var reservation = ring.reserve(stamps.header_size + rng.below(1000), owner: writer)
   if rng.below(200) == 0 { _ = tasks.sleep(2ms) }
-  edit bytes = reservation.bytes()
-  bytes.fill(u8(writer))
-  bytes.store_le32(1, u32(sent))
+  stamps.stamp(edit reservation.bytes(), writer, sent)
   reservation.commit()
 }
 
@@ -68,11 +61,7 @@ fn run_consumer(ring: Ring) {
   loop {
     batch = ring.read(timeout: 30s) catch :closed { return Results.note_consumer(received) }
     check(not batch.is_empty(), "the consumer is woken")
-    for record in batch {
-      check(record[header_size..].all(byte => byte == record[0]), "records are whole")
-      check(record.load_le32(1) == received[record[0]], "each writer's records come in order")
-      received[record[0]] += 1
-    }
+    for record in batch { stamps.receive(record, edit received) }
   }
 }
 

@@ -3,16 +3,13 @@
 import commitring { Ring, Rings }
 import random
 import tasks
+import ./support/rules { check }
 
 const count = 100_000
 const time_limit = 2500ms
 
 // Owners 1, 2 and 3 stay, at these places in the line.
 const places_kept = [0, count / 2 + 1, count + 2]
-
-fn check(holds: Bool, rule: Str) {
-  if not holds { panic("broken: {rule}") }
-}
 
 type Order = from_the_back | from_the_middle | shuffled
 type Leaving = timed_out | canceled

@@ -2,10 +2,8 @@
 
 import commitring { Capacity, Reservation, Ring, Rings }
 import tasks
-
-fn check(holds: Bool, rule: Str) {
-  if not holds { panic("broken: {rule}") }
-}
+import ./support/allowance
+import ./support/rules { check }
 
 // Returns false if the ring is full, or the writer is stopped.
 fn write(ring: Ring, size: Size) -> Bool {
@@ -51,16 +49,10 @@ fn recover_from_a_burst(size: Size, is_held_up: Bool) {
   check(drain(ring) == 400, "what's written then is read")
 }
 
-// What README.md says to allow for a ring, and for a read of 1,024 records.
-fn memory_to_allow(capacity: Size, size: Size, is_held_up: Bool) -> Size {
-  for_each_record = if is_held_up { 64 } else { 20 }
-  for_ring = 5 * capacity / 4 + for_each_record * capacity / size + (2 << 20)
-  for_ring + 1024 * (5 * size / 2 + 100) + (64 << 10)
-}
-
 // Tasks are stopped at seven eighths of the limit. It can only be lowered, and not below 16 MiB.
 fn fill_within_the_allowance(capacity: Capacity, size: Size, is_held_up: Bool) {
-  tasks.set_process_memory_limit(8 * memory_to_allow(capacity, size, is_held_up) / 7)
+  memory = allowance.for_ring(capacity, size, is_held_up) + allowance.for_read(1024, _ => size)
+  tasks.set_process_memory_limit(8 * memory / 7)
   ring = Ring.new(capacity)
   for _ in 0..2 {
     var blocker = begin_burst(ring, size, is_held_up)

@@ -4,12 +4,8 @@ import commitring { BatchSize, ByteLimit, Capacity, Refusal, Reservation, Ring, 
 import cores
 import random
 import tasks
-
-fn check(holds: Bool, rule: Str) {
-  if holds { return }
-  Log.line("broken: {rule}")
-  panic("a rule is broken")
-}
+import ./support/allowance
+import ./support/rules { check }
 
 // Each record is trimmed from `reserved` bytes to `kept`.
 data Backlog { capacity: Capacity, count: BatchSize, reserved: Size, kept: Size }
@@ -125,13 +121,7 @@ fn expect_stop(backlog: Backlog, call: Call, limits: tasks.Limits) {
   expect_recovery(ring, backlog, backlog.count)
 }
 
-// What README.md says to allow for a ring of such records, and for a read of some of them.
-fn Backlog.memory_to_allow(self) -> Int {
-  for_large_records = if @kept > 8 << 10 { 2 * @capacity } else { 0 }
-  5 * @capacity / 4 + (2 << 20) + 20 * @capacity / max(@kept, 1) + for_large_records
-}
-
-fn Backlog.memory_to_read(self, count: Int) -> Int { count * (5 * @kept / 2 + 100) + (64 << 10) }
+fn Backlog.memory_to_allow(self) -> Int { allowance.for_ring(@capacity, @kept) }
 
 // Fills the largest ring that this much memory allows for.
 fn draw_backlog(edit rng: random.Rng, memory: Int) -> Backlog {
@@ -151,7 +141,7 @@ fn expect_batch_or_stop(edit rng: random.Rng, memory: Int) {
   )
 
   count = if rng.below(2) == 0 { backlog.count } else { 1 + rng.below(backlog.count) }
-  needed = backlog.memory_to_read(count)
+  needed = allowance.for_read(count, _ => backlog.kept)
   var read = Read { call: Call.all[rng.below(Call.all.size)], max_records: count }
   read.limits.memory = [1 << 20, needed, read.limits.memory][rng.below(3)]
   if backlog.kept > 0 and rng.below(2) == 0 {

@@ -4,6 +4,7 @@ import commitring { Refusal, Reservation, Ring, Rings }
 import cores
 import random
 import tasks
+import ./support/rules { check }
 
 const writer_count = 6
 const attempts_each = 20_000
@@ -11,10 +12,6 @@ const attempts_each = 20_000
 // A record has its ticket's number, its writer, how many of that writer's records came before it,
 // and whether it's the writer's last. Each byte after those is the low byte of the number.
 const header_size = 14
-
-fn check(holds: Bool, rule: Str) {
-  if not holds { panic("broken: {rule}") }
-}
 
 fn label(edit reservation: Reservation, writer: Int, sent: Int, is_last: Bool) {
   number = reservation.ticket.number

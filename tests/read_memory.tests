@@ -3,6 +3,7 @@
 import commitring { BatchSize, ByteLimit, Reservation, Ring, Rings }
 import random
 import tasks
+import /test/support/allowance
 
 with Rings = commitring.new_provider()
 
@@ -64,9 +65,8 @@ test "records that were trimmed a lot are all read within 1 MiB" {
   expect batches.flatten() == records
 }
 
-// What README.md says that a read needs.
 fn memory_to_read(batch: [List<u8>]) -> Size {
-  5 * batch.sum(record => record.size) / 2 + 100 * batch.size + (64 << 10)
+  allowance.for_read(batch.size, index => batch[index].size)
 }
 
 test "a batch of many megabytes is read whole, within what it's allowed" {
