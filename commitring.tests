@@ -2,7 +2,7 @@ import random
 import sim
 import tasks
 import ./model { Model }
-import ./tests/helpers { filled_with, reserve_text, slice_sizes, texts }
+import ./tests/helpers { filled_with, pause, reserve_text, slice_sizes, texts }
 
 with Rings = new_provider()
 
@@ -52,6 +52,18 @@ test "bytes that weren't written are zeros, and not an earlier record's" {
   _ = ring.try_read()
   ring.must_reserve(3).commit()
   expect ring.read_texts() == ["\0\0\0"]
+}
+
+test "large reservations that are committed newest first, at any sizes, are read in one batch" {
+  ring = Ring.new(1 << 20)
+  records = [(1, 3), (2, 70_000), (3, 0), (4, 9000), (5, 2)].map(
+    ((byte, size)) => List.filled(size, u8(byte))
+  )
+  var held = List.filled_by(5, _ => ring.must_reserve(100_000))
+  for index, edit reservation in held { reservation.bytes().fill(u8(index + 1)) }
+  while held.pop() is some(reservation) { reservation.commit_first(records[held.size].size) }
+  expect (if each(true, false) { ring.read() } else { ring.try_read() }) == records
+  expect ring.must_reserve(1 << 20).offset == 0
 }
 
 test "a record may fill the ring, but can't be larger" {
@@ -160,6 +172,20 @@ test "an extension may wrap" {
   expect slice_sizes(edit second) == (3, 5)
 }
 
+test "a reservation that ends at the ring's end only wraps while it's extended" {
+  ring = Ring.new(8)
+  first = ring.must_reserve(5)
+  var second = ring.must_reserve(3)
+  first.abandon()
+  expect second.offset == 5 and slice_sizes(edit second) == (3, 0)
+  second.extend_to(4)
+  expect slice_sizes(edit second) == (3, 1)
+  second.trim_to(3)
+  expect slice_sizes(edit second) == (3, 0)
+  var third = ring.must_reserve(5)
+  expect third.offset == 0 and slice_sizes(edit third) == (5, 0)
+}
+
 test "an extension that's refused says why, and changes nothing" {
   ring = Ring.new(8)
   var older = ring.must_reserve_text("old"), newer = ring.must_reserve_text("new")
@@ -197,6 +223,46 @@ test "a large request isn't overtaken by small ones that would fit" {
 fn Ring.read_after(self, delay: Duration) -> List<Text> {
   _ = tasks.sleep(delay)
   @read_texts()
+}
+
+test "while a writer waits, an extension can take padding but not free space" {
+  ring = Ring.new(16)
+  tasks.all(
+    () => {
+      var first = ring.must_reserve(12)
+      second = ring.must_reserve(4)
+      first.trim_to(2)
+      pause(2s)
+      first.extend_to(12)
+      second.abandon()
+      expect first.extend_to(13) fails :full
+      expect ring.blocker()?.writers_waiting == 1
+      first.commit()
+      expect ring.read().map(record => record.size) == [12]
+    },
+    () => {
+      pause(1s)
+      expect ring.reserve(10).offset == 0
+    },
+  )
+}
+
+test "while a writer waits, an empty reservation can grow into the one byte that it takes" {
+  ring = Ring.new(4)
+  tasks.all(
+    () => {
+      var empty = ring.must_reserve(0)
+      pause(2s)
+      empty.extend_to(1)
+      expect empty.extend_to(2) fails :full
+      filled_with(empty, "x").commit()
+      expect texts(ring.read()) == ["x"]
+    },
+    () => {
+      pause(1s)
+      expect ring.reserve(4).offset == 0
+    },
+  )
 }
 
 type Release = trim | commit_first | abandon

@@ -326,3 +326,16 @@ test "a request that's granted just before the deadline is expired, and not turn
 
   expect ring.cut_off() == [expired(2, 16), turned_away(3, 1)]
 }
+
+test "a reservation is listed at its last size, and one too large is refused as that first" {
+  ring = small_ring()
+  var reservation = ring.reserve(1, owner: 7)
+  expect "{try ring.blocker()}"
+    == "reservation 0 of owner 7 has held 1 byte for at least 0s, ahead of 0 bytes and 0 waiting writers"
+
+  reservation.extend_to(9)
+  ring.close(0s)
+  expect ring.cut_off() == [expired(7, 9)]
+  expect reservation.extend_to(17) fails :too_large
+  expect reservation.extend_to(16) fails :expired
+}

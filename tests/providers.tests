@@ -81,3 +81,21 @@ test "under the wrong provider a reservation's calls fail as expired, and it sta
 
   expect ring.expire(ticket)
 }
+
+test "under the wrong provider, the calls that can wait notice a cancel first" {
+  sim.allow_panics(1)
+  ring = Ring.new(16)
+  reserve_text(ring, "aa").commit()
+  with Rings = commitring.new_provider() {
+    tasks.isolated(() => tasks.limit_waits(0s, () => {
+      expect ring.reserve(1) fails :canceled
+      expect ring.read() fails :canceled
+    }))
+
+    expect tasks.isolated(
+      () => tasks.limit_waits(0s, () => ring.try_read())
+    ) fails tasks.StopReport { reason: :panic, .. }
+  }
+
+  expect texts(ring.read()) == ["aa"]
+}

@@ -1,8 +1,9 @@
 // These use the package as a program would, on several cores, in many different orders.
 
-import commitring { ByteLimit, CutOff, Refusal, Reservation, Ring, Rings }
+import commitring { BatchSize, ByteLimit, CutOff, Refusal, Reservation, Ring, Rings }
 import cores
 import tasks
+import ./helpers { commit_texts, texts }
 
 with Rings = commitring.new_provider()
 
@@ -193,10 +194,10 @@ fn write_until_refused(ring: Ring, owner: Int, size: Size, patience: Duration) -
   Ending { sent }
 }
 
-fn read_to_the_end(ring: Ring) -> Ending {
+fn read_to_the_end(ring: Ring, max_records: BatchSize = 2) -> Ending {
   var received = List<List<u8>>()
   loop {
-    batch = ring.read(max_records: 2) catch :closed { return Ending { received } }
+    batch = ring.read(max_records) catch :closed { return Ending { received } }
     expect not batch.is_empty()
     received.append(batch)
   }
@@ -279,4 +280,15 @@ test "a writer that leaves the line as the deadline comes is listed exactly if i
     expect refusals[1] == if how is :timeout { Refusal.timed_out } else { :canceled }
     expect ring.cut_off() == []
   }
+}
+
+test "two consumers read each record once between them, and are both told when the ring is finished" {
+  ring = Ring.new(16)
+  endings = simulate(only: [], () => cores.map([0, 1, 2], role => {
+    if role > 0 { return read_to_the_end(ring, max_records: 1) }
+    commit_texts(ring, ["aa", "bb"])
+    close_after(ring, 0s, none)
+  }))
+
+  expect texts(endings.flat_map(ending => ending.received)).sorted() == ["aa", "bb"]
 }

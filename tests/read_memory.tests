@@ -2,8 +2,10 @@
 
 import commitring { BatchSize, ByteLimit, Reservation, Ring, Rings }
 import random
+import sim
 import tasks
 import /test/support/allowance
+import ./helpers { reserve_text, texts }
 
 with Rings = commitring.new_provider()
 
@@ -90,6 +92,27 @@ test "a batch of many megabytes isn't charged for the room that its records were
   }
 
   expect read_within(memory_to_read(records), ring, each(Read.all), 2000, none) == records
+}
+
+test "a read that's stopped loses just its own batch, and what was behind that stays in order" {
+  set_time_limit(120s)
+  sim.allow_panics(1)
+  ring = Ring.new(32 << 20)
+  records = List.filled_by(2000, number => numbered_record(number, 6000))
+  var held = List.filled_by(2000, _ => ring.reserve(8000))
+  blocker = reserve_text(ring, "aa", owner: 7)
+  reserve_text(ring, "bb").commit()
+  for index, edit reservation in held { reservation.bytes()[..6000].copy_from(records[index]) }
+  for reservation in take held { reservation.commit_first(6000) }
+
+  expect read_within(1 << 20, ring, each(Read.all), 1500, none) fails tasks.StopReport {
+    reason: :memory,
+    ..,
+  }
+
+  expect ring.read() == records[1500..] and ring.blocker()?.owner == 7
+  blocker.commit()
+  expect texts(ring.read()) == ["aa", "bb"]
 }
 
 type Padding = trimmed | abandoned | expired
