@@ -15,6 +15,7 @@ import ./pacing { CopyBudget, Linger, Turns }
 import ./tape
 
 part closing, provider, report, reservation
+part provider/control, provider/reads, provider/ring_state, provider/specs, provider/writes
 
 pub type Capacity = ledger.Capacity
 pub type BatchSize = Size where it >= 1
