@@ -45,13 +45,13 @@ Refusal is Shown {
 
 // Threads share a ring by capturing it. Dropping it discards its records, and expires its
 // reservations.
-pub unique type Ring { address: Int, key: tasks.Notify, pub readonly capacity: Capacity }
+pub unique type Ring { address: Address, key: tasks.Notify, pub readonly capacity: Capacity }
   cleanup Rings.discard(address, key)
 
 // Returns an empty ring that holds up to `capacity` bytes of reservations and unread records.
 pub fn Ring.new(capacity: Capacity) -> Ring uses Rings, tasks {
   key = tasks.Notify.new()
-  Ring { address: Rings.open(Rings.next_stripe(0), key, capacity), key, capacity }
+  Ring { address: Rings.add_ring(Rings.next_stripe(0), key, capacity), key, capacity }
 }
 
 // A call that could be refused without asking the provider still mustn't pass under the wrong one.

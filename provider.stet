@@ -1,6 +1,10 @@
-// The state that threads share. Each method here runs under a lock, so a ring's have to be short.
+// The state that threads share, and how a call finds its ring there. The operations on a ring are
+// in provider/. Each runs under a lock, so it has to be short.
 
 part of commitring
+
+// An operation's first argument picks its lock, by its remainder when divided by `lock_count`.
+pub locked port Rings = Stripe
 
 // Rings are dealt out among this many locks, so that they seldom compete for one.
 const stripe_count = 64
@@ -8,9 +12,21 @@ const stripe_count = 64
 // Each stripe has a second lock, its *bench*, where writers that have stepped aside wait.
 const lock_count = 2 * stripe_count
 
-// An operation's first argument picks its stripe. It's usually a ring's *address*, which is its
-// stripe plus `lock_count` times its slot there.
-pub locked port Rings = Stripe
+// Says which stripe has a ring, and in which of its slots.
+type Address = Int
+
+inline fn address_of(stripe: Int, slot: Int) -> Address {
+  claim if 0 <= stripe < lock_count and slot >= 0 {
+    result % lock_count == stripe and slot_of(result) == slot
+  }
+
+  stripe + lock_count * slot
+}
+
+inline fn slot_of(address: Address) -> Int { address / lock_count }
+
+// The benches follow the stripes in the list of locks, in the same order.
+inline fn bench_of(address: Address) -> Int { address + stripe_count }
 
 // These are only public because the port's operations mention them.
 pub type Grant = ledger.Grant
@@ -20,7 +36,7 @@ pub type Span = tape.Span
 pub type Tape = tape.Tape
 
 pub port type Stripe {
-  slots: List<OpenRing?> = [],
+  slots: List<RingState?> = [],
   free_slots: List<Int> = [],
   rings_made: Int = 0,
 }
@@ -28,7 +44,7 @@ pub port type Stripe {
   claim every slot in @slots {
     if slot is some(ring) { ring.is_settled() }
   }
-  // A new ring never takes the slot of one that's open.
+  // A new ring never takes a slot that's in use.
   claim every j, slot in @free_slots {
     0 <= slot < @slots.size and @slots[slot] is none and every i in 0..j { @free_slots[i] != slot }
   }
@@ -73,11 +89,15 @@ internal fn Stripe.next_stripe(edit self, _stripe: Int) -> Int {
   @rings_made % stripe_count
 }
 
-// Returns the new ring's address.
-internal fn Stripe.open(edit self, stripe: Int, key: tasks.Notify, capacity: Capacity) -> Int {
+internal fn Stripe.add_ring(
+  edit self,
+  stripe: Int,
+  key: tasks.Notify,
+  capacity: Capacity,
+) -> Address {
   slot = @free_slots.pop() else @slots.size
   if slot == @slots.size { @slots.push(none) }
-  @slots[slot] = OpenRing {
+  @slots[slot] = RingState {
     key,
     ledger: Ledger.new(capacity),
     tape: Tape.new(capacity),
@@ -85,20 +105,20 @@ internal fn Stripe.open(edit self, stripe: Int, key: tasks.Notify, capacity: Cap
     sleepers: SortedMap.new(),
   }
 
-  stripe + lock_count * slot
+  address_of(stripe, slot)
 }
 
 // Nobody can be waiting, since they'd be borrowing the Ring.
-internal fn Stripe.discard(edit self, address: Int, key: tasks.Notify) {
+internal fn Stripe.discard(edit self, address: Address, key: tasks.Notify) {
   claim @keeps_other_rings(old self, address)
 
   if @find(address, key) is none { return }
-  @slots[address / lock_count] = none
-  @free_slots.push(address / lock_count)
+  @slots[slot_of(address)] = none
+  @free_slots.push(slot_of(address))
 }
 
-inline fn Stripe.find(self, address: Int, key: tasks.Notify) -> edit OpenRing? {
-  edit ring = try try @slots.get(address / lock_count)
+inline fn Stripe.find(self, address: Address, key: tasks.Notify) -> edit RingState? {
+  edit ring = try try @slots.get(slot_of(address))
   if ring.key == key { ring } else { none }
 }
 
@@ -111,6 +131,7 @@ fn wrong_provider() -> never {
 }
 
 // This is for a Ring's own calls. A reservation can outlive its ring, so its calls use `find`.
-inline fn Stripe.ring(self, address: Int, key: tasks.Notify) -> edit OpenRing fails WrongProvider {
+inline fn Stripe.ring(self, address: Address, key: tasks.Notify) -> edit RingState
+    fails WrongProvider {
   @find(address, key) else fail WrongProvider {}
 }

@@ -5,7 +5,7 @@ import runtime
 
 with Rings = Stripe {}
 
-fn the_ring() -> OpenRing { Rings.slots[0] else panic("the test has made one") }
+fn the_ring() -> RingState { Rings.slots[0] else panic("the test has made one") }
 
 fn Ring.commit_zeros(self, count: Size, size: Size) {
   for _ in 0..count { @must_reserve(size).commit() }
@@ -150,7 +150,12 @@ test "nobody steps aside while a writer is in line" {
 
 // Commits up to 16 MiB of records, with sizes and padding on a scale that's drawn, behind a
 // reservation that's left open. Returns its ticket.
-fn Stripe.draw_backlog(edit self, address: Int, key: tasks.Notify, edit rng: random.Rng) -> Ticket {
+fn Stripe.draw_backlog(
+  edit self,
+  address: Address,
+  key: tasks.Notify,
+  edit rng: random.Rng,
+) -> Ticket {
   size_bits = rng.below(18)
   padding_bits = rng.below(size_bits + 3)
   zeros = List.filled(1 << size_bits, u8(0))
@@ -180,7 +185,7 @@ test "under the lock, a read of any size needs at most 1 MiB more than its ring 
   tasks.isolated(limits: tasks.Limits { memory: 64 << 20 }, () => {
     var rng = random.new(seed), stripe = Stripe {}
     key = tasks.Notify.new()
-    address = stripe.open(0, key, 16 << 20)
+    address = stripe.add_ring(0, key, 16 << 20)
     blocker = stripe.draw_backlog(address, key, edit rng)
     if rng.below(2) == 0 {
       stripe.abandon(address, blocker)

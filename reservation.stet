@@ -10,7 +10,7 @@ Ticket is Equal
 // Space in a ring that only its holder can write to. If it's dropped, or its task is stopped, it's
 // abandoned, so a writer that fails doesn't hold up the consumer.
 pub unique type Reservation {
-  address: Int,
+  address: Address,
   pub readonly ticket: Ticket,
   // Where it starts, in bytes from the beginning of the ring.
   pub readonly offset: Size = 0,
@@ -119,7 +119,7 @@ pub inline fn Reservation.commit_first(take self, size: Size) fails Refusal uses
 }
 
 fn Reservation.step_aside(self, requests: Int) {
-  Rings.sit_out(@address + stripe_count)
+  Rings.sit_out(bench_of(@address))
   Rings.come_back(@address, @ticket.ring, requests)
 }
 

@@ -2,7 +2,7 @@
 
 part of commitring
 
-internal fn Stripe.blocker(edit self, address: Int, key: tasks.Notify) -> Blocker?
+internal fn Stripe.blocker(edit self, address: Address, key: tasks.Notify) -> Blocker?
     fails WrongProvider uses tasks, Clock {
   claim @has_checked_provider(old self, address, key, fails)
 
@@ -26,14 +26,16 @@ internal fn Stripe.blocker(edit self, address: Int, key: tasks.Notify) -> Blocke
   }
 }
 
-internal fn Stripe.expire(edit self, address: Int, ticket: Ticket) -> Bool fails WrongProvider
+internal fn Stripe.expire(edit self, address: Address, ticket: Ticket) -> Bool fails WrongProvider
     uses tasks, Clock {
   claim @has_checked_provider(old self, address, ticket.ring, fails)
   claim if succeeds {
-    result == ((old self).is_open(address, ticket) and not @has_met_deadline(old self, address))
+    result
+      == ((old self).has_open_reservation(address, ticket)
+        and not @has_met_deadline(old self, address))
   }
 
-  claim if succeeds and result { not @is_open(address, ticket) }
+  claim if succeeds and result { not @has_open_reservation(address, ticket) }
 
   edit ring = @ring(address, ticket.ring)
   ring.catch_up()
@@ -42,11 +44,11 @@ internal fn Stripe.expire(edit self, address: Int, ticket: Ticket) -> Bool fails
   was_open
 }
 
-internal fn Stripe.close(edit self, address: Int, key: tasks.Notify, grace: Duration?)
+internal fn Stripe.close(edit self, address: Address, key: tasks.Notify, grace: Duration?)
     fails WrongProvider uses tasks, Clock {
   claim @has_checked_provider(old self, address, key, fails)
   claim if succeeds {
-    @stage(address / lock_count) is some(stage) and stage is not :open
+    @stage(slot_of(address)) is some(stage) and stage is not :open
   }
 
   edit ring = @ring(address, key)
@@ -56,11 +58,11 @@ internal fn Stripe.close(edit self, address: Int, key: tasks.Notify, grace: Dura
   ring.settle()
 }
 
-internal fn Stripe.status(edit self, address: Int, key: tasks.Notify) -> Status fails WrongProvider
-    uses tasks, Clock {
+internal fn Stripe.status(edit self, address: Address, key: tasks.Notify) -> Status
+    fails WrongProvider uses tasks, Clock {
   claim @has_checked_provider(old self, address, key, fails)
   claim if succeeds {
-    (result is :open) == (@stage(address / lock_count) is some(:open))
+    (result is :open) == (@stage(slot_of(address)) is some(:open))
   }
 
   claim if succeeds { (result is :finished) == @is_drained(address) }
@@ -70,10 +72,10 @@ internal fn Stripe.status(edit self, address: Int, key: tasks.Notify) -> Status 
   if ring.stage is :open { :open } else if ring.is_finished() { :finished } else { :closing }
 }
 
-internal fn Stripe.cut_off(edit self, address: Int, key: tasks.Notify) -> List<CutOff>
+internal fn Stripe.cut_off(edit self, address: Address, key: tasks.Notify) -> List<CutOff>
     fails WrongProvider uses tasks, Clock {
   claim @has_checked_provider(old self, address, key, fails)
-  claim fails or match @stage(address / lock_count) {
+  claim fails or match @stage(slot_of(address)) {
     some(:past_deadline(losses)) => result == losses.cut_off
     else => result.size == 0
   }

@@ -4,7 +4,7 @@ part of commitring
 
 internal fn Stripe.take_batch(
   edit self,
-  address: Int,
+  address: Address,
   key: tasks.Notify,
   max_records: BatchSize,
   max_bytes: ByteLimit?,
@@ -24,7 +24,7 @@ internal type FirstLook = taken(Batch) | linger(pacing.Beats)
 // Takes nothing if the caller should let the batch grow first.
 internal fn Stripe.take_or_linger(
   edit self,
-  address: Int,
+  address: Address,
   key: tasks.Notify,
   max_records: BatchSize,
   max_bytes: ByteLimit?,
@@ -57,7 +57,7 @@ internal type Look = taken(Batch) | finished | sleep(Times)
 // deadline moves.
 internal fn Stripe.take_or_sleep(
   edit self,
-  address: Int,
+  address: Address,
   key: tasks.Notify,
   max_records: BatchSize,
   max_bytes: ByteLimit?,
@@ -84,7 +84,7 @@ internal fn Stripe.take_or_sleep(
   :sleep(ring.times())
 }
 
-internal fn Stripe.recycle(edit self, address: Int, key: tasks.Notify, take lent: Tape) {
+internal fn Stripe.recycle(edit self, address: Address, key: tasks.Notify, take lent: Tape) {
   edit ring = @find(address, key) else return
   ring.tape.recycle(lent)
   ring.end_read()

@@ -2,7 +2,8 @@
 
 part of commitring
 
-type OpenRing {
+// A ring has one of these from when it's made until it's dropped, whether or not it's closed.
+type RingState {
   // This tells a ring from the others that have had its slot.
   key: tasks.Notify,
   ledger: Ledger,
@@ -42,17 +43,17 @@ type Losses { cut_off: List<CutOff>, turned_away: Set<Int> }
 
 data Suspect { number: Int, first_reported: MonotonicTime }
 
-fn OpenRing.is_finished(self) -> Bool { @stage is not :open and @ledger.is_empty() }
+fn RingState.is_finished(self) -> Bool { @stage is not :open and @ledger.is_empty() }
 
 // Follows every change that could free space, make a record ready or finish the ring. Granting
 // here, and not when a writer wakes, lets the whole line through at once.
-inline fn OpenRing.settle(edit self) {
+inline fn RingState.settle(edit self) {
   claim @has_settled(old self)
 
   if @ledger.line_size() > 0 or @reader is not none { @wake_sleepers() }
 }
 
-fn OpenRing.wake_sleepers(edit self) {
+fn RingState.wake_sleepers(edit self) {
   claim @has_settled(old self)
 
   while @ledger.grant_next() is some(number) {
@@ -77,12 +78,12 @@ fn OpenRing.wake_sleepers(edit self) {
 // No thread keeps time for a ring. So each operation that the deadline could change begins with
 // this, and finds the ring as it would be if the deadline had struck on time. Only a ring that has
 // a deadline to come reads the clock.
-inline fn OpenRing.catch_up(edit self) {
+inline fn RingState.catch_up(edit self) {
   if @stage is :closed_until(deadline) and Clock.monotonic() >= deadline { @pass_deadline() }
 }
 
 // The line goes along with the reservations, so nobody is granted the space that they leave.
-fn OpenRing.pass_deadline(edit self) {
+fn RingState.pass_deadline(edit self) {
   claim @stage is :past_deadline(losses) and losses.cut_off == (old @ledger).under_way()
   claim @ledger.has_only_records() and @is_settled()
   claim @key == old @key and @unread() == (old self).unread()
@@ -98,7 +99,7 @@ fn OpenRing.pass_deadline(edit self) {
 
 // Does nothing if the deadline is already that early. Otherwise, those who are asleep have to plan
 // for it.
-fn OpenRing.bring_deadline_to(edit self, deadline: MonotonicTime) {
+fn RingState.bring_deadline_to(edit self, deadline: MonotonicTime) {
   if @stage is :past_deadline(_) { return }
   if @stage is :closed_until(current) and current <= deadline { return }
   @stage = :closed_until(deadline)
@@ -106,13 +107,13 @@ fn OpenRing.bring_deadline_to(edit self, deadline: MonotonicTime) {
   @key.wake_all()
 }
 
-fn OpenRing.times(self) -> Times {
+fn RingState.times(self) -> Times {
   deadline = if @stage is :closed_until(time) { some(time) } else { none }
   Times { now: Clock.monotonic(), deadline }
 }
 
 // Says why a request that joined the line is neither waiting nor open.
-fn OpenRing.refusal(self, number: Int) -> Refusal {
+fn RingState.refusal(self, number: Int) -> Refusal {
   if @stage is :past_deadline(losses) and losses.turned_away.has(number) {
     :closed
   } else {
@@ -121,7 +122,7 @@ fn OpenRing.refusal(self, number: Int) -> Refusal {
 }
 
 // Returns false if the reservation isn't open.
-inline fn OpenRing.commit_copy(edit self, number: Int, record: [u8]) -> Bool {
+inline fn RingState.commit_copy(edit self, number: Int, record: [u8]) -> Bool {
   claim result == (old @ledger).is_open(number)
   claim if result { @has_added(old self, number, record) } else { identical(self, old self) }
 
@@ -132,7 +133,7 @@ inline fn OpenRing.commit_copy(edit self, number: Int, record: [u8]) -> Bool {
 }
 
 // Returns false if the reservation isn't open.
-fn OpenRing.commit_large(edit self, number: Int, take record: List<u8>) -> Bool {
+fn RingState.commit_large(edit self, number: Int, take record: List<u8>) -> Bool {
   claim result == (old @ledger).is_open(number)
   claim if result { @has_added(old self, number, record) } else { identical(self, old self) }
 
@@ -148,7 +149,7 @@ fn OpenRing.commit_large(edit self, number: Int, take record: List<u8>) -> Bool 
 }
 
 // Returns false if the reservation isn't open.
-fn OpenRing.abandon(edit self, number: Int) -> Bool {
+fn RingState.abandon(edit self, number: Int) -> Bool {
   claim result == (old @ledger).is_open(number) and not @ledger.is_open(number)
   claim if result { not @ledger.is_waiting(number) }
   claim @unread() == (old self).unread()
@@ -159,7 +160,7 @@ fn OpenRing.abandon(edit self, number: Int) -> Bool {
   was_open
 }
 
-inline fn OpenRing.give_up(edit self, number: Int) {
+inline fn RingState.give_up(edit self, number: Int) {
   if @sleepers.remove(number) is not none {
     _ = @ledger.withdraw(number)
   } else {
@@ -169,7 +170,7 @@ inline fn OpenRing.give_up(edit self, number: Int) {
   @settle()
 }
 
-fn OpenRing.take_batch(edit self, max_records: BatchSize, max_bytes: ByteLimit?) -> Batch {
+fn RingState.take_batch(edit self, max_records: BatchSize, max_bytes: ByteLimit?) -> Batch {
   claim result.is_whole() and result.records() + @unread() == (old self).unread()
   claim is_fullest_batch(
     result.records().size,
@@ -204,6 +205,6 @@ fn OpenRing.take_batch(edit self, max_records: BatchSize, max_bytes: ByteLimit?)
 }
 
 // Follows each read, once its pages are back.
-fn OpenRing.end_read(edit self) {
+fn RingState.end_read(edit self) {
   if not @ledger.has_ready_record() { @tape.shed_spares(@ledger.capacity) }
 }

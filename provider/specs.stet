@@ -4,23 +4,23 @@
 part of commitring
 
 // The bytes of the records that haven't been read, in the order of their reservations.
-spec fn OpenRing.unread(self) -> [[u8]] { @tape.records_at(@ledger.records()) }
+spec fn RingState.unread(self) -> [[u8]] { @tape.records_at(@ledger.records()) }
 
 // The unread records are those that there were before, with this one in its reservation's turn.
-spec fn OpenRing.has_added(self, before: OpenRing, number: Int, record: [u8]) -> Bool {
+spec fn RingState.has_added(self, before: RingState, number: Int, record: [u8]) -> Bool {
   unread = before.unread()
   ahead = before.ledger.records_ahead_of(number)
   0 <= ahead <= unread.size and @unread() == unread[..ahead] + [record] + unread[ahead..]
 }
 
 // The front of the line doesn't fit, and a consumer that sleeps has nothing to read or to hear.
-spec fn OpenRing.is_settled(self) -> Bool {
+spec fn RingState.is_settled(self) -> Bool {
   not @ledger.can_grant()
     and (@reader is none or not (@ledger.has_ready_record() or @is_finished()))
 }
 
 // It's settled, has the same records, and has the same reservations but for those it has granted.
-spec fn OpenRing.has_settled(self, before: OpenRing) -> Bool {
+spec fn RingState.has_settled(self, before: RingState) -> Bool {
   @is_settled()
     and @key == before.key
     and identical(@stage, before.stage)
@@ -32,13 +32,13 @@ spec fn OpenRing.has_settled(self, before: OpenRing) -> Bool {
 }
 
 // It's closed, and has no record to read, no ticket that could commit and no request to grant.
-spec fn OpenRing.is_drained(self) -> Bool {
+spec fn RingState.is_drained(self) -> Bool {
   @stage is not :open and @unread().size == 0 and @ledger.has_only_records()
 }
 
 // It hasn't reopened, or put its deadline back. A deadline that has just passed has listed all that
 // was under way, and one that passed earlier has the same list.
-spec fn OpenRing.follows(self, before: OpenRing) -> Bool {
+spec fn RingState.follows(self, before: RingState) -> Bool {
   (if before.is_drained() { @is_drained() }) and match (before.stage, @stage) {
     (:past_deadline(_), _) => identical(@stage, before.stage)
     (_, :past_deadline(losses)) => losses.cut_off == before.ledger.under_way()
@@ -72,18 +72,18 @@ spec fn Stripe.stage(self, slot: Int) -> Stage? {
   if @slots.get(slot) is some(some(ring)) { ring.stage } else { none }
 }
 
-spec fn Stripe.is_open(self, address: Int, ticket: Ticket) -> Bool {
+spec fn Stripe.has_open_reservation(self, address: Address, ticket: Ticket) -> Bool {
   @find(address, ticket.ring) is some(ring) and ring.ledger.is_open(ticket.number)
 }
 
-spec fn Stripe.is_drained(self, address: Int) -> Bool {
-  @slots.get(address / lock_count) is some(some(ring)) and ring.is_drained()
+spec fn Stripe.is_drained(self, address: Address) -> Bool {
+  @slots.get(slot_of(address)) is some(some(ring)) and ring.is_drained()
 }
 
 // The rings at the other addresses have the same records to read as before.
-spec fn Stripe.keeps_other_rings(self, before: Stripe, address: Int) -> Bool {
+spec fn Stripe.keeps_other_rings(self, before: Stripe, address: Address) -> Bool {
   every slot: Int {
-    slot == address / lock_count or @unread(slot) == before.unread(slot)
+    slot == slot_of(address) or @unread(slot) == before.unread(slot)
   }
 }
 
@@ -91,7 +91,7 @@ spec fn Stripe.keeps_other_rings(self, before: Stripe, address: Int) -> Bool {
 spec fn Stripe.has_checked_provider(
   self,
   before: Stripe,
-  address: Int,
+  address: Address,
   key: tasks.Notify,
   is_rejected: Bool,
 ) -> Bool {
@@ -100,13 +100,13 @@ spec fn Stripe.has_checked_provider(
 }
 
 // The call that led here is the one that found that the ring's deadline had passed.
-spec fn Stripe.has_met_deadline(self, before: Stripe, address: Int) -> Bool {
-  slot = address / lock_count
+spec fn Stripe.has_met_deadline(self, before: Stripe, address: Address) -> Bool {
+  slot = slot_of(address)
   before.stage(slot) is some(:closed_until(_)) and @stage(slot) is some(:past_deadline(_))
 }
 
 // Nothing has changed, but for what a deadline does.
-spec fn Stripe.has_refused(self, before: Stripe, address: Int) -> Bool {
+spec fn Stripe.has_refused(self, before: Stripe, address: Address) -> Bool {
   identical(self, before)
     or (@has_met_deadline(before, address)
       and every slot: Int { @unread(slot) == before.unread(slot) })
@@ -116,7 +116,7 @@ spec fn Stripe.has_refused(self, before: Stripe, address: Int) -> Bool {
 spec fn Stripe.has_committed(
   self,
   before: Stripe,
-  address: Int,
+  address: Address,
   ticket: Ticket,
   record: [u8],
 ) -> Bool {
@@ -124,8 +124,8 @@ spec fn Stripe.has_committed(
   unread = ring.unread()
   ahead = ring.ledger.records_ahead_of(ticket.number)
   0 <= ahead <= unread.size
-    and @unread(address / lock_count) == unread[..ahead] + [record] + unread[ahead..]
-    and not @is_open(address, ticket)
+    and @unread(slot_of(address)) == unread[..ahead] + [record] + unread[ahead..]
+    and not @has_open_reservation(address, ticket)
     and @keeps_other_rings(before, address)
 }
 
@@ -134,12 +134,12 @@ spec fn Stripe.has_committed(
 spec fn Stripe.has_given(
   self,
   before: Stripe,
-  address: Int,
+  address: Address,
   batch: Batch,
   max_records: Int,
   max_bytes: ByteLimit?,
 ) -> Bool {
-  slot = address / lock_count
+  slot = slot_of(address)
   ring = (before.slots.get(slot) else none) else return false
   ready = if @has_met_deadline(before, address) {
     ring.unread().size

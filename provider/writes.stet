@@ -4,14 +4,14 @@ part of commitring
 
 internal fn Stripe.reserve(
   edit self,
-  address: Int,
+  address: Address,
   key: tasks.Notify,
   size: Size,
   owner: Int,
 ) -> Grant? fails Refusal | WrongProvider {
   claim @has_checked_provider(old self, address, key, fails WrongProvider(_))
   claim fails WrongProvider(_)
-    or if (old self).stage(address / lock_count) is some(:open) {
+    or if (old self).stage(slot_of(address)) is some(:open) {
       succeeds
     } else {
       fails :closed and identical(self, old self)
@@ -25,7 +25,7 @@ internal fn Stripe.reserve(
 // Returns the request's number, and wakes `turn` once it's granted.
 internal fn Stripe.enqueue(
   edit self,
-  address: Int,
+  address: Address,
   key: tasks.Notify,
   size: Size,
   owner: Int,
@@ -33,7 +33,7 @@ internal fn Stripe.enqueue(
 ) -> Int fails Refusal | WrongProvider uses tasks {
   claim @has_checked_provider(old self, address, key, fails WrongProvider(_))
   claim fails WrongProvider(_)
-    or if (old self).stage(address / lock_count) is some(:open) {
+    or if (old self).stage(slot_of(address)) is some(:open) {
       succeeds
     } else {
       fails :closed and identical(self, old self)
@@ -50,8 +50,8 @@ internal fn Stripe.enqueue(
 internal type Answer = granted(Size) | waiting(Times)
 
 // Returns the offset that a request was granted, unless it's still waiting.
-internal fn Stripe.granted_offset(edit self, address: Int, ticket: Ticket) -> Answer fails Refusal
-    uses tasks, Clock {
+internal fn Stripe.granted_offset(edit self, address: Address, ticket: Ticket) -> Answer
+    fails Refusal uses tasks, Clock {
   claim if @find(address, ticket.ring) is some(ring) {
     if fails {
       not ring.ledger.is_waiting(ticket.number) and not ring.ledger.is_open(ticket.number)
@@ -71,7 +71,7 @@ internal fn Stripe.granted_offset(edit self, address: Int, ticket: Ticket) -> An
 
 // Gives up a request whose writer has timed out or been canceled. It fails if the deadline came
 // first, so that the writer is told what the list says.
-internal fn Stripe.leave_line(edit self, address: Int, ticket: Ticket) fails Refusal
+internal fn Stripe.leave_line(edit self, address: Address, ticket: Ticket) fails Refusal
     uses tasks, Clock {
   edit ring = @find(address, ticket.ring) else fail :expired
   ring.catch_up()
@@ -79,7 +79,7 @@ internal fn Stripe.leave_line(edit self, address: Int, ticket: Ticket) fails Ref
   ring.give_up(ticket.number)
 }
 
-internal fn Stripe.trim(edit self, address: Int, ticket: Ticket, size: Size) fails Refusal
+internal fn Stripe.trim(edit self, address: Address, ticket: Ticket, size: Size) fails Refusal
     uses tasks, Clock {
   edit ring = @find(address, ticket.ring) else fail :expired
   ring.catch_up()
@@ -89,7 +89,7 @@ internal fn Stripe.trim(edit self, address: Int, ticket: Ticket, size: Size) fai
   ring.settle()
 }
 
-internal fn Stripe.extend(edit self, address: Int, ticket: Ticket, size: Size) fails Refusal
+internal fn Stripe.extend(edit self, address: Address, ticket: Ticket, size: Size) fails Refusal
     uses tasks, Clock {
   edit ring = @find(address, ticket.ring) else fail :expired
   ring.catch_up()
@@ -102,12 +102,13 @@ internal fn Stripe.extend(edit self, address: Int, ticket: Ticket, size: Size) f
 }
 
 // If the writer should now step aside, this returns how many requests the ring has had.
-internal fn Stripe.commit(edit self, address: Int, ticket: Ticket, record: [u8]) -> Int?
+internal fn Stripe.commit(edit self, address: Address, ticket: Ticket, record: [u8]) -> Int?
     fails Refusal uses tasks, Clock {
   claim succeeds
-    == ((old self).is_open(address, ticket) and not @has_met_deadline(old self, address))
-  claim if (old self).is_open(address, ticket)
-      and (old self).stage(address / lock_count) is some(:closed_until(deadline)) {
+    == ((old self).has_open_reservation(address, ticket)
+      and not @has_met_deadline(old self, address))
+  claim if (old self).has_open_reservation(address, ticket)
+      and (old self).stage(slot_of(address)) is some(:closed_until(deadline)) {
     any Clock.monotonic() returned now { succeeds == (now < deadline) }
   }
 
@@ -130,12 +131,13 @@ internal fn Stripe.commit(edit self, address: Int, ticket: Ticket, record: [u8])
   }
 }
 
-internal fn Stripe.commit_large(edit self, address: Int, ticket: Ticket, take record: List<u8>)
+internal fn Stripe.commit_large(edit self, address: Address, ticket: Ticket, take record: List<u8>)
     fails Refusal uses tasks, Clock {
   claim succeeds
-    == ((old self).is_open(address, ticket) and not @has_met_deadline(old self, address))
-  claim if (old self).is_open(address, ticket)
-      and (old self).stage(address / lock_count) is some(:closed_until(deadline)) {
+    == ((old self).has_open_reservation(address, ticket)
+      and not @has_met_deadline(old self, address))
+  claim if (old self).has_open_reservation(address, ticket)
+      and (old self).stage(slot_of(address)) is some(:closed_until(deadline)) {
     any Clock.monotonic() returned now { succeeds == (now < deadline) }
   }
 
@@ -152,7 +154,7 @@ internal fn Stripe.commit_large(edit self, address: Int, ticket: Ticket, take re
 }
 
 // Gives up a request, whether or not it has been granted. It's a cleanup, so it's safe to repeat.
-internal fn Stripe.abandon(edit self, address: Int, ticket: Ticket) uses tasks, Clock {
+internal fn Stripe.abandon(edit self, address: Address, ticket: Ticket) uses tasks, Clock {
   edit ring = @find(address, ticket.ring) else return
   ring.catch_up()
   ring.give_up(ticket.number)
@@ -162,7 +164,7 @@ internal fn Stripe.abandon(edit self, address: Int, ticket: Ticket) uses tasks, 
 // sleep on the lock, and leave their CPUs to the consumer and the writer whose turn it is.
 internal fn Stripe.sit_out(edit self, _bench: Int) { pacing.spin(pacing.turn_beats) }
 
-internal fn Stripe.come_back(edit self, address: Int, key: tasks.Notify, left_at: Int) {
+internal fn Stripe.come_back(edit self, address: Address, key: tasks.Notify, left_at: Int) {
   edit ring = @find(address, key) else return
   ring.turns.come_back(left_at, ring.ledger.next_number)
 }
