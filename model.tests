@@ -1,4 +1,5 @@
-// A slow and obvious ring, written from the spec. It shares no code with the real one.
+// A slow and obvious ring, written from the spec. It shares no code with the real one, and
+// provider.tests compares the two.
 
 // A request's number is its index in `requests`.
 pub type Stage = waiting | open | committed(List<u8>) | gone
