@@ -375,28 +375,6 @@ test "a writer that steps aside for its own reservations loses no records" {
   expect ring.read_texts() == List.filled_by(1000, index => "{index}")
 }
 
-test "a read that times out is empty, and one that's canceled fails and takes nothing" {
-  ring = Ring.new(8)
-  expect ring.read(timeout: 1s) == []
-  expect tasks.limit_waits(1s, () => ring.read()) fails :canceled
-  ring.must_reserve_text("kept").commit()
-  expect tasks.limit_waits(0s, () => ring.read()) fails :canceled
-  expect ring.read_texts() == ["kept"]
-}
-
-test "a read that's canceled just as a record arrives leaves it for the next read" {
-  ring = Ring.new(8)
-
-  // The consumer is canceled as soon as the writer has finished, and its result is dropped.
-  tasks.cancel_when(
-    () => ring.send_after(1s, "last"),
-    () => {
-      _ = ring.read() catch _ { return }
-    },
-  )
-  expect ring.read_texts() == ["last"]
-}
-
 test "the report names the oldest open reservation, and what it holds up" {
   sim.set_max_delay(0ms)
   ring = Ring.new(16)

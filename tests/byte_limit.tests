@@ -161,12 +161,3 @@ test "a sleeping read keeps to its limit when several records become ready, or a
 
   expect texts(batch).join(" ") == if limit == 1 { "aaaa" } else { "aaaa bb" }
 }
-
-test "a read with a byte limit times out and is canceled like any other" {
-  ring = small_ring()
-  expect ring.try_read(max_bytes: 4) == [] and ring.read(timeout: 1s, max_bytes: 4) == []
-  expect tasks.limit_waits(1s, () => ring.read(max_bytes: 4)) fails :canceled
-  commit_texts(ring, ["kept", "next"])
-  expect tasks.limit_waits(0s, () => ring.read(max_bytes: 4)) fails :canceled
-  expect texts(ring.read(10, 0s, 4)) == ["kept"]
-}

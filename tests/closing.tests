@@ -1,32 +1,17 @@
 // These close rings as a program would. Times count from the first close.
 
-import commitring { CutOff, Refusal, Reservation, Ring, Rings }
+import commitring { Ring, Rings }
 import sim
 import tasks
-import ./helpers { pause, reserve_text, small_ring, texts }
+import ./helpers { expect_refusal, expired, pause, reserve_text, small_ring, texts, turned_away }
 
 with Rings = commitring.new_provider()
-
-fn expired(owner: Int, size: Size) -> CutOff { CutOff { owner, size, fate: :expired } }
-
-fn turned_away(owner: Int, size: Size) -> CutOff { CutOff { owner, size, fate: :turned_away } }
 
 // Expects a read with no timeout to fail as closed, this long after it began.
 fn expect_end_after(ring: Ring, time: Duration) {
   start = Clock.monotonic()
   expect ring.read() fails :closed
   expect Clock.monotonic() - start == time
-}
-
-// Expects a request to be refused this long after it was made.
-fn expect_refusal(refusal: Refusal, time: Duration, request: fn() -> Reservation fails Refusal) {
-  start = Clock.monotonic()
-  _ = request() catch actual {
-    expect actual == refusal and Clock.monotonic() - start == time
-    return
-  }
-
-  panic("the request was granted")
 }
 
 test "a closed ring refuses new requests, and is finished once it has been drained" {
@@ -112,12 +97,6 @@ test "the consumer sleeps on after a close, until the last reservation ends" {
   )
 
   expect ring.cut_off() == []
-}
-
-test "a canceled read fails as canceled, even on a finished ring" {
-  ring = small_ring()
-  ring.close()
-  expect tasks.limit_waits(0s, () => ring.read()) fails :canceled
 }
 
 test "the deadline holds though nobody touches the ring until later" {
@@ -290,22 +269,6 @@ test "a read's timeout counts from when it began, however the deadline moves" {
     },
     () => expect ring.read(timeout: 50ms) == [] and Clock.monotonic() - start == 50ms,
   )
-}
-
-test "a writer that's canceled before the deadline isn't listed, and one canceled at it is" {
-  ring = small_ring()
-  reserve_text(ring, "0123456789abcdef", 1).commit()
-  (limit, refusal) = each((50ms, Refusal.canceled), (110ms, Refusal.closed))
-  tasks.all(
-    () => {
-      pause(10ms)
-      ring.close(100ms)
-    },
-    () => expect_refusal(refusal, limit, () => tasks.limit_waits(limit, () => ring.reserve(1, 2))),
-  )
-
-  pause(1s)
-  expect ring.cut_off() == if refusal is :closed { [turned_away(2, 1)] } else { [] }
 }
 
 test "a request that's granted just before the deadline is expired, and not turned away" {

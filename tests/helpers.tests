@@ -1,6 +1,6 @@
 // What the tests share. These only use the package as a program would.
 
-import commitring { Reservation, Ring }
+import commitring { CutOff, Refusal, Reservation, Ring }
 import sim
 import tasks
 
@@ -32,4 +32,23 @@ pub fn pause(time: Duration) { expect tasks.sleep(time) is :woke }
 
 pub fn slice_sizes(edit reservation: Reservation) -> (Size, Size) {
   reservation.fill((edit first, edit second) => (first.size, second.size))
+}
+
+pub fn expired(owner: Int, size: Size) -> CutOff { CutOff { owner, size, fate: :expired } }
+
+pub fn turned_away(owner: Int, size: Size) -> CutOff { CutOff { owner, size, fate: :turned_away } }
+
+// Expects a request to be refused this long after it was made.
+pub fn expect_refusal(
+  refusal: Refusal,
+  time: Duration,
+  request: fn() -> Reservation fails Refusal,
+) {
+  start = Clock.monotonic()
+  _ = request() catch actual {
+    expect actual == refusal and Clock.monotonic() - start == time
+    return
+  }
+
+  panic("the request was granted")
 }

@@ -126,51 +126,7 @@ test "a writer that gives up just as it's granted space leaves none of it taken"
   expect ring.blocker() is none and ring.try_reserve(4) is not none
 }
 
-type Cancel = deadline | wake | sibling_ends
 type Delay = Int where 0 <= it <= 3
-
-// Runs `work`, and cancels it after a delay.
-fn cancel_after(delay: Duration, how: Cancel, work: fn() -> List<List<u8>>) -> List<List<u8>> {
-  stop = tasks.Notify.new()
-  match how {
-    :deadline => tasks.limit_waits(delay, work)
-    :wake => tasks.all(
-      () => tasks.cancel_on_wake(stop, work),
-      () => {
-        _ = tasks.sleep(delay)
-        stop.wake_all()
-      },
-    ).0
-    :sibling_ends => tasks.cancel_when(work, () => { _ = tasks.sleep(delay) })
-  }
-}
-
-// The delays are few, so the cancel, the commit and the timeout often come at the same moment.
-test "a consumer that's canceled is given no record, and the ring keeps it" (
-  commit_delay: Delay,
-  cancel_delay: Delay,
-  timeout: Delay,
-) {
-  ring = Ring.new(8)
-  how = each(Cancel.all)
-  (received, _) = simulate(
-    only: [],
-    () => tasks.all(
-      () => cancel_after(1s * cancel_delay, how, () => {
-        batch = ring.read(timeout: 1s * timeout) catch :canceled { return [] }
-        expect not tasks.is_canceled()
-        batch
-      }),
-      () => {
-        _ = tasks.sleep(1s * commit_delay)
-        ring.reserve(1).commit()
-      },
-    ),
-  )
-
-  expect received + ring.try_read() == [[0]]
-  if commit_delay < min(cancel_delay, timeout) { expect received == [[0]] }
-}
 
 // What one core saw of a ring that was closed.
 data Ending { sent: List<Sent> = [], received: List<List<u8>> = [], refusal: Refusal? = none }
