@@ -15,17 +15,17 @@ pub type Fate = ledger.Fate
 // A grace period sets a deadline, unless there's an earlier one. Then everyone in line is turned
 // away and every open reservation expires, but committed records stay. Zero or less means now.
 pub fn Ring.close(self, grace: Duration? = none) uses Rings {
-  Rings.close(@address, @key, grace) catch WrongProvider(_) { wrong_provider() }
+  require_provider(() => Rings.close(@address, @key, grace))
 }
 
 pub fn Ring.status(self) -> Status uses Rings {
-  Rings.status(@address, @key) catch WrongProvider(_) { wrong_provider() }
+  require_provider(() => Rings.status(@address, @key))
 }
 
 // Lists the reservations that the deadline expired and the requests that it turned away, in the
 // order that they were asked for. It's empty before the deadline, and never changes after it.
 pub fn Ring.cut_off(self) -> List<CutOff> uses Rings {
-  Rings.cut_off(@address, @key) catch WrongProvider(_) { wrong_provider() }
+  require_provider(() => Rings.cut_off(@address, @key))
 }
 
 // What a task needs to know before it sleeps. The provider reads the clock, so that callers

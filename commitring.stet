@@ -55,6 +55,7 @@ pub fn Ring.new(capacity: Capacity) -> Ring uses Rings, tasks {
 }
 
 // A call that could be refused without asking the provider still mustn't pass under the wrong one.
+// This asks for the status, which panics there like any other call, and ignores the answer.
 fn Ring.check_provider(self) { _ = @status() }
 
 // Reserves `size` bytes, or returns none if there's no room, or if anyone is waiting for some.
@@ -75,8 +76,7 @@ pub inline fn Ring.try_reserve(self, size: Size, owner: Int = 0) -> Reservation?
     fail :too_large
   }
 
-  grant =
-    try (Rings.reserve(@address, @key, size, owner) catch WrongProvider(_) { wrong_provider() })
+  grant = try require_provider(() => Rings.reserve(@address, @key, size, owner))
   var reservation = Reservation.new(self, grant.number)
   reservation.begin(grant.offset, size)
   reservation
@@ -114,10 +114,7 @@ fn Ring.wait_in_line(self, size: Size, owner: Int, timeout: Duration) -> Reserva
   }
 
   turn = tasks.Notify.new()
-  number = Rings.enqueue(@address, @key, size, owner, turn) catch WrongProvider(_) {
-    wrong_provider()
-  }
-
+  number = require_provider(() => Rings.enqueue(@address, @key, size, owner, turn))
   var reservation = Reservation.new(self, number)
   var offset: Size? = none
   wait_on(turn, timeout, () => {
@@ -157,9 +154,7 @@ pub fn Ring.try_read(
       and batch.is_read_as(result)
   }
 
-  @unpack(Rings.take_batch(@address, @key, max_records, max_bytes)) catch WrongProvider(_) {
-    wrong_provider()
-  }
+  @unpack(require_provider(() => Rings.take_batch(@address, @key, max_records, max_bytes)))
 }
 
 // Like `try_read`, but waits for at least one record. Returns no records if the timeout passes.
@@ -215,11 +210,10 @@ pub fn Ring.read(
   give_way()
   var records = List<List<u8>>()
   if timeout >= min_timeout_to_linger {
-    match take Rings.take_or_linger(@address, @key, max_records, max_bytes) {
+    look = require_provider(() => Rings.take_or_linger(@address, @key, max_records, max_bytes))
+    match take look {
       :taken(batch) => records = @unpack(batch)
       :linger(beats) => pacing.spin(beats)
-    } catch WrongProvider(_) {
-      wrong_provider()
     }
   }
 
@@ -227,12 +221,11 @@ pub fn Ring.read(
   var is_finished = false
   wait_on(@key, timeout, () => {
     if tasks.is_canceled() { return none }
-    match take Rings.take_or_sleep(@address, @key, max_records, max_bytes) {
+    look = require_provider(() => Rings.take_or_sleep(@address, @key, max_records, max_bytes))
+    match take look {
       :taken(batch) => records = @unpack(batch)
       :finished => is_finished = true
       :sleep(times) => return times
-    } catch WrongProvider(_) {
-      wrong_provider()
     }
 
     none

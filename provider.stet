@@ -122,12 +122,15 @@ inline fn Stripe.find(self, address: Address, key: tasks.Notify) -> edit RingSta
   if ring.key == key { ring } else { none }
 }
 
-// A panic under the lock would end the whole program. So an operation fails with this, and its
-// caller panics.
+// A panic under the lock would end the whole program. So an operation fails with this instead.
 internal data WrongProvider {}
 
-fn wrong_provider() -> never {
-  panic("a Ring is only used under the provider that it was made under")
+// Calls an operation, and panics if it says that its ring isn't there. By then the lock has been
+// released, so only the caller's task is stopped.
+inline fn require_provider<R: Owned, E>(operation: fn() -> R fails WrongProvider | E) -> R fails E {
+  operation() catch WrongProvider(_) {
+    panic("a Ring is only used under the provider that it was made under")
+  }
 }
 
 // This is for a Ring's own calls. A reservation can outlive its ring, so its calls use `find`.

@@ -27,7 +27,7 @@ Blocker is Shown {
 // Returns the reservation that the consumer is waiting for. Returns none if the ring is empty, or
 // if there's a record to read. In a busy ring there's often one, so go by `stuck_for`.
 pub fn Ring.blocker(self) -> Blocker? uses Rings {
-  Rings.blocker(@address, @key) catch WrongProvider(_) { wrong_provider() }
+  require_provider(() => Rings.blocker(@address, @key))
 }
 
 // Abandons a reservation on its writer's behalf. The writer can still edit its own bytes, but
@@ -41,5 +41,5 @@ pub fn Ring.expire(self, ticket: Ticket) -> Bool uses Rings {
     return false
   }
 
-  Rings.expire(@address, ticket) catch WrongProvider(_) { wrong_provider() }
+  require_provider(() => Rings.expire(@address, ticket))
 }
