@@ -168,17 +168,7 @@ pub fn Ring.read(
   max_bytes: ByteLimit? = none,
 ) -> List<List<u8>> fails Refusal uses Rings, tasks {
   // No batch that's taken is lost, or changed on its way to the caller.
-  claim every Rings.take_or_linger(_, _, _, _) returned look {
-    if look is :taken(batch) {
-      batch.is_read_as([]) or (succeeds and batch.is_read_as(result))
-    }
-  }
-
-  claim every Rings.take_or_sleep(_, _, _, _) returned look {
-    if look is :taken(batch) {
-      batch.is_read_as([]) or (succeeds and batch.is_read_as(result))
-    }
-  }
+  claim has_only_taken(if succeeds { result } else { [] })
 
   // The consumer is only told to stop by a ring that's finished.
   claim if fails :closed {
@@ -188,25 +178,9 @@ pub fn Ring.read(
   }
 
   // No record is made up.
-  claim if succeeds and result.size > 0 {
-    (any Rings.take_or_linger(address, _, limit, byte_limit) returned look {
-      address == @address
-        and limit == max_records
-        and byte_limit == max_bytes
-        and look is :taken(batch)
-        and batch.is_read_as(result)
-    })
-      or any Rings.take_or_sleep(address, _, limit, byte_limit) returned look {
-        address == @address
-          and limit == max_records
-          and byte_limit == max_bytes
-          and look is :taken(batch)
-          and batch.is_read_as(result)
-      }
-  }
+  claim if succeeds and result.size > 0 { @has_taken(result, max_records, max_bytes) }
 
-  // A canceled task's result is often dropped, so it mustn't take records. A wait that ends just
-  // before a cancel doesn't report it, so this asks after each one.
+  // A canceled task's result is often dropped, so it mustn't take records.
   give_way()
   var records = List<List<u8>>()
   if timeout >= min_timeout_to_linger {
@@ -220,6 +194,7 @@ pub fn Ring.read(
   if not records.is_empty() { return records }
   var is_finished = false
   wait_on(@key, timeout, () => {
+    // A wait that ends just before a cancel doesn't report it, so this asks after each one.
     if tasks.is_canceled() { return none }
     look = require_provider(() => Rings.take_or_sleep(@address, @key, max_records, max_bytes))
     match take look {
@@ -234,6 +209,36 @@ pub fn Ring.read(
   if records.is_empty() and tasks.is_canceled() { fail :canceled }
   if records.is_empty() and is_finished { fail :closed }
   records
+}
+
+// Each batch that a read's looks have taken is empty, or has just these records.
+spec fn has_only_taken(records: [[u8]]) -> Bool {
+  (every Rings.take_or_linger returned look {
+    if look is :taken(batch) { is_empty_or(batch, records) }
+  })
+    and every Rings.take_or_sleep returned look {
+      if look is :taken(batch) { is_empty_or(batch, records) }
+    }
+}
+
+spec fn is_empty_or(batch: Batch, records: [[u8]]) -> Bool {
+  batch.is_read_as([]) or batch.is_read_as(records)
+}
+
+// One of a read's looks has taken these records from this ring, under these limits.
+spec fn Ring.has_taken(
+  self,
+  records: [[u8]],
+  max_records: BatchSize,
+  max_bytes: ByteLimit?,
+) -> Bool {
+  asked = (@address, max_records, max_bytes)
+  (any Rings.take_or_linger(address, _, limit, byte_limit) returned :taken(batch) {
+    (address, limit, byte_limit) == asked and batch.is_read_as(records)
+  })
+    or any Rings.take_or_sleep(address, _, limit, byte_limit) returned :taken(batch) {
+      (address, limit, byte_limit) == asked and batch.is_read_as(records)
+    }
 }
 
 fn Ring.unpack(self, take batch: Batch) -> List<List<u8>> {

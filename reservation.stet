@@ -79,15 +79,13 @@ pub fn Reservation.extend_to(edit self, size: Size) fails Refusal uses Rings {
 // writers are competing flat out, it may then keep this thread back for a moment, so that they take
 // turns.
 pub fn Reservation.commit(take self) fails Refusal uses Rings {
-  claim before Rings.commit(address, ticket, record) {
-    address == @address and ticket == @ticket and record == old @bytes()
+  // It's `commit_first` of every byte and nothing else, so that function's claims cover it.
+  claim before Reservation.commit_first(reservation, size) {
+    identical(reservation, old self) and size == (old @bytes()).size
   }
 
-  claim before Rings.commit_large(address, ticket, record) {
-    address == @address and ticket == @ticket and record == old @bytes()
-  }
-
-  claim succeeds == (Rings.commit returned _ or Rings.commit_large returned _)
+  claim Reservation.commit_first.calls.size == 1 and succeeds == Reservation.commit_first returned _
+  claim never uses Rings except [Reservation.commit_first]
 
   @commit_first(@size())
 }
@@ -97,7 +95,8 @@ pub inline fn Reservation.commit_first(take self, size: Size) fails Refusal uses
   spec written = (old @bytes())[..size]
   require size <= @size()
 
-  // The ring is given just the bytes that were written, under this reservation's ticket.
+  // The ring is given just the bytes that were written, under this reservation's ticket. A `before`
+  // can only name one operation, so this is said of each.
   claim before Rings.commit(address, ticket, record) {
     address == @address and ticket == @ticket and record == written
   }

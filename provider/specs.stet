@@ -99,6 +99,22 @@ spec fn Stripe.has_checked_provider(
     and (if is_rejected { identical(self, before) })
 }
 
+// A ring that's open considers each request for space. Any other refuses it as closed, and nothing
+// changes.
+spec fn Stripe.has_answered_request(
+  self,
+  before: Stripe,
+  address: Address,
+  is_considered: Bool,
+  is_refused_as_closed: Bool,
+) -> Bool {
+  if before.stage(slot_of(address)) is some(:open) {
+    is_considered
+  } else {
+    is_refused_as_closed and identical(self, before)
+  }
+}
+
 // The call that led here is the one that found that the ring's deadline had passed.
 spec fn Stripe.has_met_deadline(self, before: Stripe, address: Address) -> Bool {
   slot = slot_of(address)
@@ -127,6 +143,27 @@ spec fn Stripe.has_committed(
     and @unread(slot_of(address)) == unread[..ahead] + [record] + unread[ahead..]
     and not @has_open_reservation(address, ticket)
     and @keeps_other_rings(before, address)
+}
+
+// A commit is accepted exactly if its reservation is open, and the clock is short of any deadline.
+spec fn Stripe.has_answered_commit(
+  self,
+  before: Stripe,
+  address: Address,
+  ticket: Ticket,
+  record: [u8],
+  is_accepted: Bool,
+) -> Bool {
+  was_open = before.has_open_reservation(address, ticket)
+  is_accepted == (was_open and not @has_met_deadline(before, address))
+    and (if was_open and before.stage(slot_of(address)) is some(:closed_until(deadline)) {
+      any Clock.monotonic() returned now { is_accepted == (now < deadline) }
+    })
+    and if is_accepted {
+      @has_committed(before, address, ticket, record)
+    } else {
+      @has_refused(before, address)
+    }
 }
 
 // The batch has the oldest records, as many as were ready up to the limits, and the ring has the

@@ -10,12 +10,7 @@ internal fn Stripe.reserve(
   owner: Int,
 ) -> Grant? fails Refusal | WrongProvider {
   claim @has_checked_provider(old self, address, key, fails WrongProvider(_))
-  claim fails WrongProvider(_)
-    or if (old self).stage(slot_of(address)) is some(:open) {
-      succeeds
-    } else {
-      fails :closed and identical(self, old self)
-    }
+  claim fails WrongProvider(_) or @has_answered_request(old self, address, succeeds, fails :closed)
 
   edit ring = @ring(address, key)
   if ring.stage is not :open { fail :closed }
@@ -32,12 +27,7 @@ internal fn Stripe.enqueue(
   turn: tasks.Notify,
 ) -> Int fails Refusal | WrongProvider uses tasks {
   claim @has_checked_provider(old self, address, key, fails WrongProvider(_))
-  claim fails WrongProvider(_)
-    or if (old self).stage(slot_of(address)) is some(:open) {
-      succeeds
-    } else {
-      fails :closed and identical(self, old self)
-    }
+  claim fails WrongProvider(_) or @has_answered_request(old self, address, succeeds, fails :closed)
 
   edit ring = @ring(address, key)
   if ring.stage is not :open { fail :closed }
@@ -104,19 +94,7 @@ internal fn Stripe.extend(edit self, address: Address, ticket: Ticket, size: Siz
 // If the writer should now step aside, this returns how many requests the ring has had.
 internal fn Stripe.commit(edit self, address: Address, ticket: Ticket, record: [u8]) -> Int?
     fails Refusal uses tasks, Clock {
-  claim succeeds
-    == ((old self).has_open_reservation(address, ticket)
-      and not @has_met_deadline(old self, address))
-  claim if (old self).has_open_reservation(address, ticket)
-      and (old self).stage(slot_of(address)) is some(:closed_until(deadline)) {
-    any Clock.monotonic() returned now { succeeds == (now < deadline) }
-  }
-
-  claim if succeeds {
-    @has_committed(old self, address, ticket, record)
-  } else {
-    @has_refused(old self, address)
-  }
+  claim @has_answered_commit(old self, address, ticket, record, succeeds)
 
   edit ring = @find(address, ticket.ring) else fail :expired
   ring.catch_up()
@@ -133,19 +111,7 @@ internal fn Stripe.commit(edit self, address: Address, ticket: Ticket, record: [
 
 internal fn Stripe.commit_large(edit self, address: Address, ticket: Ticket, take record: List<u8>)
     fails Refusal uses tasks, Clock {
-  claim succeeds
-    == ((old self).has_open_reservation(address, ticket)
-      and not @has_met_deadline(old self, address))
-  claim if (old self).has_open_reservation(address, ticket)
-      and (old self).stage(slot_of(address)) is some(:closed_until(deadline)) {
-    any Clock.monotonic() returned now { succeeds == (now < deadline) }
-  }
-
-  claim if succeeds {
-    @has_committed(old self, address, ticket, record)
-  } else {
-    @has_refused(old self, address)
-  }
+  claim @has_answered_commit(old self, address, ticket, record, succeeds)
 
   edit ring = @find(address, ticket.ring) else fail :expired
   ring.catch_up()
