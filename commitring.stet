@@ -241,17 +241,17 @@ spec fn Ring.has_taken(
     }
 }
 
+// Copies a batch's records out of any pages that it was lent, and then gives the pages back.
 fn Ring.unpack(self, take batch: Batch) -> List<List<u8>> {
   claim batch.is_read_as(result)
 
-  (spans, lent) = match take batch {
+  var loan = match take batch {
     :copied(records) => return records
-    :lent(spans, lent) => (spans, lent)
-    :frozen(loan) => loan.into_owned()
+    :lent(lent) => lent
+    :frozen(frozen) => frozen.into_owned()
   }
 
-  var front = lent
-  records = front.take_records(spans)
-  Rings.recycle(@address, @key, front)
+  records = loan.tape.take_records(loan.spans)
+  Rings.recycle(@address, @key, take loan.tape)
   records
 }

@@ -64,9 +64,9 @@ pub type Ledger {
     }
   }
   // Only a commit adds a record, and only a read removes one.
-  claim every pub method except [commit, take_records] { @records() == (old self).records() }
+  claim every pub method except [commit, take_spans] { @records() == (old self).records() }
   // The tail only moves when the oldest reservation or record goes.
-  claim every pub method except [abandon, cut_off, take_records] {
+  claim every pub method except [abandon, cut_off, take_spans] {
     @tail_position() == (old self).tail_position()
   }
 
@@ -636,8 +636,8 @@ pub fn Ledger.count_within(self, max_records: Size, max_bytes: Size) -> Size {
   limit
 }
 
-// Removes and returns the records at the tail, up to the first reservation that's still open.
-pub fn Ledger.take_records(edit self, max_records: Size) -> ChunkQueue<Span> {
+// Removes the records at the tail, up to the first open reservation, and returns where they lie.
+pub fn Ledger.take_spans(edit self, max_records: Size) -> ChunkQueue<Span> {
   claim result.items() + @ready.items() == old @ready.items()
   claim result.items() + @records() == (old self).records()
   claim @entries.items() == old @entries.items()

@@ -11,8 +11,8 @@ fn Ledger.commits(edit self, grant: Grant, size: Size) -> Bool {
 }
 
 // Returns each record's start and size.
-fn Ledger.take_spans(edit self, max_records: Size = 100) -> List<(Int, Int)> {
-  spans = @take_records(max_records)
+fn Ledger.take_places(edit self, max_records: Size = 100) -> List<(Int, Int)> {
+  spans = @take_spans(max_records)
   List.filled_by(spans.size, index => (spans.at(index).start, spans.at(index).size))
 }
 
@@ -21,17 +21,17 @@ test "records are read in the order of their reservations, and once" {
   first = ledger.must_reserve(3)
   second = ledger.must_reserve(2)
   expect ledger.commits(second, 2)
-  expect ledger.take_spans() == []
+  expect ledger.take_places() == []
   expect ledger.commits(first, 3)
-  expect ledger.take_spans() == [(0, 3), (3, 2)]
-  expect ledger.take_spans() == []
+  expect ledger.take_places() == [(0, 3), (3, 2)]
+  expect ledger.take_places() == []
 }
 
 test "a batch stops at its limit, and frees only its own space" {
   var ledger = Ledger.new(4)
   for _ in 0..4 { expect ledger.commits(ledger.must_reserve(1), 1) }
   expect ledger.reserve(1, anyone) is none
-  expect ledger.take_spans(max_records: 3) == [(0, 1), (1, 1), (2, 1)]
+  expect ledger.take_places(max_records: 3) == [(0, 1), (1, 1), (2, 1)]
   expect ledger.free_bytes() == 3
 }
 
@@ -39,7 +39,7 @@ test "a reservation may wrap around the end of the ring" {
   var ledger = Ledger.new(10)
   expect ledger.commits(ledger.must_reserve(6), 6)
   expect ledger.must_reserve(2).offset == 6
-  expect ledger.take_spans() == [(0, 6)]
+  expect ledger.take_places() == [(0, 6)]
   expect ledger.reserve(9, anyone) is none
   expect ledger.must_reserve(5).offset == 8
   expect ledger.must_reserve(3).offset == 3
@@ -49,14 +49,14 @@ test "an empty record is read, and takes a byte until then" {
   var ledger = Ledger.new(1)
   expect ledger.commits(ledger.must_reserve(0), 0)
   expect ledger.reserve(0, anyone) is none
-  expect ledger.take_spans() == [(0, 0)]
+  expect ledger.take_places() == [(0, 0)]
 }
 
 test "a number can only be committed once, even after its space is reused" {
   var ledger = Ledger.new(1)
   first = ledger.must_reserve(1)
   expect ledger.commits(first, 1) and not ledger.commits(first, 1)
-  expect ledger.take_spans() == [(0, 1)]
+  expect ledger.take_places() == [(0, 1)]
   _ = ledger.must_reserve(1)
   expect not ledger.commits(first, 1) and not ledger.has_ready_record()
 }
@@ -79,7 +79,7 @@ test "space that's abandoned elsewhere is padding, which a read skips" {
   expect ledger.commits(ledger.must_reserve(1), 1)
   expect ledger.abandon(middle.number) and ledger.free_bytes() == 0
   expect ledger.commits(first, 1)
-  expect ledger.take_spans() == [(0, 1), (7, 1)] and ledger.free_bytes() == 8
+  expect ledger.take_places() == [(0, 1), (7, 1)] and ledger.free_bytes() == 8
 }
 
 test "padding is reclaimed when the head comes back to it" {
@@ -93,7 +93,7 @@ test "a committed record can't be abandoned" {
   var ledger = Ledger.new(8)
   grant = ledger.must_reserve(1)
   expect ledger.commits(grant, 1) and not ledger.abandon(grant.number)
-  expect ledger.take_spans() == [(0, 1)]
+  expect ledger.take_places() == [(0, 1)]
 }
 
 test "reservations are found among numbers that have gaps" {
@@ -116,7 +116,7 @@ test "a trim frees space at the head, and leaves padding elsewhere" {
   expect second.offset == 5
   expect ledger.trim(first.number, 1) and ledger.free_bytes() == 3
   expect ledger.commits(first, 1)
-  expect ledger.take_spans() == [(0, 1)] and ledger.free_bytes() == 8
+  expect ledger.take_places() == [(0, 1)] and ledger.free_bytes() == 8
 }
 
 test "the newest reservation can grow until the ring is full" {
@@ -189,7 +189,7 @@ test "an older reservation can grow over its abandoned neighbors" {
   expect ledger.extend(grants[0].number, 6) == :not_at_head
   expect ledger.extend(grants[0].number, 4) == :grown
   expect ledger.commits(grants[0], 4) and ledger.commits(grants[3], 1)
-  expect ledger.take_spans() == [(0, 4), (5, 1)]
+  expect ledger.take_places() == [(0, 4), (5, 1)]
 }
 
 // This only fails by running out of time.
@@ -214,5 +214,5 @@ test "cutting off ends the open reservations and the line, and makes every recor
   ]
 
   expect ledger.grant_next() is none and not ledger.commits(grants[1], 3)
-  expect ledger.take_spans() == [(0, 3), (9, 2)] and ledger.is_empty()
+  expect ledger.take_places() == [(0, 3), (9, 2)] and ledger.is_empty()
 }

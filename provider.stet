@@ -32,6 +32,7 @@ inline fn bench_of(address: Address) -> Int { address + stripe_count }
 pub type Grant = ledger.Grant
 pub type Batch = tape.Batch
 pub type ChunkQueue<T> = chunk_queue.ChunkQueue<T>
+pub type Loan = tape.Loan
 pub type Span = tape.Span
 pub type Tape = tape.Tape
 

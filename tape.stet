@@ -293,23 +293,35 @@ fn Tape.read_pieces(self, span: Span) -> List<u8> {
   record
 }
 
-// Some records, or else the part of the tape to take them from once the lock has been released.
+// Pages that a consumer borrows, so that it can copy these records out once the lock is released.
+pub data Loan { spans: ChunkQueue<Span>, tape: Tape }
+
+spec fn Loan.is_whole(self) -> Bool { @tape.has_all(@spans.items()) }
+
+spec fn Loan.records(self) -> [[u8]] { @tape.records_at(@spans.items()) }
+
+// What a read takes with it from under the lock.
 pub type Batch =
+  // The records themselves, if they're no larger than a page. Nothing has to be given back.
   | copied(List<List<u8>>)
-  | lent(ChunkQueue<Span>, Tape)
-  | frozen(Frozen<(ChunkQueue<Span>, Tape)>)
+  // A loan that leaves the lock as any answer does, so an isolated task is given a copy.
+  | lent(Loan)
+  // A loan that's too large to copy on its way out. `frozen_if_large` says why.
+  | frozen(Frozen<Loan>)
 
 pub spec fn Batch.is_whole(self) -> Bool {
   match self {
     :copied(_) => true
-    :lent(spans, front) | :frozen((spans, front)) => front.has_all(spans.items())
+    :lent(loan) => loan.is_whole()
+    :frozen(loan) => loan.is_whole()
   }
 }
 
 pub spec fn Batch.records(self) -> [[u8]] {
   match self {
     :copied(records) => records
-    :lent(spans, front) | :frozen((spans, front)) => front.records_at(spans.items())
+    :lent(loan) => loan.records()
+    :frozen(loan) => loan.records()
   }
 }
 
@@ -329,8 +341,7 @@ pub inline fn Batch.frozen_if_large(take self) -> Batch {
   claim result.is_whole() == (old self).is_whole() and result.records() == (old self).records()
 
   match take self {
-    :lent(spans, front) if memory_for(spans) > max_unfrozen_size =>
-      :frozen(Frozen.of((spans, front)))
+    :lent(loan) if memory_for(loan.spans) > max_unfrozen_size => :frozen(Frozen.of(loan))
     other => other
   }
 }
@@ -359,13 +370,30 @@ spec fn Tape.keeps_after(self, before: Tape, spans: [Span]) -> Bool {
   }
 }
 
+// The ways to make a batch. It counts toward the consumer's memory, so none makes it much larger
+// than its records. Running out of memory here would end the program, so only the first allocates
+// in proportion to them.
+type Way =
+  // For a page's worth of records or less, which isn't worth a second call to give pages back.
+  | copy_records
+  // For records with so much padding between them that their pages would be too much to lend.
+  | pack_and_lend
+  // For the rest, which is the usual batch of a busy ring.
+  | lend_in_place
+
 // A batch is packed unless it has this many bytes of records for each byte of padding.
 const min_bytes_per_padding = 4
 
-// Removes the oldest records. The batch counts toward the consumer's memory, so it's never much
-// larger than they are. Running out of memory here would end the program, so all but a small batch
-// is made from memory that the ring already had.
-pub fn Tape.take_batch(edit self, take spans: ChunkQueue<Span>) -> Batch {
+// The last of the spans ends at `end`.
+inline fn Tape.way_for(self, spans: ChunkQueue<Span>, end: Int) -> Way {
+  size = spans.sum(span => max(span.size, 1))
+  padding = end - spans.at(0).start - size
+  if size <= @page_size() { return :copy_records }
+  if padding > size / min_bytes_per_padding { :pack_and_lend } else { :lend_in_place }
+}
+
+// Removes the oldest records, and slides to `tail`, which is where the ring starts without them.
+pub fn Tape.take_batch(edit self, take spans: ChunkQueue<Span>, tail: Int) -> Batch {
   spec taken = old spans.items()
   spec is_whole = (old self).can_give(taken)
   claim if is_whole {
@@ -374,41 +402,37 @@ pub fn Tape.take_batch(edit self, take spans: ChunkQueue<Span>) -> Batch {
 
   claim if is_whole { @has_released(old self, taken) }
   claim match taken.last() {
-    some(last) => every position: Int {
-      if is_whole and position >= last.start + max(last.size, 1) { @keeps_from(old self, position) }
-    }
+    some(last) => @reaches_back_to(tail)
+      and if is_whole and tail >= last.start + max(last.size, 1) { @keeps_from(old self, tail) }
     none => identical(self, old self)
   }
 
   last = spans.last() else return :copied([])
   end = last.start + last.size
-  size = spans.sum(span => max(span.size, 1))
-  padding = end - spans.at(0).start - size
-  if size <= @page_size() {
-    records = @take_records(spans)
-    @slide_to(end)
-    return :copied(records)
+  batch: Batch = match @way_for(spans, end) {
+    :copy_records => :copied(@take_records(spans))
+    :pack_and_lend => :lent(@pack(spans))
+    :lend_in_place => :lent(@lend(spans, end))
   }
 
-  if padding > size / min_bytes_per_padding {
-    batch = @pack(spans)
-    @slide_to(end)
-    return batch
-  }
+  // An empty ring starts over at 0. If the tape still begins there, sliding to that alone would
+  // leave it all of the batch's pages, which `shed_spares` couldn't then free.
+  if tail < end { @slide_to(end) }
+  @slide_to(tail)
+  batch
+}
 
+// Removes the pages that the records at these spans lie in. The last of them ends at `end`.
+inline fn Tape.lend(edit self, take spans: ChunkQueue<Span>, end: Int) -> Loan {
   adopted = @split_adopted(spans)
   var front = @split_front(end)
   front.adopted = adopted
-  prove if is_whole {
-    every span in taken { front.keeps(old self, span) }
-  }
-
-  :lent(spans, front)
+  Loan { spans, tape: front }
 }
 
-// Moves the records at these spans to other pages, with no padding between them. Each page that it
-// has passed can then be one of those, and each span is overwritten with its record's new place.
-fn Tape.pack(edit self, take spans: ChunkQueue<Span>) -> Batch {
+// Moves the records at these spans to other pages, with no padding between them, and overwrites
+// each span with its record's new place.
+fn Tape.pack(edit self, take spans: ChunkQueue<Span>) -> Loan {
   spec taken = old spans.items()
   spec is_whole = (old self).can_give(taken)
   claim if is_whole {
@@ -419,6 +443,8 @@ fn Tape.pack(edit self, take spans: ChunkQueue<Span>) -> Batch {
     @has_released(old self, taken) and @keeps_after(old self, taken)
   }
 
+  // The two tapes share one list of spare pages, so that the records are packed into pages that
+  // have just been passed, and not new ones. `packed` holds it, except while this tape slides.
   var packed = Tape { page_shift: @page_shift, spare: @spare.take() }, end = 0
   for done in 0..spans.size {
     invariant spans.size == taken.size and spans.items()[done..] == taken[done..]
@@ -458,7 +484,7 @@ fn Tape.pack(edit self, take spans: ChunkQueue<Span>) -> Batch {
   }
 
   @spare = packed.spare.take()
-  :lent(spans, packed)
+  Loan { spans, tape: packed }
 }
 
 // Removes and returns the adopted records at these spans.

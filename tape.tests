@@ -4,13 +4,15 @@ fn queue_of(spans: [Span]) -> ChunkQueue<Span> {
   queue
 }
 
-fn Tape.take_all(edit self, spans: [Span]) -> List<List<u8>> {
-  match take @take_batch(queue_of(spans)) {
+// The ring's tail is then at the end of the last span, unless it's given.
+fn Tape.take_all(edit self, spans: [Span], tail: Int? = none) -> List<List<u8>> {
+  last = spans[spans.size - 1]
+  match take @take_batch(queue_of(spans), tail else (last.start + last.size)) {
     :copied(records) => records
-    :lent(lent_spans, lent) => {
-      var front = lent
-      records = front.take_records(lent_spans)
-      @recycle(front)
+    :lent(lent) => {
+      var loan = lent
+      records = loan.tape.take_records(loan.spans)
+      @recycle(take loan.tape)
       records
     }
     :frozen(_) => panic("only the provider freezes a batch")
@@ -54,12 +56,11 @@ test "records are read as they were written, in whatever order, and however page
 test "pages that are lent don't see what's written after them, even if the ring starts over" {
   var tape = Tape { page_shift: 2 }
   tape.write(0, "abcdef")
-  batch = tape.take_batch(queue_of([Span { start: 0, size: 6 }]))
-  :lent(spans, lent) = take batch else panic("it's over a page")
-  tape.slide_to(0)
+  batch = tape.take_batch(queue_of([Span { start: 0, size: 6 }]), 0)
+  :lent(lent) = take batch else panic("it's over a page")
   tape.write(0, "12345678")
-  var front = lent
-  expect front.take_records(spans) == [copy "abcdef".bytes]
+  var loan = lent
+  expect loan.tape.take_records(loan.spans) == [copy "abcdef".bytes]
   expect tape.take_all([Span { start: 0, size: 8 }]) == [copy "12345678".bytes]
 }
 
@@ -84,4 +85,12 @@ test "a tape uses the same few pages for ever, whether its tail moves by reads o
     _ = tape.take_all([Span { start: 1000 * lap, size: 10 }])
     expect page_count(tape) == 4 and tape.pages.size == 1
   }
+}
+
+test "the pages of a ring's first batch become spares, even if the ring then starts over" {
+  var tape = Tape { page_shift: 4 }
+  spans = List.filled_by(10, page => Span { start: 16 * page, size: 1 })
+  for span in spans { tape.write(span.start, "x") }
+  expect tape.take_all(spans, tail: 0).size == 10
+  expect tape.spare.size == 10 and tape.pages.is_empty()
 }

@@ -16,7 +16,7 @@ internal fn Stripe.take_batch(
 
   edit ring = @ring(address, key)
   ring.catch_up()
-  ring.take_batch(max_records, max_bytes).frozen_if_large()
+  ring.take_batch(max_records, max_bytes)
 }
 
 internal type FirstLook = taken(Batch) | linger(pacing.Beats)
@@ -48,7 +48,7 @@ internal fn Stripe.take_or_linger(
     }
   }
 
-  :taken(ring.take_batch(max_records, max_bytes).frozen_if_large())
+  :taken(ring.take_batch(max_records, max_bytes))
 }
 
 internal type Look = taken(Batch) | finished | sleep(Times)
@@ -74,9 +74,7 @@ internal fn Stripe.take_or_sleep(
 
   edit ring = @ring(address, key)
   ring.catch_up()
-  if ring.ledger.has_ready_record() {
-    return :taken(ring.take_batch(max_records, max_bytes).frozen_if_large())
-  }
+  if ring.ledger.has_ready_record() { return :taken(ring.take_batch(max_records, max_bytes)) }
 
   if ring.is_finished() { return :finished }
   ring.linger.end(ring.ledger.next_number, ring.ledger.line_size() > 0)
@@ -84,6 +82,7 @@ internal fn Stripe.take_or_sleep(
   :sleep(ring.times())
 }
 
+// Takes back the pages that were lent with a batch, which ends that read.
 internal fn Stripe.recycle(edit self, address: Address, key: tasks.Notify, take lent: Tape) {
   edit ring = @find(address, key) else return
   ring.tape.recycle(lent)

@@ -170,7 +170,13 @@ inline fn RingState.give_up(edit self, number: Int) {
   @settle()
 }
 
-fn RingState.take_batch(edit self, max_records: BatchSize, max_bytes: ByteLimit?) -> Batch {
+// Returns the oldest ready records, in a form that's safe to hand to any task.
+inline fn RingState.take_batch(edit self, max_records: BatchSize, max_bytes: ByteLimit?) -> Batch {
+  @remove_batch(max_records, max_bytes).frozen_if_large()
+}
+
+// This is apart from the freezing so that a test can limit its memory. Freezing would copy there.
+fn RingState.remove_batch(edit self, max_records: BatchSize, max_bytes: ByteLimit?) -> Batch {
   claim result.is_whole() and result.records() + @unread() == (old self).unread()
   claim is_fullest_batch(
     result.records().size,
@@ -193,10 +199,12 @@ fn RingState.take_batch(edit self, max_records: BatchSize, max_bytes: ByteLimit?
 
   proof tape.sizes_agree(@tape, @ledger.records(), count)
   proof tape.sizes_agree(@tape, @ledger.records(), count + 1)
-  spans = @ledger.take_records(count)
+  spans = @ledger.take_spans(count)
   proof ledger.records_follow_the_tail(@ledger)
-  batch = @tape.take_batch(spans)
-  @tape.slide_to(@ledger.tail())
+  batch = @tape.take_batch(spans, @ledger.tail())
+
+  // A copied batch has no pages to give back. Ending its read here saves it a second call, where
+  // any other read ends in `Stripe.recycle`.
   if batch is :copied(_) { @end_read() }
   prove every span in @ledger.records() { @tape.keeps(old @tape, span) }
   prove batch.records() + @unread() == (old self).unread()
@@ -204,7 +212,7 @@ fn RingState.take_batch(edit self, max_records: BatchSize, max_bytes: ByteLimit?
   batch
 }
 
-// Follows each read, once its pages are back.
+// Frees what a burst has left over. It has to come after a read's pages are back, to count them.
 fn RingState.end_read(edit self) {
   if not @ledger.has_ready_record() { @tape.shed_spares(@ledger.capacity) }
 }

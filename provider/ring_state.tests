@@ -202,7 +202,7 @@ test "under the lock, a read of any size needs at most 1 MiB more than its ring 
     edit ring = stripe.ring(address, key)
     ring.catch_up()
     expect ring.ledger.has_ready_record()
-    _ = ring.take_batch(max_records, max_bytes)
+    _ = ring.remove_batch(max_records, max_bytes)
 
     // This keeps the ballast until now.
     expect ballast[rng.below(ballast.size)] == 0
