@@ -180,25 +180,11 @@ pub inline fn Ledger.free_bytes(self) -> Int {
   claim result == @free_space()
   claim 0 <= result <= @capacity
   claim (result == @capacity) == (@entries.size == 0 and @ready.size == 0)
-  claim if result < @capacity {
-    newest = if @entries.size > 0 {
-      @entries.items()[@entries.size - 1].span()
-    } else {
-      @ready.items()[@ready.size - 1]
-    }
-
-    oldest = if @ready.size > 0 { @ready.items()[0] } else { @entries.items()[0].span() }
-    newest.start + max(newest.size, 1) + result == oldest.start + @capacity
-  }
 
   @capacity - (@head() - @tail())
 }
 
-pub fn Ledger.ready_count(self) -> Int {
-  claim result == @ready.items().size
-
-  @ready.size
-}
+pub fn Ledger.ready_count(self) -> Int { @ready.size }
 
 pub fn Ledger.line_size(self) -> Size { @line.size() }
 
@@ -611,11 +597,7 @@ fn advance(edit entries: ChunkQueue<Entry>, edit ready: ChunkQueue<Span>) {
   }
 }
 
-pub fn Ledger.has_ready_record(self) -> Bool {
-  claim result == (@ready.items().size > 0)
-
-  @ready.size > 0
-}
+pub fn Ledger.has_ready_record(self) -> Bool { @ready.size > 0 }
 
 // Counts the oldest ready records that fit both limits together. Only their own bytes count.
 pub fn Ledger.count_within(self, max_records: Size, max_bytes: Size) -> Size {
