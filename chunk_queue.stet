@@ -34,11 +34,10 @@ inline fn ChunkQueue.chunk_of(self, index: Int) -> edit List<T> {
   @full_chunks.get((@taken + index) / chunk_size) else @last_chunk
 }
 
-inline fn ChunkQueue.place_in_chunk(self, index: Int) -> Int { (@taken + index) % chunk_size }
+inline fn ChunkQueue.place_in_chunk(self, index: Size) -> Int { (@taken + index) % chunk_size }
 
 inline fn ChunkQueue.stored_at(self, index: Int) -> edit T {
-  place = @taken + index
-  (@full_chunks.get(place / chunk_size) else @last_chunk)[place % chunk_size]
+  @chunk_of(index)[@place_in_chunk(index)]
 }
 
 pub fn ChunkQueue.new() -> ChunkQueue<T> { ChunkQueue {} }
@@ -177,43 +176,58 @@ pub fn ChunkQueue.remove_range(edit self, from: Int, to: Int) {
   require 0 <= from <= to <= @size
   claim identical(@items(), before[..from] + before[to..])
 
+  if from == to { return }
+  if from < @size - to { @close_gap_from_front(from, to) } else { @close_gap_from_back(from, to) }
+}
+
+// Moves the items before the gap up to its end, and then drops the places that they've left.
+fn ChunkQueue.close_gap_from_front(edit self, from: Int, to: Int) {
+  spec before = old @items()
+  proved require 0 <= from < to <= @size
+  claim identical(@items(), before[..from] + before[to..])
+
   count = to - from
-  if count == 0 { return }
-  if from < @size - to {
-    var end = from
-    while end > 0 {
-      invariant 0 <= end <= from
-      invariant identical(@items(), before[..end + count] + before[end..from] + before[to..])
+  var end = from
+  while end > 0 {
+    invariant 0 <= end <= from
+    invariant identical(@items(), before[..end + count] + before[end..from] + before[to..])
 
-      run = min(end, 1 + min(@place_in_chunk(end - 1), @place_in_chunk(end + count - 1)))
-      end -= run
-      @copy_run(end, end + count, run)
-    }
+    run = min(end, 1 + min(@place_in_chunk(end - 1), @place_in_chunk(end + count - 1)))
+    end -= run
+    @copy_run(end, end + count, run)
+  }
 
-    spec shifted = @items()
-    for done in 0..count {
-      invariant identical(@items(), shifted[done..])
+  spec shifted = @items()
+  for done in 0..count {
+    invariant identical(@items(), shifted[done..])
 
-      @pop_front()
-    }
-  } else {
-    var start = to
-    while start < @size {
-      invariant to <= start <= before.size
-      invariant identical(@items(), before[..from] + before[to..start] + before[start - count..])
+    @pop_front()
+  }
+}
 
-      room = chunk_size - max(@place_in_chunk(start), @place_in_chunk(start - count))
-      run = min(@size - start, room)
-      @copy_run(start, start - count, run)
-      start += run
-    }
+// Moves the items after the gap down to its start, and then drops the places that they've left.
+fn ChunkQueue.close_gap_from_back(edit self, from: Int, to: Int) {
+  spec before = old @items()
+  proved require 0 <= from < to <= @size
+  claim identical(@items(), before[..from] + before[to..])
 
-    spec shifted = @items()
-    for done in 0..count {
-      invariant identical(@items(), shifted[..shifted.size - done])
+  count = to - from
+  var start = to
+  while start < @size {
+    invariant to <= start <= before.size
+    invariant identical(@items(), before[..from] + before[to..start] + before[start - count..])
 
-      @pop_back()
-    }
+    room = chunk_size - max(@place_in_chunk(start), @place_in_chunk(start - count))
+    run = min(@size - start, room)
+    @copy_run(start, start - count, run)
+    start += run
+  }
+
+  spec shifted = @items()
+  for done in 0..count {
+    invariant identical(@items(), shifted[..shifted.size - done])
+
+    @pop_back()
   }
 }
 
