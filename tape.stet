@@ -422,8 +422,9 @@ pub fn Tape.take_batch(edit self, take spans: ChunkQueue<Span>, tail: Int) -> Ba
   batch
 }
 
-// Removes the pages that the records at these spans lie in. The last of them ends at `end`.
-inline fn Tape.lend(edit self, take spans: ChunkQueue<Span>, end: Int) -> Loan {
+// Removes the pages that the records at these spans lie in. The last of them ends at `end`. If this
+// were inline, each small read would be slower.
+fn Tape.lend(edit self, take spans: ChunkQueue<Span>, end: Int) -> Loan {
   adopted = @split_adopted(spans)
   var front = @split_front(end)
   front.adopted = adopted
