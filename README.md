@@ -1,7 +1,30 @@
 # commitring
-A record ring where several threads reserve space, fill it at the same time, and commit, shrink or
-abandon their records in any order. One consumer reads the finished records in batches, in the order
-that they were reserved. No lock is held while a record is written.
+This Stet package lets several threads send records of bytes to one consumer, as a busy program does
+with its log. Each writer reserves space in a shared ring, fills it without holding a lock, and then
+commits, shrinks or abandons its record, in any order. The consumer reads the finished records in
+batches, in the order that they were reserved. If a writer hangs, a report says which one it is.
+
+The core rules are [proved](#whats-proved): the ring keeps records as they were written and in order,
+reservations never overlap, and space is granted in the order that it was asked for. That these parts
+join up across threads is [only tested](#whats-only-tested), and so are waking, timeouts and memory use.
+
+## Getting started
+Create a program, and add the package to it. `PATH/TO/commitring` is this folder.
+
+```sh
+stet new hello tool empty
+cd hello
+stet add PATH/TO/commitring local/commitring
+```
+
+The package waits and reads the clock, so it needs your permission. The last line of package.stet now
+begins with `package local/commitring`. Add this line below it, indented by two spaces:
+
+```text
+  may use tasks, Clock
+```
+
+Then put this in src/main.stet. Three threads each write a message, and the main thread prints them.
 
 ```stet
 import cores
@@ -40,13 +63,22 @@ fn main() {
 }
 ```
 
-Add the package to a program with `stet add PATH/TO/commitring local/commitring`, and put
-`may use tasks, Clock` under its entry in package.stet.
+`stet run` prints these lines. The writers race to reserve, so their order can differ between runs.
 
-demo/main.stet shows a consumer that gets past a writer that hangs. Build it with
+```text
+hello from writer 1
+hello from writer 2
+hello from writer 3
+```
+
+demo/main.stet shows a consumer that gets past a writer that hangs. In this folder, build it with
 `stet build demo/main.stet -o tmp/demo`, and run tmp/demo.
 
 ## Calls
+`Ring.new(capacity)` makes a ring that holds that many bytes of reservations and unread records. The
+newest reservation is at the ring's *head*. Space that's given back anywhere else becomes *padding*,
+which the consumer skips.
+
 | Call | What it does |
 |-|-|
 | `ring.reserve(size, owner, timeout)` | Reserves space, and waits in line for it if need be. `owner` is a number for the report. |
@@ -73,8 +105,15 @@ or records. A loop on either lets the thread's other tasks run every few millise
 ignores a cancel 1,000 times panics. The other calls take no notice of a cancel, so a canceled task
 can still write a last record with `try_reserve`.
 
-A task that waits in `reserve` while it holds another reservation may be waiting for itself, and then
-everyone waits behind it. Use `try_reserve` or a timeout there.
+## Mistakes to avoid
+- **Don't wait for space while you hold some.** A task that waits in `reserve` while it holds another
+  reservation may be waiting for itself, and then everyone waits behind it. Use `try_reserve` or a
+  timeout there.
+- **Don't resize the wrong way.** Trimming to a larger size, extending to a smaller one or committing
+  more than was reserved is checked at run time, and panics.
+- **Only use a ring and its reservations under the provider that it was made under.** Under another, a
+  call on the ring panics, which stops only its own task and leaves every ring as it was. A
+  reservation's calls fail with `:expired`, and it stays open in its ring until someone expires it.
 
 ## Limiting a batch by its bytes
 Give either read a limit of at least 1, as in `ring.read(max_bytes: 1400)`. It takes ready records
@@ -101,65 +140,6 @@ but can't put it back. At the deadline, whether or not anyone is reading:
 
 `ring.cut_off()` has that list, in the order that the space was asked for. It's empty before the
 deadline, and never changes after it.
-
-## Memory and speed
-Stet doesn't let independent threads edit one list, so a writer fills memory that its reservation
-owns, which needs no allocation up to 256 bytes. A commit copies the record into the ring's pages.
-A read borrows those pages, and copies the records out once it has released the lock. If over a fifth
-of a batch's space is padding, it packs the records together first, which can halve the ring's speed.
-A record over 64 KiB keeps its own memory instead, and so do most over 8 KiB if they come often.
-
-**For a read, allow 2.5 times the bytes that it returns, plus 100 bytes for each record, plus 64 KiB.**
-That's enough however much padding there is, with or without a byte limit. So `read(max_bytes: 1400)`
-needs under 170 KiB, unless one record is itself over that limit.
-
-**A read that needs more memory than there is stops only its own task, and loses its whole batch.** That
-holds however much it asks for, so long as the ring has what's allowed below. The later records stay, and
-the ring carries on. A read that a CPU limit stops loses its batch too.
-- Make the read in `tasks.isolated`, with or without a limit of its own, or in a server's request. The
-  runtime doesn't stop `main` or its plain tasks, so a read there just goes over the process's limit.
-- Provide `Rings` outside any isolated task. Inside one, a batch of over 4 MiB is copied under the lock,
-  which is slower, and can take so much memory that other threads' tasks are stopped.
-
-**For a ring, allow 1.25 times its capacity, plus 2 MiB, plus 20 bytes for each record that fits in it.**
-That many is its capacity divided by the size of its smallest records, where an empty one counts as 1.
-- If an open reservation may hold up a ringful of others, allow 64 bytes for each instead of 20.
-- If records may be over 8 KiB, add twice the capacity. One that kept its own memory, and was trimmed
-  or extended, may keep twice its size.
-- Add what a read needs, and what the writers' open reservations hold.
-
-| Capacity | Smallest record | Allow | If it may be held up |
-|-|-|-|-|
-| 1 MiB | 64 bytes | 3.6 MiB | 4.3 MiB |
-| 16 MiB | 16 bytes | 42 MiB | 86 MiB |
-| 4 MiB | 1 byte | 87 MiB | 263 MiB |
-
-The runtime starts to stop tasks at seven eighths of the process's limit, or three quarters in a server,
-so keep the total under that. Once its backlog has been read, a ring keeps no more than its capacity
-and about 2 MiB, apart from the list of what a deadline cut off.
-
-A ring is fastest when one thread has it at a time. So while it's flat out, the consumer spins for up
-to 0.2 ms or so to let a batch grow, and competing writers take turns, waiting at the end of a
-commit. Each stops once it no longer helps. The turns aren't strictly fair: in bench/log.stet, the
-longest that a writer was held up was 10 to 50 ms.
-
-These are from four cores of a noisy machine, with one consumer and a 1 MiB ring. bench/log.stet is a
-busy program's log, and bench/main.stet has records of one size.
-
-| Writers | The log | Its peak memory | 64 bytes | 4 KiB | 64 KiB |
-|-|-|-|-|-|-|
-| 1 | 0.27 µs | 4.2 MB | 0.24 µs | 0.9 µs | 10 µs |
-| 3 | 0.30 µs | 5.4 MB | 0.25 µs | 1.1 µs | 8 µs |
-| 8 | 0.33 µs | 7.9 MB | 0.28 µs | 1.8 µs | 10 µs |
-
-Each time is for one record. About half of a small one's goes on taking the lock, once to reserve and
-once to commit. `reserve` spends some 30 ns of it on noticing cancels and letting other tasks run, and
-25 ns more in a task that has a deadline, which `try_reserve` doesn't. bench/unusual.stet times small
-rings, slow writers and other loads.
-
-**Far more writing threads than cores are slow.** On four cores, a 64-byte record took 0.8 µs with 64
-writing threads and 4.6 µs with 250, where one write can take a second. Use a thread for each core, and
-tasks within them.
 
 ## What's proved
 Each of these is proved for every call that returns. None says that a call won't panic, wait or be
@@ -210,6 +190,7 @@ provider doesn't have that ring, and nothing there has changed.
   ring isn't empty and has nothing to read.
 
 ## What's only tested
+Tests check the following, and no proof covers them:
 - That the proved parts join up: a call reaches its own ring, under that ring's lock, and its
   arguments and answer are passed along unchanged.
 - That a reserve, a trim, an extension, an abandon or an expiry passes its size or ticket on to the
@@ -220,18 +201,84 @@ provider doesn't have that ring, and nothing there has changed.
 - That a writer who was cut off is told what the list says.
 - That `ring.blocker()` names the reservation that the bookkeeping picked, with the right ticket,
   owner and figures.
-- Timeouts, cancels, letting other tasks run, abandoning on a drop or a panic, and `fill`'s two slices.
+- That timeouts and cancels work, that a loop on `reserve` or `read` lets other tasks run, that a drop
+  or a panic abandons a reservation, and that `fill`'s two slices are split in the right place.
 - That a call under the wrong provider stops its task, and no other.
 - That a read that runs out of memory stops only its own task, and that the ring then carries on.
 - That a read doesn't pause over a batch that has reached its byte limit.
-- Pacing, how much memory a ring or a read takes, and that it stays quick with a long backlog or a
-  long line. The figures for speed are only measured.
+- That threads spin and take turns when they should, that a ring and a read keep within their memory
+  allowances, and that a ring stays quick with a long backlog or a long line. The figures for speed are
+  only measured.
 
 The tests compare the ring with a slow model and with a plain version, race it on simulated cores,
 run it under memory limits, and run it on real threads.
 
-Trimming to a larger size or extending to a smaller one is checked at run time, and panics.
+To check all of this, run `stet prove --thorough` and then `stet test --thorough --scripts` in this
+folder. Each takes a few minutes. AGENTS.md says where things are in the code.
 
-Only use a ring and its reservations under the provider that it was made under. Under another, a call
-on the ring panics, which stops only its own task and leaves every ring as it was. A reservation's calls
-fail with `:expired`, and it stays open in its ring until someone expires it.
+## Memory
+This section matters if your process or its tasks have a memory limit.
+
+Stet doesn't let independent threads edit one list, so a writer fills memory that its reservation
+owns, which needs no allocation up to 256 bytes. A commit copies the record into the ring's pages.
+A read borrows those pages, and copies the records out once it has released the lock. If over a fifth
+of a batch's space is padding, it packs the records together first, which can halve the ring's speed.
+A record over 64 KiB keeps its own memory instead, and so do most over 8 KiB if they come often.
+
+### What to allow for a read
+**For a read, allow 2.5 times the bytes that it returns, plus 100 bytes for each record, plus 64 KiB.**
+That's enough however much padding there is, with or without a byte limit. So `read(max_bytes: 1400)`
+needs under 170 KiB, unless one record is itself over that limit.
+
+### What to allow for a ring
+**For a ring, allow 1.25 times its capacity, plus 2 MiB, plus 20 bytes for each record that fits in it.**
+That many is its capacity divided by the size of its smallest records, where an empty one counts as 1.
+- If an open reservation may hold up a ringful of others, allow 64 bytes for each instead of 20.
+- If records may be over 8 KiB, add twice the capacity. One that kept its own memory, and was trimmed
+  or extended, may keep twice its size.
+- Add what a read needs, and what the writers' open reservations hold.
+
+| Capacity | Smallest record | Allow | If it may be held up |
+|-|-|-|-|
+| 1 MiB | 64 bytes | 3.6 MiB | 4.3 MiB |
+| 16 MiB | 16 bytes | 42 MiB | 86 MiB |
+| 4 MiB | 1 byte | 87 MiB | 263 MiB |
+
+The runtime starts to stop tasks at seven eighths of the process's limit, or three quarters in a server,
+so keep the total under that. Once its backlog has been read, a ring keeps no more than its capacity
+and about 2 MiB, apart from the list of what a deadline cut off.
+
+### When a read runs out
+**A read that needs more memory than there is stops only its own task, and loses its whole batch.** That
+holds however much it asks for, so long as the ring has what's allowed above. The later records stay, and
+the ring carries on. A read that a CPU limit stops loses its batch too. This protection has three limits:
+- Make the read in `tasks.isolated`, with or without a limit of its own, or in a server's request. The
+  runtime doesn't stop `main` or its plain tasks, so a read there just goes over the process's limit.
+- Provide `Rings` outside any isolated task. Inside one, a batch of over 4 MiB is copied under the lock,
+  which is slower, and can take so much memory that other threads' tasks are stopped.
+- A batch of up to 4 MiB is copied to its reader before any memory limit is checked. That could crowd
+  another task in a process that's nearly full.
+
+## Speed
+A ring is fastest when one thread has it at a time. So while it's flat out, the consumer spins for up
+to 0.2 ms or so to let a batch grow, and competing writers take turns, waiting at the end of a
+commit. Each stops once it no longer helps. The turns aren't strictly fair: in bench/log.stet, the
+longest that a writer was held up was 10 to 50 ms.
+
+These are from four cores of a noisy machine, with one consumer and a 1 MiB ring. bench/log.stet is a
+busy program's log, and bench/main.stet has records of one size.
+
+| Writers | The log | Its peak memory | 64 bytes | 4 KiB | 64 KiB |
+|-|-|-|-|-|-|
+| 1 | 0.27 µs | 4.2 MB | 0.24 µs | 0.9 µs | 10 µs |
+| 3 | 0.30 µs | 5.4 MB | 0.25 µs | 1.1 µs | 8 µs |
+| 8 | 0.33 µs | 7.9 MB | 0.28 µs | 1.8 µs | 10 µs |
+
+Each time is for one record. About half of a small one's goes on taking the lock, once to reserve and
+once to commit. `reserve` spends some 30 ns of it on noticing cancels and letting other tasks run, and
+25 ns more in a task that has a deadline, which `try_reserve` doesn't. bench/unusual.stet times small
+rings, slow writers and other loads.
+
+**Far more writing threads than cores are slow.** On four cores, a 64-byte record took 0.8 µs with 64
+writing threads and 4.6 µs with 250, where one write can take a second. Use a thread for each core, and
+tasks within them.
