@@ -547,6 +547,8 @@ fn expire_all(edit entries: ChunkQueue<Entry>) -> List<CutOff> {
   for index in 0..entries.size {
     // The list has each open reservation that the loop has passed.
     invariant expired == open_in(before[..index])
+
+    // Abandoning a reservation changes no record.
     invariant records_in(entries.items()) == records_in(before)
     invariant entries.size == before.size and entries.items()[index..] == before[index..]
 
@@ -589,6 +591,7 @@ fn advance(edit entries: ChunkQueue<Entry>, edit ready: ChunkQueue<Span>) {
   claim ready.items() == old ready.items() + records_in(before[..before.size - entries.size])
 
   while entries.first() is some(entry) and entry.state is not :open {
+    // The entries that are left are the newest of those that there were.
     invariant entries.size <= before.size
       and entries.items() == before[before.size - entries.size..]
 
